@@ -1,0 +1,17 @@
+# Notes
+
+## Open questions
+- SPEC.md doesn't say whether the player may guess. Here a person can only be cleared by proof, but
+  anyone who isn't cleared can be named, so that a game whose hauls were wasted still has an end.
+- SPEC.md says "a few places". Here that's five hauls among nine places.
+
+## Rules that must always hold
+1. Nobody lies: what the islanders say, every tangle and the story at the end all agree with one
+   history of the night.
+2. I can never clear the person who did it, and nobody is told "too early" or "too late" falsely.
+3. If what I've heard and hauled proves someone innocent, I can clear them.
+4. Every seed has exactly one answer, and I can prove it before the tide turns without luck: it's
+   enough to keep following leads, whichever of them I pick.
+5. I get five hauls, and only dragging a new place spends one. A typing slip costs me nothing.
+6. The same seed always gives the same night.
+7. Whoever did it, and however I played, the first message through is a kind one for them.
