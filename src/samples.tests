@@ -1,0 +1,27 @@
+// A night made by hand, for the tests of several modules.
+import ./night { Fall, Night, thing_count }
+
+// Suspect 2 did it. Suspect 0 is the baker of SPEC.md: her anchor rope lies over suspect 1's crab
+// pot, which rests on the severed end at Kettle Rock.
+pub const sample_falls: [Fall; thing_count] = [
+  Fall { minute: 120, place: :gull, far_end: :kettle },  // 0: anchor, keepsake and line
+  Fall { minute: 10, place: :seal, far_end: none },
+  Fall { minute: 140, place: :gull, far_end: :otter },
+  Fall { minute: 130, place: :puffin, far_end: :seal },  // 1
+  Fall { minute: 90, place: :kettle, far_end: none },
+  Fall { minute: 100, place: :mussel, far_end: :widow },
+  Fall { minute: 80, place: :otter, far_end: :seal },  // 2
+  Fall { minute: 20, place: :puffin, far_end: none },
+  Fall { minute: 150, place: :widow, far_end: :gull },
+  Fall { minute: 30, place: :widow, far_end: :puffin },  // 3
+  Fall { minute: 110, place: :otter, far_end: none },
+  Fall { minute: 70, place: :chapel, far_end: :herring },
+  Fall { minute: 40, place: :herring, far_end: :mussel },  // 4
+  Fall { minute: 50, place: :mussel, far_end: none },
+  Fall { minute: 60, place: :seal, far_end: :gull },
+  Fall { minute: 80, place: :kettle, far_end: :chapel },  // the cable
+]
+
+pub fn sample_night() -> Night {
+  Night.from_falls(2, sample_falls) else panic("the sample night is coherent")
+}
