@@ -1,5 +1,7 @@
 // A night made by hand, for the tests of several modules.
 import ./night { Fall, Night, thing_count }
+import ./notebook { Notebook }
+import ./places { Place }
 
 // Suspect 2 did it. Suspect 0 is the baker of SPEC.md: her anchor rope lies over suspect 1's crab
 // pot, which rests on the severed end at Kettle Rock.
@@ -24,4 +26,10 @@ pub const sample_falls: [Fall; thing_count] = [
 
 pub fn sample_night() -> Night {
   Night.from_falls(2, sample_falls) else panic("the sample night is coherent")
+}
+
+pub fn notebook_after(night: Night, places: [Place]) -> Notebook {
+  var notebook = Notebook.open(night)
+  for place in places { notebook.record_haul(night, place) }
+  notebook
 }

@@ -1,0 +1,110 @@
+// All that the player has been told or shown, and what follows from it. A notebook doesn't hold
+// the night, so code that's given only a notebook can't peek at the answer.
+import ./night { Night, Suspect, Thing, all_things, anchor_of, suspect_count, thing_count }
+import ./order { Order }
+import ./places { Place }
+
+pub type Source = account(Suspect) | haul(Place)
+
+// The things are in the order that they fell.
+pub data Entry { source: Source, things: List<Thing> }
+
+// An anchor that fell before the cable parted, or after, didn't cut it.
+pub type Alibi = early | late
+
+// Where a thing is known to lie. Its far end is found by hauling up the near one, or the reverse.
+pub data Whereabouts { place: Place, far_end: Place? }
+
+pub type Notebook {
+  pub readonly entries: List<Entry>,
+  pub readonly dragged: List<Place>,
+  pub readonly order: Order,
+  whereabouts: List<Whereabouts>,
+}
+
+// Starts with each islander's account, and the place where the ship's meter puts one severed end.
+pub fn Notebook.open(night: Night) -> Notebook {
+  claim result.order.is_true_of(night) and result.dragged.is_empty()
+
+  whereabouts =
+    all_things.map(thing => Whereabouts { place: night.fall(thing).place, far_end: none })
+  var notebook = Notebook { entries: [], dragged: [], order: Order.unknown(), whereabouts }
+  for suspect in 0..suspect_count {
+    invariant notebook.order.is_true_of(night) and notebook.dragged.is_empty()
+
+    notebook.write(:account(suspect), night.account(suspect))
+  }
+
+  notebook
+}
+
+pub fn Notebook.record_haul(edit self, night: Night, place: Place) {
+  claim if (old self).order.is_true_of(night) { @order.is_true_of(night) }
+  claim @dragged == old @dragged + [place]
+
+  tangle = night.tangle(place)
+  for thing in tangle {
+    @whereabouts[thing.index()].far_end = night.fall(thing).far_end
+  }
+
+  @write(:haul(place), tangle)
+  @dragged.push(place)
+}
+
+fn Notebook.write(edit self, source: Source, things: [Thing]) {
+  claim every night: Night {
+    if (old self).order.is_true_of(night) and night.is_earliest_first(things) {
+      @order.is_true_of(night)
+    }
+  }
+
+  for i in 1..things.size {
+    invariant every night: Night {
+      if (old self).order.is_true_of(night) and night.is_earliest_first(things) {
+        @order.is_true_of(night)
+      }
+    }
+
+    @order.learn(things[i - 1], things[i])
+  }
+
+  @entries.push(Entry { source, things })
+}
+
+pub fn Notebook.whereabouts_of(self, thing: Thing) -> Whereabouts { @whereabouts[thing.index()] }
+
+// What's known to lie at a place, in an order that says nothing about when it fell.
+pub fn Notebook.things_at(self, place: Place) -> List<Thing> {
+  all_things.filter(thing => {
+    known = @whereabouts_of(thing)
+    known.place == place or known.far_end == place
+  })
+}
+
+pub fn Notebook.alibi(self, suspect: Suspect) -> Alibi? {
+  claim every night: Night {
+    if @order.is_true_of(night) and result is some(alibi) { holds(alibi, suspect, night) }
+  }
+
+  if @order.fell_before(anchor_of(suspect), :cable) { return :early }
+  if @order.fell_before(:cable, anchor_of(suspect)) { return :late }
+  none
+}
+
+pub spec fn holds(alibi: Alibi, suspect: Suspect, night: Night) -> Bool {
+  match alibi {
+    :early => night.minute(anchor_of(suspect)) < night.minute(:cable)
+    :late => night.minute(anchor_of(suspect)) > night.minute(:cable)
+  }
+}
+
+pub fn Notebook.without_alibi(self) -> List<Suspect> {
+  var suspects = List<Suspect>()
+  for suspect in 0..suspect_count {
+    if @alibi(suspect) is none { suspects.push(suspect) }
+  }
+
+  suspects
+}
+
+pub fn Notebook.is_solved(self) -> Bool { @without_alibi().size == 1 }
