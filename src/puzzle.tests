@@ -1,0 +1,77 @@
+import ./samples { notebook_after, sample_night }
+
+test "any seed is solved in time by any choice of leads" (seed: Int, choices: [u8; max_hauls]) {
+  night = night_for(seed)
+  var notebook = Notebook.open(night)
+  for choice in choices {
+    if notebook.is_solved() { break }
+    open = leads(notebook)
+    notebook.record_haul(night, open[Int(choice) % open.size].place)
+  }
+
+  expect notebook.without_alibi() == [night.culprit]
+  expect notebook.dragged.size >= 4
+}
+
+test "every tangle is from two to five things deep" (seed: Int) {
+  night = night_for(seed)
+  for place in Place.all { expect 2 <= night.tangle(place).size <= 5 }
+}
+
+test "the same seed gives the same night, and the next gives another" {
+  seed = each(Int.min_value(), -1, 0, 7, Int.max_value() - 1)
+  expect night_for(seed) == night_for(seed)
+  expect night_for(seed) != night_for(seed + 1)
+}
+
+test "a night that three good hauls would solve isn't offered" {
+  expect notebook_after(sample_night(), [:kettle, :chapel, :herring]).is_solved()
+  expect not is_fair(sample_night())
+}
+
+test "neither a place in the line nor a turn among the anchors gives the culprit away" {
+  var by_suspect = [0; suspect_count], by_turn = [0; suspect_count]
+  for seed in 0..200 {
+    night = night_for(seed)
+    anchors = night.history().filter(thing => thing is :gear(_, :anchor))
+    by_suspect[night.culprit] += 1
+    by_turn[anchors.find(anchor_of(night.culprit)) else panic("the culprit anchored")] += 1
+  }
+
+  expect by_suspect.all(count => 25 <= count <= 55)
+  expect by_turn.all(count => 25 <= count <= 55)
+}
+
+// A slow model that knows nothing of alibis. It supposes that the suspect's anchor and the cut were
+// one event, and tries to tell a night that agrees with every account and every tangle seen.
+fn could_have_done_it(suspect: Suspect, seen: [List<Thing>]) -> Bool {
+  var untold = seen.map(things => things.map(thing => if thing == :cable {
+    anchor_of(suspect)
+  } else {
+    thing
+  }))
+
+  loop {
+    untold.retain(things => not things.is_empty())
+    if untold.is_empty() { return true }
+
+    firsts = untold.map(things => things[0])
+    next = firsts.first_where(thing => untold.all(things => not things[1..].has(thing)))
+      else return false
+    for edit things in untold { things.retain(thing => thing != next) }
+  }
+}
+
+test "someone has an alibi exactly when no telling of the night could blame them" (
+  seed: Int,
+  dragged: Set<Place>,
+) {
+  night = night_for(seed)
+  var seen = dragged.keys().map(place => night.tangle(place))
+  for suspect in 0..suspect_count { seen.push(night.account(suspect)) }
+
+  notebook = notebook_after(night, dragged.keys())
+  for suspect in 0..suspect_count {
+    expect (notebook.alibi(suspect) is none) == could_have_done_it(suspect, seen)
+  }
+}
