@@ -4,6 +4,7 @@ import ./places { Place }
 
 pub const suspect_count = 5
 pub type Suspect = Int where 0 <= it < suspect_count
+pub const all_suspects: List<Suspect> = [0, 1, 2, 3, 4]
 
 // Everyone lost three things: an anchor with its rope, something small and something long.
 pub type Gear = anchor | keepsake | line

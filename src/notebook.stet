@@ -1,6 +1,6 @@
 // All that the player has been told or shown, and what follows from it. A notebook doesn't hold
 // the night, so code that's given only a notebook can't peek at the answer.
-import ./night { Night, Suspect, Thing, all_things, anchor_of, suspect_count, thing_count }
+import ./night { Night, Suspect, Thing, all_suspects, all_things, anchor_of, suspect_count }
 import ./order { Order }
 import ./places { Place }
 
@@ -99,12 +99,7 @@ pub spec fn holds(alibi: Alibi, suspect: Suspect, night: Night) -> Bool {
 }
 
 pub fn Notebook.without_alibi(self) -> List<Suspect> {
-  var suspects = List<Suspect>()
-  for suspect in 0..suspect_count {
-    if @alibi(suspect) is none { suspects.push(suspect) }
-  }
-
-  suspects
+  all_suspects.filter(suspect => @alibi(suspect) is none)
 }
 
 pub fn Notebook.is_solved(self) -> Bool { @without_alibi().size == 1 }

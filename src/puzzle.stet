@@ -2,7 +2,7 @@
 import random { Rng }
 import ./leads { leads }
 import ./night {
-  Fall, Night, Suspect, Thing, all_things, anchor_of, suspect_count, thing_at, thing_count,
+  Fall, Night, Suspect, Thing, all_suspects, all_things, anchor_of, suspect_count, thing_at, thing_count,
 }
 import ./notebook { Notebook }
 import ./places { Place }
@@ -44,8 +44,7 @@ fn every_lead_wins(night: Night, notebook: Notebook) -> Bool {
 // The culprit is whoever anchored after `turn` others. Returns none if the draw makes no sense.
 fn draw_night(edit rng: Rng, turn: Suspect) -> Night? {
   var minutes = draw_minutes(edit rng)
-  suspects = List.filled_by(suspect_count, suspect => Suspect(suspect))
-  culprit = suspects.sorted_by(suspect => minutes[anchor_of(suspect).index()])[turn]
+  culprit = all_suspects.sorted_by(suspect => minutes[anchor_of(suspect).index()])[turn]
   minutes.push(minutes[anchor_of(culprit).index()])  // The cable is the last thing.
 
   var places = draw_places(edit rng)

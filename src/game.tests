@@ -1,0 +1,36 @@
+import ./samples { sample_night }
+
+test "the tide turns after five hauls" {
+  var game = Game.new(sample_night())
+  for place in Place.all[..5] { expect game.drag(place) == :hauled }
+  expect game.drag(:widow) == :tide_has_turned
+  expect game.notebook.dragged == Place.all[..5]
+}
+
+test "dragging a place again costs nothing" {
+  var game = Game.new(sample_night())
+  expect game.drag(:kettle) == :hauled
+  expect game.drag(:kettle) == :already_dragged
+  expect game.hauls_left() == 4
+}
+
+test "a call needs evidence, even if what it says is true" {
+  var game = Game.new(sample_night())
+  expect game.radio(0, :late) == :unproved
+  _ = game.drag(:kettle)
+  expect game.radio(0, :early) == :unproved
+  expect game.radio(0, :late) == :cleared
+  expect game.radio(0, :late) == :already_cleared
+  expect game.hasty_calls == 2
+  expect game.awake() == [1, 2, 3, 4]
+}
+
+test "the radio still works after the tide has turned, for all but the culprit" {
+  var game = Game.new(sample_night())
+  for place in Place.all[..5] { _ = game.drag(place) }
+  for suspect in all_suspects {
+    for alibi in Alibi.all { _ = game.radio(suspect, alibi) }
+  }
+
+  expect game.awake() == [2]
+}
