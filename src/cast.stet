@@ -3,7 +3,7 @@ import random
 import ./islanders { Islander, islanders }
 import ./night { Suspect, Thing, suspect_count }
 
-pub type Cast { members: List<Islander> }
+pub data Cast { members: List<Islander> }
 
 // The cast has a stream of its own, so that it says nothing about the night.
 pub fn Cast.for_seed(seed: Int) -> Cast {

@@ -14,7 +14,7 @@ pub data Islander {
   keepsake: Belonging,
   line: Belonging,
   dread: Str,
-  relief: Str,  // on being cleared
+  relief: Str,     // on being cleared
   owning_up: Str,  // on being named
   sender: Str,
   message: Str,  // the first one through, if this is who did it
@@ -124,7 +124,7 @@ pub const islanders: [Islander; 8] = [
       loss: "bound a cracked oar with bandage, and watched the lot unroll astern",
       look: "giving firm support to some kelp",
     },
-    dread: "First, do no harm. It's the very first one.",
+    dread: "Do no harm. It's the very first thing they teach you.",
     relief: """
       A negative result. I give people those all week, and I never knew that it went to the knees.
       I'm prescribing myself nine hours.

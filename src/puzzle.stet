@@ -2,7 +2,8 @@
 import random { Rng }
 import ./leads { leads }
 import ./night {
-  Fall, Night, Suspect, Thing, all_suspects, all_things, anchor_of, suspect_count, thing_at, thing_count,
+  Fall, Night, Suspect, Thing, all_suspects, all_things, anchor_of, suspect_count, thing_at,
+  thing_count,
 }
 import ./notebook { Notebook }
 import ./places { Place }

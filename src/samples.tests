@@ -1,4 +1,6 @@
 // A night made by hand, for the tests of several modules.
+import ./cast { Cast }
+import ./islanders { islanders }
 import ./night { Fall, Night, thing_count }
 import ./notebook { Notebook }
 import ./places { Place }
@@ -33,3 +35,6 @@ pub fn notebook_after(night: Night, places: [Place]) -> Notebook {
   for place in places { notebook.record_haul(night, place) }
   notebook
 }
+
+// Morag, Ewan, Priya, Tam and Bea.
+pub fn sample_cast() -> Cast { Cast { members: copy islanders[..5] } }
