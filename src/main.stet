@@ -1,9 +1,8 @@
 // Everyone Broke the Cable: a game of deduction, played a line at a time.
 import cli
-import ./arrival { tell_arrival }
-import ./cast { Cast }
+import io
 import ./page { Page }
-import ./puzzle { night_for }
+import ./session { Session }
 
 // Five islanders each confess to snapping the cable. Drag the seabed, and let four of them sleep.
 data Options {
@@ -15,11 +14,25 @@ Options is cli.Cli { seed as "-s --seed N" }
 // A seed that the game picks is short enough to pass on to a friend.
 const random_seed_count = 1_000_000
 
+fn show(page: Page) {
+  for line in page.lines { Console.print(line) }
+  Console.print("")
+}
+
+fn play(seed: Int) {
+  var session = Session.new(seed), input = io.stdin()
+  show(session.opening())
+  while not session.is_over {
+    line = if input.read_line() is some(bytes) { bytes.utf8_lossy() } else { "quit" }
+    show(session.reply(line))
+  }
+}
+
 fn main() -> u8 {
   options = cli.read<Options>("cable") catch e { return cli.report(e) }
-  seed = options.seed else Random.below(random_seed_count)
-  var page = Page.new()
-  tell_arrival(edit page, Cast.for_seed(seed), night_for(seed), seed)
-  Console.print(page.text())
+  play(options.seed else Random.below(random_seed_count)) catch e {
+    return io.report(1, "cable: {e}")
+  }
+
   0
 }

@@ -11,3 +11,6 @@ pub table Place | title: Str      | seabed: Str {
   seal          | "Seal Skerry"   | "The seals raise their heads and deny everything."
   widow         | "Widow's Elbow" | "The ebb leans on the wire until it hums."
 }
+
+// Its number on the chart.
+pub fn Place.number(self) -> Int { Int(self) + 1 }
