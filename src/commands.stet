@@ -1,17 +1,21 @@
 // Reads what the player types. It forgives case, punctuation and spare words, but since a haul
 // can't be taken back, it never picks between two things that a line might mean.
+import ./cast { Cast }
+import ./night { Suspect, all_suspects }
 import ./places { Place }
 
-pub type Command = drag(Place) | help | quit | nothing
+pub type Command = drag(Place) | ask(Suspect) | chart | help | quit | nothing
 
-pub type Slip = unknown_verb | which_place
+pub type Slip = unknown_verb | which_place | which_person
 
-pub fn parse(line: Str) -> Command {
+pub fn parse(line: Str, cast: Cast) -> Command {
   words = words_of(line)
   verb = words.first() else return :nothing
   rest = words[1..]
   match verb {
     "drag" | "haul" | "d" => :drag(place_in(rest))
+    "ask" => :ask(person_in(rest, cast))
+    "chart" | "notes" | "look" | "c" => :chart
     "help" | "?" => :help
     "quit" | "exit" | "q" => :quit
     else => fail Slip.unknown_verb
@@ -34,4 +38,12 @@ fn place_in(words: [Text]) -> Place {
   [place] = Place.all.filter(place => words.has("{place.number()}") or mentions(words, place.title))
     else fail Slip.which_place
   place
+}
+
+fn person_in(words: [Text], cast: Cast) -> Suspect {
+  mentioned = all_suspects.filter(
+    suspect => mentions(words, cast.name(suspect)) or mentions(words, cast.member(suspect).trade)
+  )
+  [suspect] = mentioned else fail Slip.which_person
+  suspect
 }

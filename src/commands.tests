@@ -1,18 +1,38 @@
+import ./samples { sample_cast }
+
+fn parsed(line: Str) -> Command { parse(line, sample_cast()) }
+
 test "a place goes by its number, its name, or the start of either word" {
-  expect parse(
+  expect parsed(
     each("drag 9", "DRAG Widow's Elbow.", "  d wid", "haul at the elbow", "drag widow’s")
   ) == :drag(:widow)
 }
 
 test "every place can be dragged by its full name" (place: Place) {
-  expect parse("drag {place.title}") == :drag(place)
+  expect parsed("drag {place.title}") == :drag(place)
 }
 
 test "a line that doesn't pick out one place drags none" {
-  expect parse(
+  expect parsed(
     each("drag", "drag 0", "drag 10", "drag -1", "drag 1 2", "drag gull rock", "drag s")
   ) fails :which_place
 }
 
-expect parse(" \t") == :nothing
-expect parse("dance") fails :unknown_verb
+expect parsed(" \t") == :nothing
+expect parsed("dance") fails :unknown_verb
+
+test "everyone goes by name or by trade, and is mistaken for nobody else" (
+  seed: Int,
+  suspect: Suspect,
+) {
+  cast = Cast.for_seed(seed)
+  islander = cast.member(suspect)
+  for word in [islander.name, islander.trade] {
+    expect parse("ask the {word}", cast) == :ask(suspect)
+    expect parse("ask {word[..3]}", cast) == :ask(suspect)
+  }
+}
+
+test "a line that doesn't pick out one of the five asks nobody" {
+  expect parsed(each("ask", "ask oskar", "ask morag and tam")) fails :which_person
+}

@@ -40,3 +40,8 @@ test "a sixth haul shows nothing" {
   expect last_reply(["drag 1", "drag 2", "drag 3", "drag 4", "drag 5", "drag 6"])
     == "The mate shakes her head. The tide has turned, and the grapnel is stowed."
 }
+
+test "the chart and the confessions can be had again for nothing" {
+  expect last_reply(["ask the baker"]).starts_with("MORAG, the baker")
+  expect last_reply(["drag 4", "ask tam", "chart"]).ends_with("There's time for 4 more hauls.")
+}
