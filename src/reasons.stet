@@ -1,0 +1,35 @@
+// Puts an alibi into steps that can be read out, from the severed end to the anchor.
+import ./night { Suspect, Thing, anchor_of }
+import ./notebook { Alibi, Entry, Notebook, Source }
+
+// For a `late` alibi the source shows that `to` fell after `from`, and for `early`, before.
+pub data Step { from: Thing, to: Thing, source: Source }
+
+// Returns as few steps as will do, or none if the notebook doesn't give this alibi.
+pub fn steps_to(notebook: Notebook, suspect: Suspect, alibi: Alibi) -> List<Step>? {
+  var reached = Set.of([Thing.cable]), routes = Deque<List<Step>>()
+  routes.push_back([])
+  while routes.pop_front() is some(route) {
+    from = route.last()?.to else Thing.cable
+    if from == anchor_of(suspect) { return route }
+
+    for entry in notebook.entries {
+      for to in beyond(entry, from, alibi) {
+        if reached.has(to) { continue }
+        reached.add(to)
+        routes.push_back(route + [Step { from, to, source: entry.source }])
+      }
+    }
+  }
+
+  none
+}
+
+// The things that an entry puts further from the cut than this one.
+fn beyond(entry: Entry, thing: Thing, alibi: Alibi) -> [Thing] {
+  at = entry.things.find(thing) else return []
+  match alibi {
+    :early => entry.things[..at]
+    :late => entry.things[at + 1..]
+  }
+}

@@ -1,0 +1,41 @@
+import ./night { Night, all_suspects }
+import ./places { Place }
+import ./puzzle { night_for }
+import ./samples { notebook_after, sample_night }
+
+test "the steps skip a thing that lies between" {
+  expect steps_to(notebook_after(sample_night(), [:kettle]), 0, :late)
+    == [Step { from: :cable, to: anchor_of(0), source: :haul(:kettle) }]
+}
+
+test "every alibi has steps, and each is true and was seen or heard" (
+  seed: Int,
+  dragged: Set<Place>,
+) {
+  night = night_for(seed)
+  notebook = notebook_after(night, dragged.keys())
+  for suspect in all_suspects {
+    for alibi in Alibi.all {
+      steps = steps_to(notebook, suspect, alibi)
+      expect (steps is not none) == (notebook.alibi(suspect) == alibi)
+      if steps is some(found) { check_steps(found, night, dragged, suspect, alibi) }
+    }
+  }
+}
+
+fn check_steps(steps: [Step], night: Night, dragged: Set<Place>, suspect: Suspect, alibi: Alibi) {
+  var at = Thing.cable
+  for step in steps {
+    expect step.from == at
+    expect (night.minute(step.to) > night.minute(at)) == (alibi == :late)
+    expect match step.source {
+      :account(teller) => at.owner() == teller and step.to.owner() == teller
+      :haul(place) =>
+        dragged.has(place) and night.fall(at).lies_at(place) and night.fall(step.to).lies_at(place)
+    }
+
+    at = step.to
+  }
+
+  expect at == anchor_of(suspect)
+}
