@@ -15,10 +15,22 @@ pub fn Cast.member(self, suspect: Suspect) -> Islander { @members[suspect] }
 
 pub fn Cast.name(self, suspect: Suspect) -> Str { @members[suspect].name }
 
-pub fn Cast.label(self, thing: Thing) -> Text {
+pub fn Cast.names(self, suspects: [Suspect]) -> List<Text> {
+  suspects.map(suspect => Text(@name(suspect)))
+}
+
+pub fn Cast.noun(self, thing: Thing) -> Str {
   match thing {
-    :cable => "the severed end"
-    :gear(suspect, gear) => "{@name(suspect)}'s {@member(suspect).belonging(gear).name}"
+    :cable => "severed end"
+    :gear(suspect, gear) => @member(suspect).belonging(gear).name
+  }
+}
+
+pub fn Cast.label(self, thing: Thing) -> Text {
+  if thing.owner() is some(owner) {
+    "{@name(owner)}'s {@noun(thing)}"
+  } else {
+    "the {@noun(thing)}"
   }
 }
 

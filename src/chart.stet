@@ -29,14 +29,16 @@ pub fn tell_losses(edit page: Page, cast: Cast, game: Game) {
   page.say("What they lost, earliest first:")
   for suspect in all_suspects {
     losses = game.night.account(suspect).map(thing => short_name(cast, thing)).join(", then ")
-    page.item("  {cast.name(suspect)}".pad_end(9), losses)
+    state = if game.cleared.has(suspect) and game.notebook.alibi(suspect) is some(alibi) {
+      " (asleep: too {alibi.name})"
+    } else {
+      ""
+    }
+
+    page.item("  {cast.name(suspect)}".pad_end(9), losses + state)
   }
 }
 
 fn short_name(cast: Cast, thing: Thing) -> Text {
-  match thing {
-    :gear(_, :anchor) => "ANCHOR"
-    :gear(suspect, gear) => cast.member(suspect).belonging(gear).name
-    :cable => cast.label(thing)
-  }
+  if thing is :gear(_, :anchor) { "ANCHOR" } else { cast.noun(thing) }
 }

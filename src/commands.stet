@@ -2,9 +2,18 @@
 // can't be taken back, it never picks between two things that a line might mean.
 import ./cast { Cast }
 import ./night { Suspect, all_suspects }
+import ./notebook { Alibi }
 import ./places { Place }
 
-pub type Command = drag(Place) | ask(Suspect) | chart | help | quit | nothing
+pub type Command =
+  | drag(Place)
+  | radio(Suspect, Alibi?)
+  | reason(Alibi)
+  | ask(Suspect)
+  | chart
+  | help
+  | quit
+  | nothing
 
 pub type Slip = unknown_verb | which_place | which_person
 
@@ -14,6 +23,8 @@ pub fn parse(line: Str, cast: Cast) -> Command {
   rest = words[1..]
   match verb {
     "drag" | "haul" | "d" => :drag(place_in(rest))
+    "radio" | "clear" | "call" | "r" => :radio(person_in(rest, cast), alibi_in(rest))
+    "too" | "early" | "late" => :reason(alibi_in(words) else fail Slip.unknown_verb)
     "ask" => :ask(person_in(rest, cast))
     "chart" | "notes" | "look" | "c" => :chart
     "help" | "?" => :help
@@ -46,4 +57,9 @@ fn person_in(words: [Text], cast: Cast) -> Suspect {
   )
   [suspect] = mentioned else fail Slip.which_person
   suspect
+}
+
+fn alibi_in(words: [Text]) -> Alibi? {
+  [alibi] = Alibi.all.filter(alibi => words.has(alibi.name)) else return none
+  alibi
 }

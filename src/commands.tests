@@ -36,3 +36,8 @@ test "everyone goes by name or by trade, and is mistaken for nobody else" (
 test "a line that doesn't pick out one of the five asks nobody" {
   expect parsed(each("ask", "ask oskar", "ask morag and tam")) fails :which_person
 }
+
+expect parsed("radio Morag, too late!") == :radio(0, :late)
+expect parsed("clear the crabber") == :radio(3, none)
+expect parsed("radio tam early or late") == :radio(3, none)
+expect parsed("too early") == :reason(:early)

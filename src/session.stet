@@ -5,12 +5,23 @@ import ./chart { tell_chart, tell_losses }
 import ./commands { Command, Slip }
 import ./deck { tell_haul, tide_report }
 import ./game { Game }
-import ./night { all_suspects }
+import ./night { Suspect, all_suspects }
+import ./notebook { Alibi }
 import ./page { Page, listed }
 import ./places { Place }
 import ./puzzle { night_for }
+import ./radio { tell_clearing, tell_hasty_call }
 
-pub type Session { seed: Int, cast: Cast, game: Game, pub readonly is_over: Bool = false }
+// A question that the next command may answer. Any other command drops it.
+type Question = early_or_late(Suspect)
+
+pub type Session {
+  seed: Int,
+  cast: Cast,
+  game: Game,
+  question: Question? = none,
+  pub readonly is_over: Bool = false,
+}
 
 pub fn Session.new(seed: Int) -> Session {
   Session { seed, cast: Cast.for_seed(seed), game: Game.new(night_for(seed)) }
@@ -30,8 +41,15 @@ pub fn Session.reply(edit self, line: Str) -> Page {
     return page
   }
 
+  if command == :nothing { return page }
+  question = @question.take()
   match command {
     :drag(place) => @drag(edit page, place)
+    :radio(suspect, alibi) => @radio(edit page, suspect, alibi)
+    :reason(alibi) => match question {
+      :early_or_late(suspect) => @radio(edit page, suspect, alibi)
+      else => page.say("Who was? Type radio NAME {alibi.name}.")
+    }
     :ask(suspect) => tell_confession(edit page, @cast, @game.night, suspect)
     :chart => {
       tell_chart(edit page, @cast, @game)
@@ -58,6 +76,26 @@ fn Session.drag(edit self, edit page: Page, place: Place) {
   page.say(tide_report(@game))
 }
 
+fn Session.radio(edit self, edit page: Page, suspect: Suspect, reason: Alibi?) {
+  name = @cast.name(suspect)
+  if reason is some(alibi) {
+    match @game.radio(suspect, alibi) {
+      :cleared => tell_clearing(edit page, @cast, @game, suspect, alibi)
+      :unproved => tell_hasty_call(edit page, @cast, suspect, alibi)
+      :already_cleared => @tell_asleep(edit page, suspect)
+    }
+  } else if @game.cleared.has(suspect) {
+    @tell_asleep(edit page, suspect)
+  } else {
+    page.say("The mate holds on to the handset. \"Was {name} too early, or too late?\"")
+    @question = :early_or_late(suspect)
+  }
+}
+
+fn Session.tell_asleep(self, edit page: Page, suspect: Suspect) {
+  page.say("{@cast.name(suspect)} is in the clear, and fast asleep.")
+}
+
 fn Session.leave(edit self, edit page: Page) {
   page.say("You cast off. The same night will be waiting at --seed {@seed}.")
   @is_over = true
@@ -70,18 +108,17 @@ fn Session.explain(self, slip: Slip) -> Text {
       places = Place.all.map(place => "{place.number()} {place.title}")
       "Drag where? Type drag and one place, by name or number. There's {listed(places)}."
     }
-    :which_person => {
-      names = all_suspects.map(suspect => Text(@cast.name(suspect)))
-      "Who? Put one name after the command. There's {listed(names)}."
-    }
+    :which_person =>
+      "Who? Put one name after the command. There's {listed(@cast.names(all_suspects))}."
   }
 }
 
-table Help | usage: Str   | meaning: Str {
-  drag     | "drag PLACE" | "haul up what lies there (by name or number)"
-  chart    | "chart"      | "see all that you know so far"
-  ask      | "ask NAME"   | "hear a confession again"
-  quit     | "help, quit" | "show this list, or leave"
+table Help | usage: Str              | meaning: Str {
+  drag     | "drag PLACE"            | "haul up what lies there (by name or number)"
+  radio    | "radio NAME early/late" | "clear someone whose anchor you can prove fell before the cut, or after it"
+  chart    | "chart"                 | "see all that you know so far"
+  ask      | "ask NAME"              | "hear a confession again"
+  quit     | "help, quit"            | "show this list, or leave"
 }
 
 fn tell_help(edit page: Page) {

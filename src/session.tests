@@ -45,3 +45,35 @@ test "the chart and the confessions can be had again for nothing" {
   expect last_reply(["ask the baker"]).starts_with("MORAG, the baker")
   expect last_reply(["drag 4", "ask tam", "chart"]).ends_with("There's time for 4 more hauls.")
 }
+
+test "a call reads out the proof, and is answered with relief" {
+  reply = last_reply(["drag kettle", "radio ewan late"])
+  expect reply.contains(
+    "At Kettle Rock, your bicycle bell lay over the severed end. You lost the anchor rope after the bicycle bell."
+  )
+  expect reply.contains("You were too late.") and reply.contains("so I can sign for it")
+  expect reply.ends_with("Morag, Priya, Tam and Bea are still awake.")
+}
+
+test "a proof can run through someone else's gear" {
+  reply = last_reply(["drag chapel", "drag herring", "radio bea early"])
+  expect reply.contains("At Chapel Point, Tam's float line lay under the severed end.")
+  expect reply.contains("At Herring Hole, your anchor rope lay under Tam's float line.")
+}
+
+test "a call without a reason asks for one, and waits through a slip but not a command" {
+  expect last_reply(["drag 4", "radio morag"]).ends_with("Was Morag too early, or too late?\"")
+  expect last_reply(["drag 4", "radio morag", "ltae", "", "late"]).contains("It wasn't you.")
+  expect last_reply(["drag 4", "radio morag", "chart", "late"]).starts_with("Who was?")
+}
+
+test "a call without proof gives nothing away" {
+  expect last_reply(["radio priya late"]).replace("Priya", "Morag")
+    == last_reply(["radio morag late"])
+}
+
+test "someone who's been cleared stays asleep" {
+  expect last_reply(["drag 4", "radio morag late", each("radio morag", "radio morag early")])
+    == "Morag is in the clear, and fast asleep."
+  expect last_reply(["drag 4", "radio morag late", "chart"]).contains("bunting (asleep: too late)")
+}

@@ -1,0 +1,54 @@
+// What's said over the radio.
+import ./cast { Cast }
+import ./game { Game }
+import ./night { Suspect, Thing }
+import ./notebook { Alibi }
+import ./page { Page, listed }
+import ./reasons { Step, steps_to }
+
+pub fn tell_clearing(edit page: Page, cast: Cast, game: Game, suspect: Suspect, alibi: Alibi) {
+  steps = steps_to(game.notebook, suspect, alibi) else panic("whoever is cleared has an alibi")
+  reasons = steps.map(step => read_out(cast, step, suspect, alibi)).join(" ")
+  verdict = match alibi {
+    :early => "The cable was still whole when your anchor was gone. You were too early."
+    :late => "The cable was already cut when your anchor went down. You were too late."
+  }
+
+  page.say("\"{cast.name(suspect)}, this is the repair ship. {reasons} {verdict} It wasn't you.\"")
+  page.say("The radio hisses for a moment.")
+  page.say("\"{cast.member(suspect).relief}\"")
+  page.say("Across the water, a lamp goes out. {who_is_awake(cast, game)}")
+}
+
+fn read_out(cast: Cast, step: Step, listener: Suspect, alibi: Alibi) -> Text {
+  (side, time) = match alibi {
+    :early => ("under", "before")
+    :late => ("over", "after")
+  }
+
+  match step.source {
+    :haul(place) => "At {place.title}, {as_heard(cast, step.to, listener)} lay {side} {as_heard(cast, step.from, listener)}."
+    :account(teller) => {
+      who = if teller == listener { "You" } else { cast.name(teller) }
+      "{who} lost the {cast.noun(step.to)} {time} the {cast.noun(step.from)}."
+    }
+  }
+}
+
+fn as_heard(cast: Cast, thing: Thing, listener: Suspect) -> Text {
+  if thing.owner() == listener { "your {cast.noun(thing)}" } else { cast.label(thing) }
+}
+
+pub fn tell_hasty_call(edit page: Page, cast: Cast, suspect: Suspect, alibi: Alibi) {
+  page.say("""
+    "Too {alibi.name}?" says {cast.name(suspect)}. "How do you know?" You look at what's on deck, and
+    can't make it show that. Nobody lies here, not even kindly, so you say that you'll call back.
+    """)
+}
+
+fn who_is_awake(cast: Cast, game: Game) -> Text {
+  match game.awake() {
+    [_] => "Only one is still burning, and it's time to name the last."
+    awake => "{listed(cast.names(awake))} are still awake."
+  }
+}
