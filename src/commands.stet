@@ -9,6 +9,9 @@ pub type Command =
   | drag(Place)
   | radio(Suspect, Alibi?)
   | reason(Alibi)
+  | name(Suspect)
+  | yes
+  | no
   | ask(Suspect)
   | chart
   | help
@@ -25,6 +28,9 @@ pub fn parse(line: Str, cast: Cast) -> Command {
     "drag" | "haul" | "d" => :drag(place_in(rest))
     "radio" | "clear" | "call" | "r" => :radio(person_in(rest, cast), alibi_in(rest))
     "too" | "early" | "late" => :reason(alibi_in(words) else fail Slip.unknown_verb)
+    "name" | "accuse" => :name(person_in(rest, cast))
+    "yes" | "y" => :yes
+    "no" | "n" => :no
     "ask" => :ask(person_in(rest, cast))
     "chart" | "notes" | "look" | "c" => :chart
     "help" | "?" => :help

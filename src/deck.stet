@@ -40,7 +40,7 @@ fn describe_layer(cast: Cast, game: Game, thing: Thing, here: Place) -> Text {
 
 pub fn tide_report(game: Game) -> Text {
   match game.hauls_left() {
-    0 => "The tide has turned, and the grapnel is stowed."
+    0 => "The tide has turned, and the grapnel is stowed. Radio whoever you can clear, and then name the last."
     1 => "The water is going slack. There's time for one more haul."
     left => "There's time for {left} more hauls."
   }

@@ -4,6 +4,7 @@ import ./cast { Cast }
 import ./chart { tell_chart, tell_losses }
 import ./commands { Command, Slip }
 import ./deck { tell_haul, tide_report }
+import ./ending { tell_ending }
 import ./game { Game }
 import ./night { Suspect, all_suspects }
 import ./notebook { Alibi }
@@ -13,7 +14,7 @@ import ./puzzle { night_for }
 import ./radio { tell_clearing, tell_hasty_call }
 
 // A question that the next command may answer. Any other command drops it.
-type Question = early_or_late(Suspect)
+type Question = early_or_late(Suspect) | name_anyway(Suspect)
 
 pub type Session {
   seed: Int,
@@ -50,6 +51,12 @@ pub fn Session.reply(edit self, line: Str) -> Page {
       :early_or_late(suspect) => @radio(edit page, suspect, alibi)
       else => page.say("Who was? Type radio NAME {alibi.name}.")
     }
+    :name(suspect) => @name(edit page, suspect)
+    :yes => match question {
+      :name_anyway(suspect) => @finish(edit page, suspect)
+      else => page.say("The mate admires your attitude, but doesn't know what it's about.")
+    }
+    :no => page.say("The mate nods, and waits.")
     :ask(suspect) => tell_confession(edit page, @cast, @game.night, suspect)
     :chart => {
       tell_chart(edit page, @cast, @game)
@@ -92,6 +99,27 @@ fn Session.radio(edit self, edit page: Page, suspect: Suspect, reason: Alibi?) {
   }
 }
 
+fn Session.name(edit self, edit page: Page, suspect: Suspect) {
+  others = @game.awake().filter(other => other != suspect)
+  if @game.cleared.has(suspect) {
+    @tell_asleep(edit page, suspect)
+  } else if others.is_empty() {
+    @finish(edit page, suspect)
+  } else {
+    page.say("""
+      "You haven't cleared {listed(@cast.names(others))}," says the mate, "and once you name someone,
+      that's the end of it. Name {@cast.name(suspect)} anyway?" (yes or no)
+      """)
+    @question = :name_anyway(suspect)
+  }
+}
+
+fn Session.finish(edit self, edit page: Page, named: Suspect) {
+  tell_ending(edit page, @cast, @game, named)
+  page.say("That was --seed {@seed}.")
+  @is_over = true
+}
+
 fn Session.tell_asleep(self, edit page: Page, suspect: Suspect) {
   page.say("{@cast.name(suspect)} is in the clear, and fast asleep.")
 }
@@ -116,6 +144,7 @@ fn Session.explain(self, slip: Slip) -> Text {
 table Help | usage: Str              | meaning: Str {
   drag     | "drag PLACE"            | "haul up what lies there (by name or number)"
   radio    | "radio NAME early/late" | "clear someone whose anchor you can prove fell before the cut, or after it"
+  last     | "name NAME"             | "name the last, and make the splice"
   chart    | "chart"                 | "see all that you know so far"
   ask      | "ask NAME"              | "hear a confession again"
   quit     | "help, quit"            | "show this list, or leave"

@@ -38,7 +38,7 @@ test "slips and repeats cost no haul" {
 
 test "a sixth haul shows nothing" {
   expect last_reply(["drag 1", "drag 2", "drag 3", "drag 4", "drag 5", "drag 6"])
-    == "The mate shakes her head. The tide has turned, and the grapnel is stowed."
+    == "The mate shakes her head. The tide has turned, and the grapnel is stowed. Radio whoever you can clear, and then name the last."
 }
 
 test "the chart and the confessions can be had again for nothing" {
@@ -76,4 +76,48 @@ test "someone who's been cleared stays asleep" {
   expect last_reply(["drag 4", "radio morag late", each("radio morag", "radio morag early")])
     == "Morag is in the clear, and fast asleep."
   expect last_reply(["drag 4", "radio morag late", "chart"]).contains("bunting (asleep: too late)")
+}
+
+const clear_four: List<Str> = [
+  "drag 4", "drag 1", "drag 3", "radio morag late", "radio ewan late", "radio tam early",
+  "radio bea early",
+]
+
+test "naming the last makes the splice, and tells the night" {
+  var session = sample_session()
+  expect session.play(clear_four).ends_with("it's time to name the last.")
+  ending = session.play(["name priya"])
+  expect session.is_over
+  expect ending.contains(
+    "The first message through is for Priya, from Dr Munro: Dr Priya: Patient much improved."
+  )
+  expect ending.contains("22:50 At Otter Steps, Priya anchored")
+  expect ending.contains(
+    "22:50 THAT WAS THE CABLE. Its ends whipped away to Chapel Point and Kettle Rock."
+  )
+  expect ending.contains("4 of 4 cleared, 3 hauls, 0 hasty calls")
+}
+
+test "naming someone early has to be confirmed" {
+  var session = sample_session()
+  expect session.play(["name tam"]).ends_with("Name Tam anyway?\" (yes or no)")
+  _ = session.play([each("no", "chart", "radio tam"), "yes"])
+  expect not session.is_over
+}
+
+test "a guess is told to be right or wrong" {
+  expect last_reply(["name priya", "yes"]).contains("Right anchor. Some lamps left burning.")
+  expect last_reply(["name tam", "yes"]).contains("Then you knock at Priya's door.")
+}
+
+test "someone who's been cleared can't be named" {
+  expect last_reply(clear_four + ["name bea"]) == "Bea is in the clear, and fast asleep."
+}
+
+test "whoever is named, the first message is the culprit's" (seed: Int, named: Suspect) {
+  var session = Session.new(seed)
+  culprit = session.cast.member(session.game.night.culprit)
+  ending = session.play(["name {session.cast.name(named)}", "yes"])
+  message = culprit.message.replace("\n", " ")
+  expect ending.contains("is for {culprit.name}, from {culprit.sender}: {message}")
 }
