@@ -14,6 +14,7 @@ pub type Command =
   | no
   | ask(Suspect)
   | chart
+  | hint
   | help
   | quit
   | nothing
@@ -33,6 +34,7 @@ pub fn parse(line: Str, cast: Cast) -> Command {
     "no" | "n" => :no
     "ask" => :ask(person_in(rest, cast))
     "chart" | "notes" | "look" | "c" => :chart
+    "hint" | "mate" => :hint
     "help" | "?" => :help
     "quit" | "exit" | "q" => :quit
     else => fail Slip.unknown_verb

@@ -5,11 +5,11 @@ import ./night { Night, Suspect, Thing }
 import ./page { Page, listed }
 import ./places { Place }
 
-pub fn tell_ending(edit page: Page, cast: Cast, game: Game, named: Suspect) {
+pub fn tell_ending(edit page: Page, cast: Cast, game: Game, named: Suspect, hints: Size) {
   tell_naming(edit page, cast, game, named)
   tell_splice(edit page, cast, game.night.culprit)
   tell_history(edit page, cast, game.night)
-  tell_log(edit page, game, named)
+  tell_log(edit page, game, named, hints)
 }
 
 fn tell_naming(edit page: Page, cast: Cast, game: Game, named: Suspect) {
@@ -83,20 +83,22 @@ fn clock_time(minute: Int) -> Text {
 expect clock_time(0) == "21:30"
 expect clock_time(155) == "00:05"
 
-fn tell_log(edit page: Page, game: Game, named: Suspect) {
+fn tell_log(edit page: Page, game: Game, named: Suspect, hints: Size) {
   tally = [
     "{game.cleared.size} of 4 cleared",
     game.notebook.dragged.size.with_noun("haul", "hauls"),
     game.hasty_calls.with_noun("hasty call", "hasty calls"),
+    hints.with_noun("hint", "hints"),
   ]
   page.say(
-    "The mate writes up the log: {tally.join(", ")}. Under Remarks she puts, \"{remark(game, named)}\""
+    "The mate writes up the log: {tally.join(", ")}. Under Remarks she puts, \"{remark(game, named, hints)}\""
   )
 }
 
-fn remark(game: Game, named: Suspect) -> Str {
+fn remark(game: Game, named: Suspect, hints: Size) -> Str {
   if named != game.night.culprit { return "Cable mended. Owe somebody a cake." }
   if game.awake() != [named] { return "Right anchor. Some lamps left burning." }
   if game.hasty_calls > 0 { return "All asleep. Got there in the end." }
+  if hints > 0 { return "All asleep. We make a good crew." }
   "All asleep. Never saw it done better."
 }

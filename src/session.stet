@@ -6,6 +6,7 @@ import ./commands { Command, Slip }
 import ./deck { tell_haul, tide_report }
 import ./ending { tell_ending }
 import ./game { Game }
+import ./mate { advice }
 import ./night { Suspect, all_suspects }
 import ./notebook { Alibi }
 import ./page { Page, listed }
@@ -20,6 +21,7 @@ pub type Session {
   seed: Int,
   cast: Cast,
   game: Game,
+  hints: Size = 0,
   question: Question? = none,
   pub readonly is_over: Bool = false,
 }
@@ -61,6 +63,12 @@ pub fn Session.reply(edit self, line: Str) -> Page {
     :chart => {
       tell_chart(edit page, @cast, @game)
       page.say(tide_report(@game))
+    }
+    :hint => {
+      @hints += 1
+      page.say(
+        "The mate leans on the rail. \"{advice(@cast, @game.notebook, @game.awake(), @game.hauls_left())}\""
+      )
     }
     :help => tell_help(edit page)
     :quit => @leave(edit page)
@@ -115,7 +123,7 @@ fn Session.name(edit self, edit page: Page, suspect: Suspect) {
 }
 
 fn Session.finish(edit self, edit page: Page, named: Suspect) {
-  tell_ending(edit page, @cast, @game, named)
+  tell_ending(edit page, @cast, @game, named, @hints)
   page.say("That was --seed {@seed}.")
   @is_over = true
 }
@@ -147,6 +155,7 @@ table Help | usage: Str              | meaning: Str {
   last     | "name NAME"             | "name the last, and make the splice"
   chart    | "chart"                 | "see all that you know so far"
   ask      | "ask NAME"              | "hear a confession again"
+  hint     | "hint"                  | "ask the mate what she'd do"
   quit     | "help, quit"            | "show this list, or leave"
 }
 

@@ -121,3 +121,8 @@ test "whoever is named, the first message is the culprit's" (seed: Int, named: S
   message = culprit.message.replace("\n", " ")
   expect ending.contains("is for {culprit.name}, from {culprit.sender}: {message}")
 }
+
+test "a hint costs no haul, but goes in the log" {
+  expect last_reply(["hint", "hint"] + clear_four + ["name priya"])
+    .contains("3 hauls, 0 hasty calls, 2 hints")
+}

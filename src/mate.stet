@@ -1,0 +1,37 @@
+// The mate's advice. She knows only what the player does.
+import ./cast { Cast }
+import ./leads { Lead, leads }
+import ./night { Suspect, anchor_of }
+import ./notebook { Notebook }
+
+pub fn advice(cast: Cast, notebook: Notebook, awake: [Suspect], hauls_left: Int) -> Text {
+  if awake.first_where(suspect => notebook.alibi(suspect) is not none) is some(suspect) {
+    return "There's enough on deck to let {cast.name(suspect)} sleep. Start from a severed end, and work your way to that anchor."
+  }
+
+  if awake is [last] { return "There's only {cast.name(last)} left. Go gently." }
+  if hauls_left == 0 {
+    return "We've cleared all that we can prove. You'll have to name one on a guess."
+  }
+
+  lead = leads(notebook).first()
+    else return "I've no lead that I'd swear to. Try a place with plenty in it."
+  "{explain(cast, lead)} I'd drag {lead.place.title}."
+}
+
+fn explain(cast: Cast, lead: Lead) -> Text {
+  :meeting(meeting) = lead.reason
+    else return "Whatever lies with a severed end fell either before the cut or after it."
+  (time, side, lost) = match meeting.alibi {
+    :early => ("before", "underneath", "after")
+    :late => ("after", "on top", "before")
+  }
+
+  anchor = anchor_of(meeting.suspect)
+  bridge = if meeting.link == anchor { "" } else { ", which fell {lost} {cast.label(anchor)}" }
+  """
+    We know that {cast.label(meeting.marker)} fell {time} the cut, and lies with
+    {cast.label(meeting.link)}{bridge}. If we find {cast.label(meeting.link)} {side}, then
+    {cast.name(meeting.suspect)} was too {meeting.alibi.name}.
+    """
+}
