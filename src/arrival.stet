@@ -19,8 +19,9 @@ pub fn tell_arrival(edit page: Page, cast: Cast, night: Night, seed: Int) {
     anchor went down too early or too late, and that's one who can sleep."
     """)
   page.say("""
-    She taps the meter. "One end's at {night.fall(:cable).place.title}. We've time for five hauls
-    before the tide turns."
+    She taps the meter. "One end's at {night.fall(:cable).place.title}. After that, follow the
+    ropes, for a long thing lies in two places and fell in both at once. And mind the order that
+    they lost things in. We've time for five hauls before the tide turns."
     """)
 }
 

@@ -230,8 +230,8 @@ pub const islanders: [Islander; 8] = [
       look: "folded the wrong way, as they always are",
     },
     line: Belonging {
-      name: "fairy lights",
-      loss: "swept the fairy lights off the mast with an elbow",
+      name: "string of lights",
+      loss: "swept a string of lights off the mast with an elbow",
       look: "no more tangled than usual",
     },
     dread: """

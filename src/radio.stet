@@ -10,7 +10,7 @@ pub fn tell_clearing(edit page: Page, cast: Cast, game: Game, suspect: Suspect, 
   steps = steps_to(game.notebook, suspect, alibi) else panic("whoever is cleared has an alibi")
   reasons = steps.map(step => read_out(cast, step, suspect, alibi)).join(" ")
   verdict = match alibi {
-    :early => "The cable was still whole when your anchor was gone. You were too early."
+    :early => "Your anchor was down and lost while the cable was still whole. You were too early."
     :late => "The cable was already cut when your anchor went down. You were too late."
   }
 
