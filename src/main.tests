@@ -1,5 +1,8 @@
 // These tests run the real main on a simulated machine.
 import server/scenarios { becomes_true, run_command, start_command }
+import ./cast { Cast }
+import ./night { Gear }
+import ./player { play_by_hints }
 
 test "each line is answered as it arrives" with scenarios {
   scenarios.run(main, autostart: false, () => {
@@ -25,4 +28,77 @@ test "the end of the input ends the game, and says how to play that night again"
 
 test "a seed that isn't a number is refused" with scenarios {
   scenarios.run(main, autostart: false, () => { expect run_command("--seed fog").exit_code == 2 })
+}
+
+test "the mate's hints win any seed" (seed: Int) {
+  game = play_by_hints(seed)
+  expect game.ending.starts_with("This one isn't for the radio.")
+  expect game.ending.contains("4 of 4 cleared")
+}
+
+// One line of the story at the end, with the name that a tangle would give its thing.
+data Told { label: Text, position: Int, sentence: Text }
+
+fn story_in(ending: Str, cast: Cast) -> List<Told> {
+  var story: List<Told> = [told(ending, "A SEVERED END of the cable", "THAT WAS THE CABLE")]
+  for islander in cast.members {
+    for gear in Gear.all {
+      belonging = islander.belonging(gear)
+      label = "{islander.name}'s {belonging.name}"
+      story.push(told(ending, label, "{islander.name} {belonging.loss.replace("\n", " ")}"))
+    }
+  }
+
+  story.sorted_by(line => line.position)
+}
+
+// Finds the line that has these words. Each line starts with a time, such as 22:50.
+fn told(ending: Str, label: Str, words: Str) -> Told {
+  (_, some(story)) = ending.cut_text("WHAT HAPPENED") else panic("no story was told")
+  lines = story.split(':').list()
+  position = lines.find_where(line => line.contains(words)) else panic("not told: {words}")
+  Told { label, position, sentence: lines[position] }
+}
+
+test "every tangle that's printed agrees with the story at the end" (seed: Int) {
+  game = play_by_hints(seed)
+  story = story_in(game.ending, Cast.for_seed(seed))
+  for (place, layers) in game.tangles {
+    fell_here = story.filter(line => line.sentence.contains(place.title)).map(line => line.label)
+    expect layers == fell_here.reversed()
+  }
+}
+
+test "every confession that's printed agrees with the story at the end" (seed: Int) {
+  game = play_by_hints(seed)
+  cast = Cast.for_seed(seed)
+  story = story_in(game.ending, cast)
+  for islander in cast.members {
+    for index, line in story.filter(line => line.label.starts_with(islander.name)) {
+      (at, some(rest)) = line.sentence.cut_text(", {islander.name} ") else panic("nobody lost it")
+      (_, some(place)) = at.cut_text("At ") else panic("it fell nowhere")
+      expect game.opening.contains(
+        "{["First", "Later", "Last"][index]}, at {place}, I {rest.cut('.').0}."
+      )
+    }
+  }
+}
+
+type Typed = command(Verb, Int, Text) | anything(Text)
+type Verb = drag | radio | early | late | ask | chart | hint | help | accuse | yes
+
+test "nothing that's typed breaks the game or overflows a line" (seed: Int, typed: List<Typed>) {
+  var session = Session.new(seed)
+  cast = Cast.for_seed(seed)
+  expect session.opening().lines.all(line => line.size <= 78)
+  for each_line in typed {
+    line = match each_line {
+      :command(verb, pick, rest) =>
+        "{verb.name} {pick.floor_mod(9) + 1} {cast.name(pick.floor_mod(5))} {rest}"
+      :anything(text) => text
+    }
+
+    expect session.reply(line).lines.all(printed => printed.size <= 78)
+    if session.is_over { break }
+  }
 }

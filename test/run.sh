@@ -1,5 +1,35 @@
 #!/bin/sh
-# Runs the built program, $PROGRAM.
+# Plays the built program, $PROGRAM. It runs in an empty folder.
 set -eu
 
-"$PROGRAM" < /dev/null | grep -q 'EVERYONE BROKE THE CABLE'
+expect_text() {
+  tr '\n' ' ' < out | grep -qF -- "$1" || { echo "expected '$1' in:"; tail -n 40 out; exit 1; }
+}
+
+# A whole game. It also shows that this seed still gives the night that it always has.
+"$PROGRAM" --seed 42 > out <<'GAME'
+drag mussel
+radio bea late
+radio the fiddler
+too late
+drag herring
+drag kettle
+radio nuala late
+drag seal
+radio morag late
+name yusuf
+GAME
+expect_text 'The first message through is for Yusuf'
+expect_text '21:34  THAT WAS THE CABLE'
+expect_text 'Never saw it done better'
+
+# The search for a fair night ends, for many seeds and for the largest.
+for seed in $(seq 0 500) -9223372036854775808 9223372036854775807; do
+  "$PROGRAM" --seed "$seed" < /dev/null > out
+  expect_text "(seed $seed)"
+done
+
+# Neither a very long line nor a great many lines costs a haul.
+{ yes fog | head -c 5000000 | tr '\n' ' '; echo; yes 'drag nowhere' | head -n 20000; echo chart; } |
+  "$PROGRAM" --seed 42 | tail -n 10 > out
+expect_text "There's time for 5 more hauls"
