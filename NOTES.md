@@ -15,3 +15,15 @@
 5. I get five hauls, and only dragging a new place spends one. A typing slip costs me nothing.
 6. The same seed always gives the same night.
 7. Whoever did it, and however I played, the first message through is a kind one for them.
+
+## Other rules
+- An anchor falls together with its rope, and both severed ends fall at the moment that the
+  culprit's anchor does. That anchor never lies with an end, since neither would be on top.
+- Following leads takes four or five hauls. A lucky haul off the leads may be quicker, and a wasted
+  one may leave the night unprovable.
+- The radio works after the tide has turned. A call that the evidence doesn't back clears nobody and
+  gives nothing away. Such calls and hints cost nothing, but are counted in the mate's closing log.
+- Naming someone while others are awake has to be confirmed, and ends the game, right or wrong.
+- Quitting, or the end of the input, gives the seed and keeps the answer secret. Nothing is saved.
+- People go by name or trade, and any name can be cut to three letters. A line that could mean two
+  places or two people does nothing.
