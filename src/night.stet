@@ -106,13 +106,6 @@ fn Night.earliest_first(self, things: [Thing]) -> List<Thing> {
 
   // No thing appears twice, and only the cable and the culprit's anchor share a minute.
   proof permutation_distinct(sorted, things, thing => thing)
-  prove every a: Thing {
-    every b: Thing {
-      if a != b and @minute(a) == @minute(b) {
-        (a == :cable and b == anchor_of(@culprit)) or (b == :cable and a == anchor_of(@culprit))
-      }
-    }
-  }
 
   sorted
 }

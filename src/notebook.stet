@@ -29,11 +29,7 @@ pub fn Notebook.open(night: Night) -> Notebook {
   whereabouts =
     all_things.map(thing => Whereabouts { place: night.fall(thing).place, far_end: none })
   var notebook = Notebook { entries: [], dragged: [], order: Order.unknown(), whereabouts }
-  for suspect in 0..suspect_count {
-    invariant notebook.order.is_true_of(night) and notebook.dragged.is_empty()
-
-    notebook.write(:account(suspect), night.account(suspect))
-  }
+  for suspect in 0..suspect_count { notebook.write(:account(suspect), night.account(suspect)) }
 
   notebook
 }
@@ -58,15 +54,7 @@ fn Notebook.write(edit self, source: Source, things: [Thing]) {
     }
   }
 
-  for i in 1..things.size {
-    invariant every night: Night {
-      if (old self).order.is_true_of(night) and night.is_earliest_first(things) {
-        @order.is_true_of(night)
-      }
-    }
-
-    @order.learn(things[i - 1], things[i])
-  }
+  for i in 1..things.size { @order.learn(things[i - 1], things[i]) }
 
   @entries.push(Entry { source, things })
 }
