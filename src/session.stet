@@ -26,18 +26,19 @@ pub type Session {
   pub readonly is_over: Bool = false,
 }
 
-pub fn Session.new(seed: Int) -> Session {
+// These three use no clock and no chance, so a seed and the lines typed decide all that's printed.
+pub fn Session.new(seed: Int) -> Session uses nothing {
   Session { seed, cast: Cast.for_seed(seed), game: Game.new(night_for(seed)) }
 }
 
-pub fn Session.opening(self) -> Page {
+pub fn Session.opening(self) -> Page uses nothing {
   var page = Page.new()
   tell_arrival(edit page, @cast, @game.night, @seed)
   tell_help(edit page)
   page
 }
 
-pub fn Session.reply(edit self, line: Str) -> Page {
+pub fn Session.reply(edit self, line: Str) -> Page uses nothing {
   var page = Page.new()
   command = commands.parse(line, @cast) catch slip {
     page.say(@explain(slip))

@@ -1,3 +1,4 @@
+import ./night { all_things }
 import ./samples { sample_cast, sample_night }
 
 fn sample_session() -> Session {
@@ -125,4 +126,22 @@ test "whoever is named, the first message is the culprit's" (seed: Int, named: S
 test "a hint costs no haul, but goes in the log" {
   expect last_reply(["hint", "hint"] + clear_four + ["name priya"])
     .contains("3 hauls, 0 hasty calls, 2 hints")
+}
+
+// Players pass seeds on to each other, so a change to this number breaks a promise. It moves if the
+// drawing changes, or what counts as a lead, or the order of the islanders.
+test "the first hundred seeds give the nights and the casts that they always have" {
+  var facts = ""
+  for seed in 0..100 {
+    session = Session.new(seed)
+    facts.add("{session.cast.names(all_suspects)} {session.game.night.culprit}")
+    for thing in all_things {
+      fall = session.game.night.fall(thing)
+      facts.add(" {fall.minute} {fall.place.number()} {fall.far_end?.number() else 0}")
+    }
+  }
+
+  var checksum = 0
+  for byte in facts.bytes { checksum = (checksum * 257 + byte) % 1_000_000_007 }
+  expect checksum == 399_020_294
 }
