@@ -11,6 +11,7 @@ pub type Game {
   pub readonly hasty_calls: Size,
 }
   claim @notebook.order.is_true_of(@night)
+  claim @notebook.misses_nothing(@night)
   claim not @cleared.has(@night.culprit)
   claim @notebook.dragged.size <= max_hauls
 

@@ -1,5 +1,6 @@
 // All that the player has been told or shown, and what follows from it. A notebook doesn't hold
 // the night, so code that's given only a notebook can't peek at the answer.
+import ./evidence { is_seen_before }
 import ./night { Night, Suspect, Thing, all_suspects, all_things, anchor_of, suspect_count }
 import ./order { Order }
 import ./places { Place }
@@ -22,20 +23,40 @@ pub type Notebook {
   whereabouts: List<Whereabouts>,
 }
 
+pub spec fn Notebook.misses_nothing(self, night: Night) -> Bool {
+  every a: Thing {
+    every b: Thing {
+      if is_seen_before(night, @dragged, a, b) { @order.fell_before(a, b) }
+    }
+  }
+}
+
 // Starts with each islander's account, and the place where the ship's meter puts one severed end.
 pub fn Notebook.open(night: Night) -> Notebook {
   claim result.order.is_true_of(night) and result.dragged.is_empty()
+  claim result.misses_nothing(night)
 
   whereabouts =
     all_things.map(thing => Whereabouts { place: night.fall(thing).place, far_end: none })
   var notebook = Notebook { entries: [], dragged: [], order: Order.unknown(), whereabouts }
-  for suspect in 0..suspect_count { notebook.write(:account(suspect), night.account(suspect)) }
+  for suspect in 0..suspect_count {
+    invariant every a: Thing {
+      every b: Thing {
+        if a.owner() is some(owner) and owner < suspect and is_seen_before(night, [], a, b) {
+          notebook.order.fell_before(a, b)
+        }
+      }
+    }
+
+    notebook.write(:account(suspect), night.account(suspect))
+  }
 
   notebook
 }
 
 pub fn Notebook.record_haul(edit self, night: Night, place: Place) {
   claim if (old self).order.is_true_of(night) { @order.is_true_of(night) }
+  claim if (old self).misses_nothing(night) { @misses_nothing(night) }
   claim @dragged == old @dragged + [place]
 
   tangle = night.tangle(place)
@@ -54,7 +75,23 @@ fn Notebook.write(edit self, source: Source, things: [Thing]) {
     }
   }
 
-  for i in 1..things.size { @order.learn(things[i - 1], things[i]) }
+  claim every a: Thing {
+    every b: Thing {
+      if (old self).order.fell_before(a, b) { @order.fell_before(a, b) }
+    }
+  }
+
+  claim every i in 0..things.size {
+    every j in 0..i { @order.fell_before(things[j], things[i]) }
+  }
+
+  for at in 1..things.size {
+    invariant every i in 0..min(at, things.size) {
+      every j in 0..i { @order.fell_before(things[j], things[i]) }
+    }
+
+    @order.learn(things[at - 1], things[at])
+  }
 
   @entries.push(Entry { source, things })
 }

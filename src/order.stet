@@ -3,6 +3,14 @@ import ./night { Night, Thing, ThingIndex, all_things, thing_count }
 
 // `is_before[a][b]` is by the things' indexes, and includes all that follows from what was learned.
 pub type Order { is_before: [Row; thing_count] }
+  claim every a: Thing {
+    every b: Thing {
+      every c: Thing {
+        if @fell_before(a, b) and @fell_before(b, c) { @fell_before(a, c) }
+      }
+    }
+  }
+
 type Row = [Bool; thing_count]
 
 pub spec fn Order.is_true_of(self, night: Night) -> Bool {
