@@ -1,6 +1,6 @@
 // What a player has been told or shown of a night, after dragging some places. Only claims use
 // this. It's written from the night itself, so that the notebook can be held to it.
-import ./night { Night, Thing }
+import ./night { Night, Suspect, Thing, anchor_of }
 import ./places { Place }
 
 // One islander's account has both things, or one of the tangles that were hauled.
@@ -12,4 +12,36 @@ pub spec fn are_seen_together(night: Night, dragged: [Place], a: Thing, b: Thing
 
 pub spec fn is_seen_before(night: Night, dragged: [Place], a: Thing, b: Thing) -> Bool {
   are_seen_together(night, dragged, a, b) and night.minute(a) < night.minute(b)
+}
+
+// One way that the night might have gone: a minute for each thing, by its index.
+pub spec data Telling { minutes: List<Int> }
+
+pub spec fn Telling.minute(self, thing: Thing) -> Int { @minutes.get(thing.index()) else 0 }
+
+pub spec fn Telling.is_earliest_first(self, things: [Thing]) -> Bool {
+  every i in 1..things.size { @minute(things[i - 1]) < @minute(things[i]) }
+}
+
+pub spec fn Telling.fits_evidence(self, night: Night, dragged: [Place]) -> Bool {
+  every a: Thing {
+    every b: Thing {
+      if is_seen_before(night, dragged, a, b) { @minute(a) < @minute(b) }
+    }
+  }
+}
+
+// The suspect's anchor fell as the cable parted, and nothing else happened at once.
+pub spec fn Telling.blames(self, suspect: Suspect) -> Bool {
+  @minute(anchor_of(suspect)) == @minute(:cable) and every a: Thing {
+    every b: Thing {
+      if a != b and a != :cable and b != :cable { @minute(a) != @minute(b) }
+    }
+  }
+}
+
+pub spec fn is_proved_innocent(night: Night, dragged: [Place], suspect: Suspect) -> Bool {
+  every telling: Telling {
+    if telling.fits_evidence(night, dragged) { not telling.blames(suspect) }
+  }
 }

@@ -1,4 +1,6 @@
 // The rules of play: what a haul costs, and who may be told to sleep.
+import ./alibis { alibi_is_proof }
+import ./evidence { is_proved_innocent }
 import ./night { Night, Suspect, all_suspects }
 import ./notebook { Alibi, Notebook, holds }
 import ./places { Place }
@@ -10,8 +12,7 @@ pub type Game {
   pub readonly cleared: List<Suspect>,
   pub readonly hasty_calls: Size,
 }
-  claim @notebook.order.is_true_of(@night)
-  claim @notebook.misses_nothing(@night)
+  claim @notebook.is_record_of(@night)
   claim not @cleared.has(@night.culprit)
   claim @notebook.dragged.size <= max_hauls
 
@@ -47,10 +48,15 @@ pub fn Game.drag(edit self, place: Place) -> Drag {
 pub fn Game.radio(edit self, suspect: Suspect, alibi: Alibi) -> Call {
   claim (result == :cleared)
     == (not (old @cleared).has(suspect) and @notebook.alibi(suspect) == alibi)
+  claim (result == :cleared)
+    == (not (old @cleared).has(suspect)
+      and is_proved_innocent(@night, @notebook.dragged, suspect)
+      and holds(alibi, suspect, @night))
   claim if result == :cleared { holds(alibi, suspect, @night) and suspect != @night.culprit }
   claim @cleared == if result == :cleared { old @cleared + [suspect] } else { old @cleared }
   claim @hauls_left() == (old self).hauls_left()
 
+  proof alibi_is_proof(@notebook, @night, suspect)
   if @cleared.has(suspect) { return :already_cleared }
   if @notebook.alibi(suspect) != alibi {
     @hasty_calls += 1

@@ -1,6 +1,6 @@
 // All that the player has been told or shown, and what follows from it. A notebook doesn't hold
 // the night, so code that's given only a notebook can't peek at the answer.
-import ./evidence { is_seen_before }
+import ./evidence { Telling, is_seen_before }
 import ./night { Night, Suspect, Thing, all_suspects, all_things, anchor_of, suspect_count }
 import ./order { Order }
 import ./places { Place }
@@ -23,7 +23,12 @@ pub type Notebook {
   whereabouts: List<Whereabouts>,
 }
 
-pub spec fn Notebook.misses_nothing(self, night: Night) -> Bool {
+// The notebook has all that the player has been told or shown of this night, and no more.
+pub spec fn Notebook.is_record_of(self, night: Night) -> Bool {
+  @order.is_true_of(night) and @misses_nothing(night) and @assumes_nothing(night)
+}
+
+spec fn Notebook.misses_nothing(self, night: Night) -> Bool {
   every a: Thing {
     every b: Thing {
       if is_seen_before(night, @dragged, a, b) { @order.fell_before(a, b) }
@@ -31,15 +36,29 @@ pub spec fn Notebook.misses_nothing(self, night: Night) -> Bool {
   }
 }
 
+spec fn Notebook.assumes_nothing(self, night: Night) -> Bool {
+  every telling: Telling {
+    if telling.fits_evidence(night, @dragged) { @allows(telling) }
+  }
+}
+
+spec fn Notebook.allows(self, telling: Telling) -> Bool {
+  every a: Thing {
+    every b: Thing {
+      if @order.fell_before(a, b) { telling.minute(a) < telling.minute(b) }
+    }
+  }
+}
+
 // Starts with each islander's account, and the place where the ship's meter puts one severed end.
 pub fn Notebook.open(night: Night) -> Notebook {
-  claim result.order.is_true_of(night) and result.dragged.is_empty()
-  claim result.misses_nothing(night)
+  claim result.is_record_of(night) and result.dragged.is_empty()
 
   whereabouts =
     all_things.map(thing => Whereabouts { place: night.fall(thing).place, far_end: none })
   var notebook = Notebook { entries: [], dragged: [], order: Order.unknown(), whereabouts }
   for suspect in 0..suspect_count {
+    invariant notebook.dragged.is_empty() and notebook.assumes_nothing(night)
     invariant every a: Thing {
       every b: Thing {
         if a.owner() is some(owner) and owner < suspect and is_seen_before(night, [], a, b) {
@@ -56,7 +75,7 @@ pub fn Notebook.open(night: Night) -> Notebook {
 
 pub fn Notebook.record_haul(edit self, night: Night, place: Place) {
   claim if (old self).order.is_true_of(night) { @order.is_true_of(night) }
-  claim if (old self).misses_nothing(night) { @misses_nothing(night) }
+  claim if (old self).is_record_of(night) { @is_record_of(night) }
   claim @dragged == old @dragged + [place]
 
   tangle = night.tangle(place)
@@ -79,6 +98,10 @@ fn Notebook.write(edit self, source: Source, things: [Thing]) {
     every b: Thing {
       if (old self).order.fell_before(a, b) { @order.fell_before(a, b) }
     }
+  }
+
+  claim every telling: Telling {
+    if (old self).allows(telling) and telling.is_earliest_first(things) { @allows(telling) }
   }
 
   claim every i in 0..things.size {
