@@ -14,6 +14,16 @@ pub spec fn is_seen_before(night: Night, dragged: [Place], a: Thing, b: Thing) -
   are_seen_together(night, dragged, a, b) and night.minute(a) < night.minute(b)
 }
 
+// An account or the meter gives one end of each thing. The other is seen once either is hauled.
+pub spec fn seen_far_end(night: Night, dragged: [Place], thing: Thing) -> Place? {
+  fall = night.fall(thing)
+  if any place in dragged { fall.lies_at(place) } { fall.far_end } else { none }
+}
+
+pub spec fn is_seen_at(night: Night, dragged: [Place], thing: Thing, place: Place) -> Bool {
+  night.fall(thing).place == place or seen_far_end(night, dragged, thing) == place
+}
+
 // One way that the night might have gone: a minute for each thing, by its index.
 pub spec data Telling { minutes: List<Int> }
 

@@ -1,7 +1,9 @@
 // All that the player has been told or shown, and what follows from it. A notebook doesn't hold
 // the night, so code that's given only a notebook can't peek at the answer.
-import ./evidence { Telling, is_seen_before }
-import ./night { Night, Suspect, Thing, all_suspects, all_things, anchor_of, suspect_count }
+import ./evidence { Telling, is_seen_at, is_seen_before, seen_far_end }
+import ./night {
+  Night, Suspect, Thing, all_suspects, all_things, anchor_of, suspect_count, thing_count,
+}
 import ./order { Order }
 import ./places { Place }
 
@@ -25,7 +27,17 @@ pub type Notebook {
 
 // The notebook has all that the player has been told or shown of this night, and no more.
 pub spec fn Notebook.is_record_of(self, night: Night) -> Bool {
-  @order.is_true_of(night) and @misses_nothing(night) and @assumes_nothing(night)
+  @order.is_true_of(night)
+    and @misses_nothing(night)
+    and @assumes_nothing(night)
+    and @has_seen_ends(night)
+}
+
+spec fn Notebook.has_seen_ends(self, night: Night) -> Bool {
+  @whereabouts.size == thing_count and every thing: Thing {
+    known = @whereabouts[thing.index()]
+    known.place == night.fall(thing).place and known.far_end == seen_far_end(night, @dragged, thing)
+  }
 }
 
 spec fn Notebook.misses_nothing(self, night: Night) -> Bool {
@@ -79,7 +91,16 @@ pub fn Notebook.record_haul(edit self, night: Night, place: Place) {
   claim @dragged == old @dragged + [place]
 
   tangle = night.tangle(place)
-  for thing in tangle {
+  for at, thing in tangle {
+    invariant @whereabouts.size == (old @whereabouts).size
+    invariant if @whereabouts.size == thing_count {
+      every other: Thing {
+        was = (old @whereabouts)[other.index()]
+        far_end = if tangle[..at].has(other) { night.fall(other).far_end } else { was.far_end }
+        @whereabouts[other.index()] == Whereabouts { place: was.place, far_end }
+      }
+    }
+
     @whereabouts[thing.index()].far_end = night.fall(thing).far_end
   }
 
@@ -123,6 +144,14 @@ pub fn Notebook.whereabouts_of(self, thing: Thing) -> Whereabouts { @whereabouts
 
 // What's known to lie at a place, in an order that says nothing about when it fell.
 pub fn Notebook.things_at(self, place: Place) -> List<Thing> {
+  claim every night: Night {
+    if @is_record_of(night) {
+      every thing: Thing {
+        result.has(thing) == is_seen_at(night, @dragged, thing, place)
+      }
+    }
+  }
+
   all_things.filter(thing => {
     known = @whereabouts_of(thing)
     known.place == place or known.far_end == place
