@@ -1,5 +1,6 @@
-// Why an alibi is the same thing as a proof of innocence. None of this is built into the program.
-import ./evidence { Telling, is_proved_innocent }
+// Why the notebook's chains find all that the evidence proves. Where there's no chain, these proofs
+// build a telling of the night that shows why. None of this is built into the program.
+import ./evidence { Telling, is_proved_innocent, would_clear }
 import ./night { Night, Suspect, Thing, anchor_of, thing_at, thing_count }
 import ./notebook { Notebook }
 import ./order { Order }
@@ -32,4 +33,83 @@ spec fn retold(order: Order, night: Night, suspect: Suspect, thing: Thing) -> In
   if thing == :cable or thing == anchor_of(suspect) { return 0 }
   is_earlier = order.fell_before(thing, :cable) or order.fell_before(thing, anchor_of(suspect))
   night.minute(thing) + if is_earlier { -(1 << 64) } else { 1 << 64 }
+}
+
+// Finding `under` below `over` would clear someone exactly when it would complete a chain.
+pub proof fn chain_would_clear(
+  notebook: Notebook,
+  night: Night,
+  under: Thing,
+  over: Thing,
+  suspect: Suspect,
+) {
+  require notebook.is_record_of(night)
+
+  claim would_clear(night, notebook.dragged, under, over, suspect)
+    == completes_chain(notebook, under, over, suspect)
+
+  order = notebook.order
+  dragged = notebook.dragged
+  alibi_is_proof(notebook, night, suspect)
+  unfold would_clear(night, dragged, under, over, suspect)
+  if completes_chain(notebook, under, over, suspect) {
+    telling = Telling {
+      minutes: range_list(0, thing_count).map(index => sunk(order, night, under, thing_at(index))),
+    }
+
+    prove every thing: Thing { telling.minute(thing) == sunk(order, night, under, thing) }
+    prove telling.fits_with(night, dragged, under, over)
+  } else if notebook.alibi(suspect) is none and not order.is_or_fell_before(over, under) {
+    telling = Telling {
+      minutes: range_list(0, thing_count)
+        .map(index => retold_with(order, night, under, over, suspect, thing_at(index))),
+    }
+
+    prove every thing: Thing {
+      telling.minute(thing) == retold_with(order, night, under, over, suspect, thing)
+    }
+
+    prove telling.fits_with(night, dragged, under, over)
+    prove telling.blames(suspect)
+  }
+}
+
+pub spec fn completes_chain(
+  notebook: Notebook,
+  under: Thing,
+  over: Thing,
+  suspect: Suspect,
+) -> Bool {
+  order = notebook.order
+  notebook.alibi(suspect) is none
+    and not order.is_or_fell_before(over, under)
+    and (is_before_with(order, under, over, :cable, anchor_of(suspect))
+      or is_before_with(order, under, over, anchor_of(suspect), :cable))
+}
+
+// Whether `a` would be known to come before `b`, if `under` were found below `over`.
+spec fn is_before_with(order: Order, under: Thing, over: Thing, a: Thing, b: Thing) -> Bool {
+  order.fell_before(a, b)
+    or (order.is_or_fell_before(a, under) and order.is_or_fell_before(over, b))
+}
+
+// When a thing falls in a telling that moves `under`, and all that's known to precede it, far
+// earlier.
+spec fn sunk(order: Order, night: Night, under: Thing, thing: Thing) -> Int {
+  night.minute(thing) - if order.is_or_fell_before(thing, under) { 1 << 64 } else { 0 }
+}
+
+// This is `retold`, starting from the telling that `sunk` gives.
+spec fn retold_with(
+  order: Order,
+  night: Night,
+  under: Thing,
+  over: Thing,
+  suspect: Suspect,
+  thing: Thing,
+) -> Int {
+  if thing == :cable or thing == anchor_of(suspect) { return 0 }
+  is_earlier = is_before_with(order, under, over, thing, :cable)
+    or is_before_with(order, under, over, thing, anchor_of(suspect))
+  sunk(order, night, under, thing) + if is_earlier { -(1 << 66) } else { 1 << 66 }
 }

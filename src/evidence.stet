@@ -55,3 +55,43 @@ pub spec fn is_proved_innocent(night: Night, dragged: [Place], suspect: Suspect)
     if telling.fits_evidence(night, dragged) { not telling.blames(suspect) }
   }
 }
+
+// This is README.md's definition of a lead.
+pub spec fn is_lead(night: Night, dragged: [Place], place: Place) -> Bool {
+  if dragged.has(place) { return false }
+  if is_seen_at(night, dragged, :cable, place) { return true }
+  any under: Thing {
+    any over: Thing {
+      is_seen_at(night, dragged, under, place)
+        and is_seen_at(night, dragged, over, place)
+        and any suspect: Suspect { would_clear(night, dragged, under, over, suspect) }
+    }
+  }
+}
+
+// The two things could lie this way up, and that would rule out someone who isn't ruled out yet.
+pub spec fn would_clear(
+  night: Night,
+  dragged: [Place],
+  under: Thing,
+  over: Thing,
+  suspect: Suspect,
+) -> Bool {
+  opaque
+
+  not is_proved_innocent(night, dragged, suspect)
+    and (any telling: Telling { telling.fits_with(night, dragged, under, over) })
+    and every telling: Telling {
+      if telling.fits_with(night, dragged, under, over) { not telling.blames(suspect) }
+    }
+}
+
+pub spec fn Telling.fits_with(
+  self,
+  night: Night,
+  dragged: [Place],
+  under: Thing,
+  over: Thing,
+) -> Bool {
+  @fits_evidence(night, dragged) and @minute(under) < @minute(over)
+}

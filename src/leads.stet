@@ -1,5 +1,7 @@
 // Where the clues say to drag next. This sees only the notebook, as the player does.
-import ./night { Suspect, Thing, anchor_of }
+import ./alibis { chain_would_clear, completes_chain }
+import ./evidence { is_lead, would_clear }
+import ./night { Night, Suspect, Thing, anchor_of }
 import ./notebook { Alibi, Notebook }
 import ./places { Place }
 
@@ -13,27 +15,99 @@ pub type Reason = severed_end | meeting(Meeting)
 pub data Meeting { suspect: Suspect, alibi: Alibi, marker: Thing, link: Thing }
 
 pub fn leads(notebook: Notebook) -> List<Lead> {
+  claim every night: Night {
+    if notebook.is_record_of(night) {
+      every place: Place {
+        result.any(lead => lead.place == place) == is_lead(night, notebook.dragged, place)
+      }
+    }
+  }
+
   Place.all.filter_map(place => reason_to_drag(notebook, place)
     .map(reason => Lead { place, reason }))
 }
 
 fn reason_to_drag(notebook: Notebook, place: Place) -> Reason? {
+  claim every night: Night {
+    if notebook.is_record_of(night) {
+      (result is not none) == is_lead(night, notebook.dragged, place)
+    }
+  }
+
   if notebook.dragged.has(place) { return none }
   things = notebook.things_at(place)
   if things.has(:cable) { return :severed_end }
 
-  for suspect in notebook.without_alibi() {
-    for marker in things {
-      for link in things {
+  prove every night: Night {
+    every under: Thing {
+      every over: Thing {
+        every suspect: Suspect {
+          if notebook.is_record_of(night) {
+            would_clear(night, notebook.dragged, under, over, suspect)
+              == completes_chain(notebook, under, over, suspect)
+          }
+        }
+      }
+    }
+  } by {
+    chain_would_clear(notebook, night, under, over, suspect)
+  }
+
+  promising_meeting(notebook, things).map(meeting => :meeting(meeting))
+}
+
+fn promising_meeting(notebook: Notebook, things: [Thing]) -> Meeting? {
+  proved require not things.has(:cable)
+  claim (result is not none) == any suspect: Suspect {
+    any under in things {
+      any over in things { completes_chain(notebook, under, over, suspect) }
+    }
+  }
+
+  suspects = notebook.without_alibi()
+  for done, suspect in suspects {
+    invariant every other in suspects[..done] {
+      every a in things {
+        every b in things { not may_clear(notebook, other, a, b) }
+      }
+    }
+
+    for markers_done, marker in things {
+      invariant every a in things[..markers_done] {
+        every b in things { not may_clear(notebook, suspect, a, b) }
+      }
+
+      for links_done, link in things {
+        invariant every b in things[..links_done] { not may_clear(notebook, suspect, marker, b) }
+
         for alibi in Alibi.all {
           meeting = Meeting { suspect, alibi, marker, link }
-          if meeting.is_promising(notebook) { return :meeting(meeting) }
+          if meeting.is_promising(notebook) { return meeting }
         }
       }
     }
   }
 
+  prove every suspect: Suspect {
+    if notebook.alibi(suspect) is none { suspects.has(suspect) }
+  }
+
+  prove every suspect in suspects {
+    every under in things {
+      every over in things {
+        not may_clear(notebook, suspect, under, over)
+          and not may_clear(notebook, suspect, over, under)
+          and not completes_chain(notebook, under, over, suspect)
+      }
+    }
+  }
+
   none
+}
+
+spec fn may_clear(notebook: Notebook, suspect: Suspect, marker: Thing, link: Thing) -> Bool {
+  Meeting { suspect, alibi: :early, marker, link }.is_promising(notebook)
+    or Meeting { suspect, alibi: :late, marker, link }.is_promising(notebook)
 }
 
 fn Meeting.is_promising(self, notebook: Notebook) -> Bool {
