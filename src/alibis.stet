@@ -1,6 +1,6 @@
 // Why the notebook's chains find all that the evidence proves. Where there's no chain, these proofs
 // build a telling of the night that shows why. None of this is built into the program.
-import ./evidence { Telling, is_proved_innocent, would_clear }
+import ./evidence { Telling, is_decided, is_proved_innocent, would_clear }
 import ./night { Night, Suspect, Thing, anchor_of, thing_at, thing_count }
 import ./notebook { Notebook }
 import ./order { Order }
@@ -33,6 +33,20 @@ spec fn retold(order: Order, night: Night, suspect: Suspect, thing: Thing) -> In
   if thing == :cable or thing == anchor_of(suspect) { return 0 }
   is_earlier = order.fell_before(thing, :cable) or order.fell_before(thing, anchor_of(suspect))
   night.minute(thing) + if is_earlier { -(1 << 64) } else { 1 << 64 }
+}
+
+pub proof fn solved_is_decided(notebook: Notebook, night: Night) {
+  require notebook.is_record_of(night)
+
+  claim notebook.is_solved() == is_decided(night, notebook.dragged)
+
+  prove every suspect: Suspect {
+    (notebook.alibi(suspect) is not none) == is_proved_innocent(night, notebook.dragged, suspect)
+  } by {
+    alibi_is_proof(notebook, night, suspect)
+  }
+
+  prove notebook.alibi(night.culprit) is none
 }
 
 // Finding `under` below `over` would clear someone exactly when it would complete a chain.

@@ -58,6 +58,8 @@ pub spec fn is_proved_innocent(night: Night, dragged: [Place], suspect: Suspect)
 
 // This is README.md's definition of a lead.
 pub spec fn is_lead(night: Night, dragged: [Place], place: Place) -> Bool {
+  opaque
+
   if dragged.has(place) { return false }
   if is_seen_at(night, dragged, :cable, place) { return true }
   any under: Thing {
@@ -94,4 +96,23 @@ pub spec fn Telling.fits_with(
   over: Thing,
 ) -> Bool {
   @fits_evidence(night, dragged) and @minute(under) < @minute(over)
+}
+
+// The evidence rules out everyone but the culprit.
+pub spec fn is_decided(night: Night, dragged: [Place]) -> Bool {
+  every suspect: Suspect {
+    is_proved_innocent(night, dragged, suspect) == (suspect != night.culprit)
+  }
+}
+
+// Until the night is decided there's a haul left and a lead to spend it on, whichever leads are
+// picked.
+pub spec fn is_on_course(night: Night, dragged: [Place]) -> Bool {
+  decreases 5 - dragged.size
+
+  if is_decided(night, dragged) { return true }
+  if dragged.size >= 5 { return false }
+  (any place: Place { is_lead(night, dragged, place) }) and every place: Place {
+    if is_lead(night, dragged, place) { is_on_course(night, dragged + [place]) }
+  }
 }

@@ -1,10 +1,11 @@
 // The rules of play: what a haul costs, and who may be told to sleep.
-import ./alibis { alibi_is_proof }
-import ./evidence { is_proved_innocent }
-import ./night { Night, Suspect, all_suspects }
+import ./alibis { alibi_is_proof, solved_is_decided }
+import ./evidence { is_decided, is_on_course, is_proved_innocent }
+import ./leads { leads }
+import ./night { Night, Suspect, all_suspects, suspect_count }
 import ./notebook { Alibi, Notebook, holds }
 import ./places { Place }
-import ./puzzle { max_hauls }
+import ./puzzle { max_hauls, night_for }
 
 pub type Game {
   pub readonly night: Night,
@@ -21,6 +22,7 @@ pub type Call = cleared | already_cleared | unproved
 
 pub fn Game.new(take night: Night) -> Game {
   claim result.hauls_left() == 5 and result.cleared.is_empty()
+  claim result.night == old night
 
   notebook = Notebook.open(night)
   Game { night, notebook, cleared: [], hasty_calls: 0 }
@@ -33,6 +35,9 @@ pub fn Game.drag(edit self, place: Place) -> Drag {
     == ((old self).hauls_left() > 0 and not (old @notebook.dragged).has(place))
   claim if result == :hauled {
     @hauls_left() == (old self).hauls_left() - 1
+      and @notebook.dragged == old @notebook.dragged + [place]
+      and @night == old @night
+      and @cleared == old @cleared
   } else {
     identical(self, old self)
   }
@@ -55,6 +60,7 @@ pub fn Game.radio(edit self, suspect: Suspect, alibi: Alibi) -> Call {
   claim if result == :cleared { holds(alibi, suspect, @night) and suspect != @night.culprit }
   claim @cleared == if result == :cleared { old @cleared + [suspect] } else { old @cleared }
   claim @hauls_left() == (old self).hauls_left()
+  claim @night == old @night and identical(@notebook, old @notebook)
 
   proof alibi_is_proof(@notebook, @night, suspect)
   if @cleared.has(suspect) { return :already_cleared }
@@ -69,4 +75,33 @@ pub fn Game.radio(edit self, suspect: Suspect, alibi: Alibi) -> Call {
 
 pub fn Game.awake(self) -> List<Suspect> {
   all_suspects.filter(suspect => not @cleared.has(suspect))
+}
+
+// Plays a whole game, in which `picks` chooses among the leads. Nothing calls this. It's here to be
+// proved, for every seed and every choice.
+pub fn following_leads_lets_four_sleep(seed: Int, picks: [Size; 5]) -> Bool {
+  claim result
+
+  var game = Game.new(night_for(seed))
+  for turn, pick in picks {
+    invariant is_on_course(game.night, game.notebook.dragged)
+    invariant is_decided(game.night, game.notebook.dragged) or game.notebook.dragged.size == turn
+
+    proof solved_is_decided(game.notebook, game.night)
+    if game.notebook.is_solved() { break }
+    open = leads(game.notebook)
+    if open.is_empty() or game.drag(open[pick % open.size].place) != :hauled { return false }
+  }
+
+  for suspect in 0..suspect_count {
+    invariant is_decided(game.night, game.notebook.dragged)
+    invariant every called in 0..suspect {
+      called == game.night.culprit or game.cleared.has(called)
+    }
+
+    _ = game.radio(suspect, :early)
+    _ = game.radio(suspect, :late)
+  }
+
+  game.awake() == [game.night.culprit]
 }

@@ -1,5 +1,7 @@
 // Makes a seed's night: it draws nights at random until one passes the check of fairness.
 import random { Rng }
+import ./alibis { solved_is_decided }
+import ./evidence { is_on_course }
 import ./leads { leads }
 import ./night {
   Fall, Night, Suspect, Thing, all_suspects, all_things, anchor_of, suspect_count, thing_at,
@@ -14,7 +16,7 @@ pub const max_hauls = 5
 const min_hauls = 4
 
 pub fn night_for(seed: Int) -> Night {
-  claim is_fair(result)
+  claim is_fair(result) and is_on_course(result, [])
 
   var rng = random.new(seed)
 
@@ -28,18 +30,32 @@ pub fn night_for(seed: Int) -> Night {
 
 // Whichever lead the player picks each time, there's always one to pick, and they end with one
 // suspect left before the tide turns.
-pub fn is_fair(night: Night) -> Bool { every_lead_wins(night, Notebook.open(night)) }
+pub fn is_fair(night: Night) -> Bool {
+  claim if result { is_on_course(night, []) }
+
+  every_lead_wins(night, Notebook.open(night))
+}
 
 fn every_lead_wins(night: Night, notebook: Notebook) -> Bool {
+  proved require notebook.is_record_of(night)
+  claim if result { is_on_course(night, notebook.dragged) }
+
+  proof solved_is_decided(notebook, night)
   if notebook.is_solved() { return notebook.dragged.size >= min_hauls }
   if notebook.dragged.size >= max_hauls { return false }
 
   choices = leads(notebook)
-  not choices.is_empty() and choices.all(lead => {
+  for done, lead in choices {
+    invariant every tried in choices[..done] {
+      is_on_course(night, notebook.dragged + [tried.place])
+    }
+
     var next = copy notebook
     next.record_haul(night, lead.place)
-    every_lead_wins(night, next)
-  })
+    if not every_lead_wins(night, next) { return false }
+  }
+
+  not choices.is_empty()
 }
 
 // The culprit is whoever anchored after `turn` others. Returns none if the draw makes no sense.

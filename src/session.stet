@@ -5,6 +5,7 @@ import ./chart { tell_chart, tell_losses }
 import ./commands { Command, Slip }
 import ./deck { tell_haul, tide_report }
 import ./ending { tell_ending }
+import ./evidence { is_on_course }
 import ./game { Game }
 import ./mate { advice }
 import ./night { Suspect, all_suspects }
@@ -28,6 +29,8 @@ pub type Session {
 
 // These three use no clock and no chance, so a seed and the lines typed decide all that's printed.
 pub fn Session.new(seed: Int) -> Session uses nothing {
+  claim is_on_course(result.game.night, result.game.notebook.dragged)
+
   Session { seed, cast: Cast.for_seed(seed), game: Game.new(night_for(seed)) }
 }
 
