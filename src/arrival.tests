@@ -1,8 +1,8 @@
-import ./samples { sample_cast, sample_night }
+import ./samples { notebook_after, sample_cast, sample_night }
 
 test "a confession gives each loss with its place, in the order that they happened" {
   var page = Page.new()
-  tell_confession(edit page, sample_cast(), sample_night(), 0)
+  tell_confession(edit page, sample_cast(), notebook_after(sample_night(), []), 0)
   expect page.text() == """
 
     MORAG, the baker, is still floury to the elbows.
@@ -19,6 +19,6 @@ test "a confession gives each loss with its place, in the order that they happen
 
 test "the opening says where to begin" {
   var page = Page.new()
-  tell_arrival(edit page, sample_cast(), sample_night(), 1)
+  tell_arrival(edit page, sample_cast(), notebook_after(sample_night(), []), 1)
   expect page.lines.join(" ").contains("One end's at Kettle Rock.")
 }

@@ -1,35 +1,35 @@
 // The chart table: all that's known, set out so that nobody has to scroll back or take notes.
 // It repeats the evidence, and leaves the reasoning to the player.
 import ./cast { Cast }
-import ./game { Game }
-import ./night { Thing, all_suspects }
+import ./night { Suspect, Thing, all_suspects }
+import ./notebook { Notebook }
 import ./page { Page }
 import ./places { Place }
 
-pub fn tell_chart(edit page: Page, cast: Cast, game: Game) {
+pub fn tell_chart(edit page: Page, cast: Cast, notebook: Notebook, cleared: [Suspect]) {
   page.say("What's known to lie where:")
   for place in Place.all {
-    page.item("  {place.number()} {place.title}".pad_end(19), contents(cast, game, place))
+    page.item("  {place.number()} {place.title}".pad_end(19), contents(cast, notebook, place))
   }
 
-  tell_losses(edit page, cast, game)
+  tell_losses(edit page, cast, notebook, cleared)
 }
 
-fn contents(cast: Cast, game: Game, place: Place) -> Text {
-  if game.notebook.dragged.has(place) {
-    layers = game.night.tangle(place).reversed().map(thing => cast.label(thing))
+fn contents(cast: Cast, notebook: Notebook, place: Place) -> Text {
+  if notebook.tangle(place) is some(tangle) {
+    layers = tangle.reversed().map(thing => cast.label(thing))
     return "HAULED: {layers.join(" over ")}"
   }
 
-  things = game.notebook.things_at(place)
+  things = notebook.things_at(place)
   if things.is_empty() { "-" } else { things.map(thing => cast.label(thing)).join(", ") }
 }
 
-pub fn tell_losses(edit page: Page, cast: Cast, game: Game) {
+pub fn tell_losses(edit page: Page, cast: Cast, notebook: Notebook, cleared: [Suspect]) {
   page.say("What they lost, earliest first:")
   for suspect in all_suspects {
-    losses = game.night.account(suspect).map(thing => short_name(cast, thing)).join(", then ")
-    state = if game.cleared.has(suspect) and game.notebook.alibi(suspect) is some(alibi) {
+    losses = notebook.account(suspect).map(thing => short_name(cast, thing)).join(", then ")
+    state = if cleared.has(suspect) and notebook.alibi(suspect) is some(alibi) {
       " (asleep: too {alibi.name})"
     } else {
       ""

@@ -1,9 +1,10 @@
+import ./game { Game }
 import ./samples { sample_cast, sample_night }
 
 test "the chart has the accounts, the hauls and the far ends that they showed, and no more" {
   var game = Game.new(sample_night()), page = Page.new()
   _ = game.drag(:kettle)
-  tell_chart(edit page, sample_cast(), game)
+  tell_chart(edit page, sample_cast(), game.notebook, game.cleared)
   expect page.text() == """
 
     What's known to lie where:

@@ -12,6 +12,17 @@ pub type Source = account(Suspect) | haul(Place)
 // The things are in the order that they fell.
 pub data Entry { source: Source, things: List<Thing> }
 
+pub spec fn is_listing(night: Night, source: Source, things: [Thing]) -> Bool {
+  opaque
+
+  night.is_earliest_first(things) and every thing: Thing {
+    things.has(thing) == match source {
+      :account(teller) => thing.owner() == teller
+      :haul(place) => night.fall(thing).lies_at(place)
+    }
+  }
+}
+
 // An anchor that fell before the cable parted, or after, didn't cut it.
 pub type Alibi = early | late
 
@@ -31,6 +42,19 @@ pub spec fn Notebook.is_record_of(self, night: Night) -> Bool {
     and @misses_nothing(night)
     and @assumes_nothing(night)
     and @has_seen_ends(night)
+    and @entries.size == suspect_count + @dragged.size
+    and @has_true_entries(night)
+}
+
+// The accounts come first, and then the hauls in the order that they were made.
+spec fn Notebook.has_true_entries(self, night: Night) -> Bool {
+  every at in 0..@entries.size {
+    entry = @entries[at]
+    is_listing(night, entry.source, entry.things) and match entry.source {
+      :account(teller) => at == teller
+      :haul(place) => at >= suspect_count and @dragged.get(at - suspect_count) == place
+    }
+  }
 }
 
 spec fn Notebook.has_seen_ends(self, night: Night) -> Bool {
@@ -70,6 +94,7 @@ pub fn Notebook.open(night: Night) -> Notebook {
     all_things.map(thing => Whereabouts { place: night.fall(thing).place, far_end: none })
   var notebook = Notebook { entries: [], dragged: [], order: Order.unknown(), whereabouts }
   for suspect in 0..suspect_count {
+    invariant notebook.entries.size == suspect and notebook.has_true_entries(night)
     invariant notebook.dragged.is_empty() and notebook.assumes_nothing(night)
     invariant every a: Thing {
       every b: Thing {
@@ -79,6 +104,7 @@ pub fn Notebook.open(night: Night) -> Notebook {
       }
     }
 
+    prove is_listing(night, :account(suspect), night.account(suspect))
     notebook.write(:account(suspect), night.account(suspect))
   }
 
@@ -104,11 +130,13 @@ pub fn Notebook.record_haul(edit self, night: Night, place: Place) {
     @whereabouts[thing.index()].far_end = night.fall(thing).far_end
   }
 
+  prove is_listing(night, :haul(place), tangle)
   @write(:haul(place), tangle)
   @dragged.push(place)
 }
 
 fn Notebook.write(edit self, source: Source, things: [Thing]) {
+  claim @entries == old @entries + [Entry { source, things }]
   claim every night: Night {
     if (old self).order.is_true_of(night) and night.is_earliest_first(things) {
       @order.is_true_of(night)
@@ -138,6 +166,26 @@ fn Notebook.write(edit self, source: Source, things: [Thing]) {
   }
 
   @entries.push(Entry { source, things })
+}
+
+// What one islander said they lost, earliest first.
+pub fn Notebook.account(self, suspect: Suspect) -> [Thing] {
+  claim every night: Night {
+    if @is_record_of(night) { is_listing(night, :account(suspect), result) }
+  }
+
+  @entries[suspect].things
+}
+
+// What came up at a place, from the bottom up, or none if it hasn't been dragged.
+pub fn Notebook.tangle(self, place: Place) -> [Thing]? {
+  claim (result is not none) == @dragged.has(place)
+  claim every night: Night {
+    if @is_record_of(night) and result is some(things) { is_listing(night, :haul(place), things) }
+  }
+
+  turn = try @dragged.find(place)
+  @entries[suspect_count + turn].things[..]
 }
 
 pub fn Notebook.whereabouts_of(self, thing: Thing) -> Whereabouts { @whereabouts[thing.index()] }

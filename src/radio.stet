@@ -1,13 +1,19 @@
 // What's said over the radio.
 import ./cast { Cast }
-import ./game { Game }
 import ./night { Suspect, Thing }
-import ./notebook { Alibi }
+import ./notebook { Alibi, Notebook }
 import ./page { Page, listed }
 import ./reasons { Step, steps_to }
 
-pub fn tell_clearing(edit page: Page, cast: Cast, game: Game, suspect: Suspect, alibi: Alibi) {
-  steps = steps_to(game.notebook, suspect, alibi) else panic("whoever is cleared has an alibi")
+pub fn tell_clearing(
+  edit page: Page,
+  cast: Cast,
+  notebook: Notebook,
+  awake: [Suspect],
+  suspect: Suspect,
+  alibi: Alibi,
+) {
+  steps = steps_to(notebook, suspect, alibi) else panic("whoever is cleared has an alibi")
   reasons = steps.map(step => read_out(cast, step, suspect, alibi)).join(" ")
   verdict = match alibi {
     :early => "Your anchor was down and lost while the cable was still whole. You were too early."
@@ -17,7 +23,7 @@ pub fn tell_clearing(edit page: Page, cast: Cast, game: Game, suspect: Suspect, 
   page.say("\"{cast.name(suspect)}, this is the repair ship. {reasons} {verdict} It wasn't you.\"")
   page.say("The radio hisses for a moment.")
   page.say("\"{cast.member(suspect).relief}\"")
-  page.say("Across the water, a lamp goes out. {who_is_awake(cast, game)}")
+  page.say("Across the water, a lamp goes out. {who_is_awake(cast, awake)}")
 }
 
 fn read_out(cast: Cast, step: Step, listener: Suspect, alibi: Alibi) -> Text {
@@ -46,9 +52,9 @@ pub fn tell_hasty_call(edit page: Page, cast: Cast, suspect: Suspect, alibi: Ali
     """)
 }
 
-fn who_is_awake(cast: Cast, game: Game) -> Text {
-  match game.awake() {
+fn who_is_awake(cast: Cast, awake: [Suspect]) -> Text {
+  match awake {
     [_] => "Only one is still burning, and it's time to name the last."
-    awake => "{listed(cast.names(awake))} are still awake."
+    else => "{listed(cast.names(awake))} are still awake."
   }
 }

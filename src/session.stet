@@ -36,7 +36,7 @@ pub fn Session.new(seed: Int) -> Session uses nothing {
 
 pub fn Session.opening(self) -> Page uses nothing {
   var page = Page.new()
-  tell_arrival(edit page, @cast, @game.night, @seed)
+  tell_arrival(edit page, @cast, @game.notebook, @seed)
   tell_help(edit page)
   page
 }
@@ -63,10 +63,10 @@ pub fn Session.reply(edit self, line: Str) -> Page uses nothing {
       else => page.say("The mate admires your attitude, but doesn't know what it's about.")
     }
     :no => page.say("The mate nods, and waits.")
-    :ask(suspect) => tell_confession(edit page, @cast, @game.night, suspect)
+    :ask(suspect) => tell_confession(edit page, @cast, @game.notebook, suspect)
     :chart => {
-      tell_chart(edit page, @cast, @game)
-      page.say(tide_report(@game))
+      tell_chart(edit page, @cast, @game.notebook, @game.cleared)
+      page.say(tide_report(@game.hauls_left()))
     }
     :hint => {
       @hints += 1
@@ -85,21 +85,21 @@ pub fn Session.reply(edit self, line: Str) -> Page uses nothing {
 fn Session.drag(edit self, edit page: Page, place: Place) {
   match @game.drag(place) {
     :hauled => {
-      tell_haul(edit page, @cast, @game, place)
-      tell_losses(edit page, @cast, @game)
+      tell_haul(edit page, @cast, @game.notebook, place)
+      tell_losses(edit page, @cast, @game.notebook, @game.cleared)
     }
     :already_dragged => page.say("You've already had up all that there is at {place.title}.")
     :tide_has_turned => page.say("The mate shakes her head.")
   }
 
-  page.say(tide_report(@game))
+  page.say(tide_report(@game.hauls_left()))
 }
 
 fn Session.radio(edit self, edit page: Page, suspect: Suspect, reason: Alibi?) {
   name = @cast.name(suspect)
   if reason is some(alibi) {
     match @game.radio(suspect, alibi) {
-      :cleared => tell_clearing(edit page, @cast, @game, suspect, alibi)
+      :cleared => tell_clearing(edit page, @cast, @game.notebook, @game.awake(), suspect, alibi)
       :unproved => tell_hasty_call(edit page, @cast, suspect, alibi)
       :already_cleared => @tell_asleep(edit page, suspect)
     }
