@@ -107,6 +107,26 @@ spec fn is_before_with(order: Order, under: Thing, over: Thing, a: Thing, b: Thi
     or (order.is_or_fell_before(a, under) and order.is_or_fell_before(over, b))
 }
 
+// The notebook puts one thing before another exactly when every telling that fits does.
+pub proof fn order_is_proof(notebook: Notebook, night: Night, a: Thing, b: Thing) {
+  require notebook.is_record_of(night)
+
+  claim notebook.order.fell_before(a, b) == every telling: Telling {
+    if telling.fits_evidence(night, notebook.dragged) { telling.minute(a) < telling.minute(b) }
+  }
+
+  telling = Telling {
+    minutes: range_list(0, thing_count)
+      .map(index => sunk(notebook.order, night, b, thing_at(index))),
+  }
+
+  prove every thing: Thing {
+    telling.minute(thing) == sunk(notebook.order, night, b, thing)
+  }
+
+  prove telling.fits_evidence(night, notebook.dragged)
+}
+
 // When a thing falls in a telling that moves `under`, and all that's known to precede it, far
 // earlier.
 spec fn sunk(order: Order, night: Night, under: Thing, thing: Thing) -> Int {

@@ -24,6 +24,19 @@ pub spec fn is_seen_at(night: Night, dragged: [Place], thing: Thing, place: Plac
   night.fall(thing).place == place or seen_far_end(night, dragged, thing) == place
 }
 
+// A player who has dragged these places has been told and shown just the same of both nights.
+pub spec fn look_alike(one: Night, other: Night, dragged: [Place]) -> Bool {
+  opaque
+
+  every a: Thing {
+    one.fall(a).place == other.fall(a).place
+      and seen_far_end(one, dragged, a) == seen_far_end(other, dragged, a)
+      and every b: Thing {
+        is_seen_before(one, dragged, a, b) == is_seen_before(other, dragged, a, b)
+      }
+  }
+}
+
 // One way that the night might have gone: a minute for each thing, by its index.
 pub spec data Telling { minutes: List<Int> }
 

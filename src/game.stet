@@ -59,6 +59,8 @@ pub fn Game.radio(edit self, suspect: Suspect, alibi: Alibi) -> Call {
       and holds(alibi, suspect, @night))
   claim if result == :cleared { holds(alibi, suspect, @night) and suspect != @night.culprit }
   claim @cleared == if result == :cleared { old @cleared + [suspect] } else { old @cleared }
+  claim @hasty_calls == old @hasty_calls + if result == :unproved { 1 } else { 0 }
+  claim (result == :already_cleared) == (old @cleared).has(suspect)
   claim @hauls_left() == (old self).hauls_left()
   claim @night == old @night and identical(@notebook, old @notebook)
 

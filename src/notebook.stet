@@ -1,10 +1,13 @@
 // All that the player has been told or shown, and what follows from it. A notebook doesn't hold
 // the night, so code that's given only a notebook can't peek at the answer.
-import ./evidence { Telling, is_seen_at, is_seen_before, seen_far_end }
+part notebook_secrecy
+
+import ./alibis { order_is_proof }
+import ./evidence { look_alike, Telling, is_seen_at, is_seen_before, seen_far_end }
 import ./night {
-  Night, Suspect, Thing, all_suspects, all_things, anchor_of, suspect_count, thing_count,
+  Night, Suspect, Thing, all_suspects, all_things, anchor_of, suspect_count, thing_at, thing_count,
 }
-import ./order { Order }
+import ./order { Order, same_facts_same_order }
 import ./places { Place }
 
 pub type Source = account(Suspect) | haul(Place)

@@ -1,15 +1,17 @@
 // One sitting of the game: it takes a line, and returns the reply.
+part session_secrecy
+
 import ./arrival { tell_arrival, tell_confession }
 import ./cast { Cast }
 import ./chart { tell_chart, tell_losses }
 import ./commands { Command, Slip }
 import ./deck { tell_haul, tide_report }
 import ./ending { tell_ending }
-import ./evidence { is_on_course }
+import ./evidence { is_on_course, look_alike }
 import ./game { Game }
 import ./mate { advice }
 import ./night { Suspect, all_suspects }
-import ./notebook { Alibi }
+import ./notebook { Alibi, same_evidence_same_notebook }
 import ./page { Page, listed }
 import ./places { Place }
 import ./puzzle { night_for }
@@ -44,10 +46,15 @@ pub fn Session.opening(self) -> Page uses nothing {
 pub fn Session.reply(edit self, line: Str) -> Page uses nothing {
   var page = Page.new()
   command = commands.parse(line, @cast) catch slip {
-    page.say(@explain(slip))
+    page.say(explain(slip, @cast))
     return page
   }
 
+  @carry_out(command)
+}
+
+fn Session.carry_out(edit self, command: Command) -> Page {
+  var page = Page.new()
   if command == :nothing { return page }
   question = @question.take()
   match command {
@@ -101,10 +108,10 @@ fn Session.radio(edit self, edit page: Page, suspect: Suspect, reason: Alibi?) {
     match @game.radio(suspect, alibi) {
       :cleared => tell_clearing(edit page, @cast, @game.notebook, @game.awake(), suspect, alibi)
       :unproved => tell_hasty_call(edit page, @cast, suspect, alibi)
-      :already_cleared => @tell_asleep(edit page, suspect)
+      :already_cleared => tell_asleep(edit page, @cast, suspect)
     }
   } else if @game.cleared.has(suspect) {
-    @tell_asleep(edit page, suspect)
+    tell_asleep(edit page, @cast, suspect)
   } else {
     page.say("The mate holds on to the handset. \"Was {name} too early, or too late?\"")
     @question = :early_or_late(suspect)
@@ -114,7 +121,7 @@ fn Session.radio(edit self, edit page: Page, suspect: Suspect, reason: Alibi?) {
 fn Session.name(edit self, edit page: Page, suspect: Suspect) {
   others = @game.awake().filter(other => other != suspect)
   if @game.cleared.has(suspect) {
-    @tell_asleep(edit page, suspect)
+    tell_asleep(edit page, @cast, suspect)
   } else if others.is_empty() {
     @finish(edit page, suspect)
   } else {
@@ -127,13 +134,15 @@ fn Session.name(edit self, edit page: Page, suspect: Suspect) {
 }
 
 fn Session.finish(edit self, edit page: Page, named: Suspect) {
+  claim @is_over
+
   tell_ending(edit page, @cast, @game, named, @hints)
   page.say("That was --seed {@seed}.")
   @is_over = true
 }
 
-fn Session.tell_asleep(self, edit page: Page, suspect: Suspect) {
-  page.say("{@cast.name(suspect)} is in the clear, and fast asleep.")
+fn tell_asleep(edit page: Page, cast: Cast, suspect: Suspect) {
+  page.say("{cast.name(suspect)} is in the clear, and fast asleep.")
 }
 
 fn Session.leave(edit self, edit page: Page) {
@@ -141,7 +150,7 @@ fn Session.leave(edit self, edit page: Page) {
   @is_over = true
 }
 
-fn Session.explain(self, slip: Slip) -> Text {
+fn explain(slip: Slip, cast: Cast) -> Text {
   match slip {
     :unknown_verb => "The mate didn't catch that. Type help for the commands."
     :which_place => {
@@ -149,7 +158,7 @@ fn Session.explain(self, slip: Slip) -> Text {
       "Drag where? Type drag and one place, by name or number. There's {listed(places)}."
     }
     :which_person =>
-      "Who? Put one name after the command. There's {listed(@cast.names(all_suspects))}."
+      "Who? Put one name after the command. There's {listed(cast.names(all_suspects))}."
   }
 }
 
