@@ -93,7 +93,12 @@ pub fn Night.tangle(self, place: Place) -> List<Thing> {
 }
 
 // All that fell, earliest first. The cable comes just after the anchor that cut it.
-pub fn Night.history(self) -> List<Thing> { @earliest_first(all_things) }
+pub fn Night.history(self) -> List<Thing> {
+  claim result.size == thing_count and every thing: Thing { result.has(thing) }
+  claim result.map(thing => @minute(thing)).is_sorted()
+
+  @earliest_first(all_things)
+}
 
 fn Night.earliest_first(self, things: [Thing]) -> List<Thing> {
   proved require things.all_distinct(thing => thing)

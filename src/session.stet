@@ -44,6 +44,11 @@ pub fn Session.opening(self) -> Page uses nothing {
 }
 
 pub fn Session.reply(edit self, line: Str) -> Page uses nothing {
+  claim if commands.parse(line, old @cast) fails _ { identical(self, old self) }
+  claim if commands.parse(line, old @cast) returns command {
+    is_fair_cost(command, old @game, @game)
+  }
+
   var page = Page.new()
   command = commands.parse(line, @cast) catch slip {
     page.say(explain(slip, @cast))
@@ -53,7 +58,19 @@ pub fn Session.reply(edit self, line: Str) -> Page uses nothing {
   @carry_out(command)
 }
 
+// Dragging a new place spends one haul, if there's one left, and nothing else does.
+spec fn is_fair_cost(command: Command, before: Game, after: Game) -> Bool {
+  spent = before.notebook.dragged
+  after.night == before.night and match command {
+    :drag(place) if spent.size < 5 and not spent.has(place) =>
+      after.notebook.dragged == spent + [place]
+    else => after.notebook.dragged == spent
+  }
+}
+
 fn Session.carry_out(edit self, command: Command) -> Page {
+  claim is_fair_cost(command, old @game, @game) by { cases command }
+
   var page = Page.new()
   if command == :nothing { return page }
   question = @question.take()
