@@ -1,4 +1,6 @@
+import ./deck { tide_report }
 import ./game { Game }
+import ./reader { Reader }
 import ./samples { sample_cast, sample_night }
 
 test "the chart has the accounts, the hauls and the far ends that they showed, and no more" {
@@ -26,4 +28,29 @@ test "the chart has the accounts, the hauls and the far ends that they showed, a
       Tam    ANCHOR, then float line, then crab pot
       Bea    ANCHOR, then handbell, then kite string
     """
+}
+
+// Things that haven't been hauled are listed by owner, so that their order is no clue.
+test "the chart repeats what has been printed, and no more" (seed: Int, places: List<Place>) {
+  var reader = Reader.after(seed, places), expected = "What's known to lie where:"
+  for index, place in Place.all {
+    things = reader.things_at(place).map(thing => reader.label(thing))
+    listing = if reader.tangles.get(place) is some(tangle) {
+      "HAULED: {tangle.reversed().map(thing => reader.label(thing)).join(" over ")}"
+    } else if things.is_empty() {
+      "-"
+    } else {
+      things.join(", ")
+    }
+
+    expected.add(" {index + 1} {place.title} {listing}")
+  }
+
+  expected.add(" What they lost, earliest first:")
+  for suspect, account in reader.accounts {
+    losses = account.map(thing => reader.noun(thing).replace("anchor rope", "ANCHOR"))
+    expected.add(" {reader.people[suspect].name} {losses.join(", then ")}")
+  }
+
+  expect reader.say("chart") == "{expected} {tide_report(5 - reader.tangles.size)}"
 }

@@ -5,9 +5,9 @@ import ./session { Session }
 // `tangles` has the names that each haul printed, from top to bottom.
 pub data Playthrough { opening: Text, tangles: List<(Place, List<Text>)>, ending: Text }
 
-fn one_line(lines: [Text]) -> Text { lines.join(" ").words().list().join(" ") }
+pub fn one_line(lines: [Text]) -> Text { lines.join(" ").words().list().join(" ") }
 
-fn between(text: Str, start: Str, end: Str) -> Text? {
+pub fn between(text: Str, start: Str, end: Str) -> Text? {
   (_, rest) = text.cut_text(start)
   (found, after) = (try rest).cut_text(end)
   _ = try after
