@@ -1,3 +1,5 @@
+import ./puzzle { night_for }
+import ./reader { Reader }
 import ./samples { notebook_after, sample_night }
 
 fn leads_after(places: [Place]) -> List<Lead> { leads(notebook_after(sample_night(), places)) }
@@ -29,3 +31,12 @@ test "a meeting that could prove nothing is no lead" {
 }
 
 test "a place that's been dragged is no lead" { expect leads_after(Place.all).is_empty() }
+
+test "the game's leads are those that the printed text gives, wherever one has dragged" (
+  seed: Int,
+  places: List<Place>,
+) {
+  reader = Reader.after(seed, places)
+  notebook = notebook_after(night_for(seed), reader.tangles.keys())
+  expect leads(notebook).map(lead => lead.place) == reader.leads()
+}

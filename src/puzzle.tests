@@ -1,3 +1,5 @@
+import ./model { could_have_done_it, still_suspected }
+import ./reader { Reader }
 import ./samples { notebook_after, sample_night }
 
 test "any seed is solved in time by any choice of leads" (seed: Int, choices: [u8; max_hauls]) {
@@ -42,26 +44,6 @@ test "neither a place in the line nor a turn among the anchors gives the culprit
   expect by_turn.all(count => 25 <= count <= 55)
 }
 
-// A slow model that knows nothing of alibis. It supposes that the suspect's anchor and the cut were
-// one event, and tries to tell a night that agrees with every account and every tangle seen.
-fn could_have_done_it(suspect: Suspect, seen: [List<Thing>]) -> Bool {
-  var untold = seen.map(things => things.map(thing => if thing == :cable {
-    anchor_of(suspect)
-  } else {
-    thing
-  }))
-
-  loop {
-    untold.retain(things => not things.is_empty())
-    if untold.is_empty() { return true }
-
-    firsts = untold.map(things => things[0])
-    next = firsts.first_where(thing => untold.all(things => not things[1..].has(thing)))
-      else return false
-    for edit things in untold { things.retain(thing => thing != next) }
-  }
-}
-
 test "someone has an alibi exactly when no telling of the night could blame them" (
   seed: Int,
   dragged: Set<Place>,
@@ -74,4 +56,33 @@ test "someone has an alibi exactly when no telling of the night could blame them
   for suspect in 0..suspect_count {
     expect (notebook.alibi(suspect) is none) == could_have_done_it(suspect, seen)
   }
+}
+
+// Tries every order of following the leads that the printed text gives. Orders that reach the same
+// set of places have the same evidence, so `tried` lets only the first of them go on.
+fn follow_printed_leads(reader: Reader, culprit: Suspect, edit tried: Set<List<Place>>) {
+  dragged = Place.all.filter(place => reader.tangles.has(place))
+  if tried.has(dragged) { return }
+  tried.add(dragged)
+
+  suspects = still_suspected(reader.seen())
+  if suspects.size == 1 {
+    expect suspects == [culprit] and dragged.size >= 4
+    return
+  }
+
+  open = reader.leads()
+  expect dragged.size < 5 and not open.is_empty()
+  for place in open {
+    var next = copy reader
+    next.drag(place)
+    follow_printed_leads(next, culprit, edit tried)
+  }
+}
+
+test "every order of following the leads in the printed text wins in four or five hauls" (
+  seed: Int,
+) {
+  var tried = Set<List<Place>>()
+  follow_printed_leads(Reader.after(seed, []), night_for(seed).culprit, edit tried)
 }

@@ -1,5 +1,6 @@
 // A careful player, who takes notes from the printed text and never sees the night or the notebook.
 import ./islanders { Islander, islanders }
+import ./model { is_lead }
 import ./night { Gear, Suspect, Thing, all_suspects, all_things }
 import ./places { Place }
 import ./player { between, one_line }
@@ -95,4 +96,10 @@ pub fn Reader.person_called(self, name: Str) -> Suspect {
 
 pub fn Reader.things_at(self, place: Place) -> List<Thing> {
   all_things.filter(thing => @sightings.has((thing, place)))
+}
+
+pub fn Reader.seen(self) -> List<List<Thing>> { @accounts + @tangles.values() }
+
+pub fn Reader.leads(self) -> List<Place> {
+  Place.all.filter(place => not @tangles.has(place) and is_lead(@seen(), @things_at(place)))
 }
