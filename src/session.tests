@@ -56,6 +56,12 @@ test "a call reads out the proof, and is answered with relief" {
   expect reply.ends_with("Morag, Priya, Tam and Bea are still awake.")
 }
 
+test "an early proof can go through an account" {
+  expect last_reply(["drag chapel", "radio tam early"]).contains(
+    "At Chapel Point, your float line lay under the severed end. You lost the anchor rope before the float line. Your anchor was down"
+  )
+}
+
 test "a proof can run through someone else's gear" {
   reply = last_reply(["drag chapel", "drag herring", "radio bea early"])
   expect reply.contains("At Chapel Point, Tam's float line lay under the severed end.")

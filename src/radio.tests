@@ -1,0 +1,109 @@
+import ./model { is_known_before }
+import ./night { all_suspects, anchor_of }
+import ./places { Place }
+import ./reader { Reader, place_called, quoted }
+
+type Witness = tangle | listener | someone_else
+
+// One sentence of a proof: `further` fell before or after `nearer`, which is nearer to the cut.
+data Link { nearer: Thing, further: Thing, alibi: Alibi, witness: Witness }
+
+// Reads a sentence, and checks it against the tangle or the confession that it cites.
+fn checked_link(reader: Reader, listener: Suspect, sentence: Str) -> Link {
+  name = reader.people[listener].name
+  if sentence.starts_with("At ") {
+    plain = sentence.replace("your ", "{name}'s ") + "."
+    (side, alibi) = if plain.contains(" lay under ") {
+      ("under", Alibi.early)
+    } else {
+      ("over", Alibi.late)
+    }
+
+    further = reader.thing_called(quoted(plain, ", ", " lay "))
+    nearer = reader.thing_called(quoted(plain, " lay {side} ", "."))
+    link = Link { nearer, further, alibi, witness: :tangle }
+    expect reader.tangles.get(place_called(quoted(plain, "At ", ","))) is some(tangle)
+      and link.is_in(tangle)
+    return link
+  }
+
+  who = sentence.cut(' ').0
+  teller = if who == "You" { listener } else { reader.person_called(who) }
+  owner = reader.people[teller].name
+  (time, alibi) = if sentence.contains(" before the ") {
+    ("before", Alibi.early)
+  } else {
+    ("after", Alibi.late)
+  }
+
+  further = reader.thing_called("{owner}'s {quoted(sentence, " lost the ", " {time} ")}")
+  nearer = reader.thing_called("{owner}'s {quoted("{sentence}.", " {time} the ", ".")}")
+  link = Link {
+    nearer,
+    further,
+    alibi,
+    witness: if teller == listener { :listener } else { :someone_else },
+  }
+
+  expect link.is_in(reader.accounts[teller])
+  link
+}
+
+fn Link.is_in(self, earliest_first: [Thing]) -> Bool {
+  both = earliest_first.filter(thing => thing == @nearer or thing == @further)
+  both == if @alibi == :early { [@further, @nearer] } else { [@nearer, @further] }
+}
+
+// Makes all ten calls, checks each reply, and returns the links of the proofs that were read out.
+fn call_everyone(seed: Int, places: [Place]) -> List<Link> {
+  reader = Reader.after(seed, places)
+  var links = List<Link>()
+  for suspect in all_suspects {
+    for alibi in Alibi.all {
+      var caller = copy reader
+      reply = caller.say("radio {reader.people[suspect].name} {alibi.name}")
+      (is_proved, verdict) = match alibi {
+        :early => (
+          is_known_before(reader.seen(), anchor_of(suspect), :cable),
+          ". Your anchor was down and lost while the cable was still whole. You were too early.",
+        )
+        :late => (
+          is_known_before(reader.seen(), :cable, anchor_of(suspect)),
+          ". The cable was already cut when your anchor went down. You were too late.",
+        )
+      }
+
+      expect reply.contains("It wasn't you.") == is_proved
+      if not is_proved { continue }
+
+      var at = Thing.cable
+      greeting = "{reader.people[suspect].name}, this is the repair ship. "
+      for sentence in quoted(reply, greeting, verdict).split_text(". ") {
+        link = checked_link(reader, suspect, sentence)
+        expect link.nearer == at and link.alibi == alibi
+        at = link.further
+        links.push(link)
+      }
+
+      expect at == anchor_of(suspect)
+    }
+  }
+
+  links
+}
+
+test "a call succeeds just when the printed text proves it, and reads out a true chain" (
+  seed: Int,
+  places: List<Place>,
+) {
+  _ = call_everyone(seed, places)
+}
+
+test "early and late proofs both go through tangles, one's own account and someone else's" {
+  var kinds = Set<(Alibi, Witness)>()
+  for seed in 0..20 {
+    for link in call_everyone(seed, Place.all) { kinds.add((link.alibi, link.witness)) }
+  }
+
+  expect kinds.size == 6
+}
