@@ -1,4 +1,9 @@
+import ./leads { Meeting }
+import ./model { could_have_done_it, is_known_before, would_clear }
+import ./night { all_suspects }
 import ./places { Place }
+import ./player { between }
+import ./reader { Reader, place_called, quoted }
 import ./samples { notebook_after, sample_cast, sample_night }
 
 fn advice_after(places: [Place], awake: [Suspect]) -> Text {
@@ -22,4 +27,112 @@ test "the mate says why a lead might clear someone" {
 test "once the tide has turned, the mate gives no lead" {
   expect advice_after([:gull, :mussel, :otter, :puffin, :widow], [0, 1, 2, 3, 4])
     .ends_with("on a guess.")
+}
+
+test "the mate says why a lead might show that someone was late" {
+  meeting = Meeting { suspect: 2, alibi: :late, marker: anchor_of(1), link: :gear(2, :keepsake) }
+  expect explain(sample_cast(), Lead { place: :puffin, reason: :meeting(meeting) })
+      .replace("\n", " ")
+    == "We know that Ewan's anchor rope fell after the cut, and lies with Priya's soup flask, which fell before Priya's anchor rope. If we find Priya's soup flask on top, then Priya was too late."
+}
+
+type Hint = call | name | guess | no_lead | severed_end | meeting(is_late: Bool, has_bridge: Bool)
+
+// Asks for a hint, checks all that it says against the printed text, and returns what kind it was.
+fn checked_hint(edit reader: Reader, awake: [Suspect]) -> Hint {
+  hint = quoted(reader.say("hint"), "\"", "\"")
+  provable = awake.filter(suspect => not could_have_done_it(suspect, reader.seen()))
+  if between(hint, "enough on deck to let ", " sleep") is some(name) {
+    expect provable.has(reader.person_called(name))
+    return :call
+  }
+
+  expect provable.is_empty()
+  if awake is [last] {
+    expect hint == "There's only {reader.people[last].name} left. Go gently."
+    return :name
+  }
+
+  if reader.tangles.size == 5 {
+    expect hint.ends_with("You'll have to name one on a guess.")
+    return :guess
+  }
+
+  if reader.leads().is_empty() {
+    expect hint.starts_with("I've no lead")
+    return :no_lead
+  }
+
+  place = place_called(quoted(hint, "I'd drag ", "."))
+  expect reader.leads().has(place)
+  if hint.starts_with("Whatever lies with a severed end") {
+    expect reader.things_at(place).has(:cable)
+    return :severed_end
+  }
+
+  checked_meeting(reader, hint, place, awake)
+}
+
+fn checked_meeting(reader: Reader, hint: Str, place: Place, awake: [Suspect]) -> Hint {
+  seen = reader.seen()
+  marker = reader.thing_called(quoted(hint, "We know that ", " fell "))
+  (label, bridge) = quoted(hint, "and lies with ", ".").cut_text(", which fell ")
+  link = reader.thing_called(label)
+  suspect = reader.person_called(quoted(hint, ", then ", " was too "))
+  anchor = anchor_of(suspect)
+  expect reader.things_at(place).has(marker) and reader.things_at(place).has(link)
+  expect awake.has(suspect) and (bridge is none) == (link == anchor)
+
+  is_late = hint.contains(" was too late.")
+  if is_late {
+    expect hint.contains(" fell after the cut,") and is_known_before(seen, :cable, marker)
+    expect hint.contains("If we find {label} on top,") and would_clear(seen, marker, link, suspect)
+    if bridge is some(words) {
+      expect words == "before {reader.label(anchor)}" and is_known_before(seen, link, anchor)
+    }
+  } else {
+    expect hint.contains(" was too early.")
+    expect hint.contains(" fell before the cut,") and is_known_before(seen, marker, :cable)
+    expect hint.contains("If we find {label} underneath,")
+      and would_clear(seen, link, marker, suspect)
+    if bridge is some(words) {
+      expect words == "after {reader.label(anchor)}" and is_known_before(seen, anchor, link)
+    }
+  }
+
+  :meeting(is_late, bridge is not none)
+}
+
+// Checks a hint after each haul, both before and after radioing everyone who can be cleared.
+fn hints_along(seed: Int, places: [Place]) -> List<Hint> {
+  var reader = Reader.after(seed, []), awake = copy all_suspects
+  var hints: List<Hint> = [checked_hint(edit reader, awake)]
+  for place in places {
+    reader.drag(place)
+    hints.push(checked_hint(edit reader, awake))
+    for suspect in all_suspects {
+      for alibi in ["early", "late"] {
+        reply = reader.say("radio {reader.people[suspect].name} {alibi}")
+        if reply.contains("It wasn't you.") { awake.retain(other => other != suspect) }
+      }
+    }
+
+    hints.push(checked_hint(edit reader, awake))
+  }
+
+  hints
+}
+
+test "all that a hint says follows from the printed text" (seed: Int, places: [Place; 6]) {
+  _ = hints_along(seed, places)
+}
+
+test "every kind of hint is given, and is true" {
+  var kinds = Set<Hint>()
+  for seed in 0..20 { kinds.extend(hints_along(seed, Place.all[..5])) }
+
+  // It takes wasted hauls, and bad luck, to run out of leads.
+  kinds.extend(hints_along(26, [:gull, :herring, :puffin]))
+
+  expect kinds.size == 9
 }
