@@ -1,4 +1,5 @@
-import ./night { all_things }
+import ./model { retell_blaming }
+import ./night { Fall, Gear, Night, Thing, all_things, anchor_of, thing_count }
 import ./samples { sample_cast, sample_night }
 
 fn sample_session() -> Session {
@@ -150,4 +151,128 @@ test "the first hundred seeds give the nights and the casts that they always hav
   var checksum = 0
   for byte in facts.bytes { checksum = (checksum * 257 + byte) % 1_000_000_007 }
   expect checksum == 399_020_294
+}
+
+type Move =
+  | drag(Place)
+  | call(Suspect, Alibi)
+  | ring(Suspect)
+  | reason(Alibi)
+  | ask(Suspect)
+  | accuse(Suspect)
+  | word(Word)
+
+type Word = chart | hint | help | no | fog | drag | radio
+
+// No move ends the game, unless it names the only one who's awake.
+fn Session.line_for(self, move: Move) -> Text {
+  match move {
+    :drag(place) => "drag {place.title}"
+    :call(suspect, alibi) => "radio {@cast.name(suspect)} {alibi.name}"
+    :ring(suspect) => "radio {@cast.name(suspect)}"
+    :reason(alibi) => alibi.name
+    :ask(suspect) => "ask {@cast.name(suspect)}"
+    :accuse(suspect) => "name {@cast.name(suspect)}"
+    :word(word) => word.name
+  }
+}
+
+// A night that shows just what this one has at these places, but on which the suspect did it. Its
+// minutes are all new, and a thing that hasn't been hauled has lost its far end.
+fn twin_of(night: Night, dragged: [Place], suspect: Suspect) -> Night? {
+  seen =
+    all_suspects.map(teller => night.account(teller)) + dragged.map(place => night.tangle(place))
+  story = try retell_blaming(suspect, seen)
+  var falls = [Fall { minute: 0, place: :chapel, far_end: none }; thing_count]
+  for thing in all_things {
+    fall = night.fall(thing)
+    minute = story.find(if thing == :cable { anchor_of(suspect) } else { thing })
+      else panic("all was told")
+    is_hauled = dragged.any(place => fall.lies_at(place))
+    falls[thing.index()] = Fall {
+      minute,
+      place: fall.place,
+      far_end: if is_hauled { fall.far_end } else { none },
+    }
+  }
+
+  Night.from_falls(suspect, falls)
+}
+
+fn transcript(edit session: Session, moves: [Move]) -> List<Text> {
+  var replies: List<Text> = [session.opening().text()]
+  for move in moves {
+    reply = session.reply(session.line_for(move))
+    if session.is_over { return replies }
+    replies.push(reply.text())
+  }
+
+  replies + [session.reply("quit").text()]
+}
+
+test "a game reads the same on any night that has shown the same, whoever did it" (
+  seed: Int,
+  moves: List<Move>,
+) {
+  var session = Session.new(seed)
+  played = transcript(edit session, moves)
+  for suspect in all_suspects {
+    night = twin_of(session.game.night, session.game.notebook.dragged, suspect) else {
+      expect suspect != session.game.night.culprit
+      continue
+    }
+
+    var twin = Session { seed, cast: session.cast, game: Game.new(night) }
+    expect transcript(edit twin, moves) == played
+  }
+}
+
+test "after one haul, three people could have done it without a word being different" {
+  expect all_suspects.filter(suspect => twin_of(sample_night(), [:kettle], suspect) is not none)
+    == [2, 3, 4]
+}
+
+test "however the game went, the ending has the culprit's message and the true story" (
+  seed: Int,
+  moves: List<Move>,
+  pick: Suspect,
+) {
+  var session = Session.new(seed)
+  for move in moves {
+    if move is not :accuse(_) { _ = session.reply(session.line_for(move)) }
+  }
+
+  awake = session.game.awake()
+  var ending = session.play(["name {session.cast.name(awake[pick % awake.size])}"])
+  if awake.size > 1 { ending = session.play(["yes"]) }
+
+  night = session.game.night
+  culprit = session.cast.member(night.culprit)
+  message = culprit.message.replace("\n", " ")
+  expect ending.contains("is for {culprit.name}, from {culprit.sender}: {message}")
+
+  things = all_things.sorted_by(thing => night.minute(thing))
+  story = things.map(thing => story_line(session.cast, night, thing)).join(" ")
+  expect ending.contains("WHAT HAPPENED IN THE FOG {story} The mate writes")
+}
+
+fn story_line(cast: Cast, night: Night, thing: Thing) -> Text {
+  fall = night.fall(thing)
+  minutes = 30 + fall.minute
+  time = "{((21 + minutes / 60) % 24).zero_pad(2)}:{(minutes % 60).zero_pad(2)}"
+  :gear(suspect, gear) = thing else {
+    ends = [fall.place, fall.far_end else panic("a cable has two ends")].sorted_by(
+      place => place.number()
+    )
+    return "{time} THAT WAS THE CABLE. Its ends whipped away to {ends[0].title} and {ends[1].title}."
+  }
+
+  belonging = cast.member(suspect).belonging(gear)
+  trail = if fall.far_end is some(far_end) {
+    " The {belonging.name} trailed to {far_end.title}."
+  } else {
+    ""
+  }
+
+  "{time} At {fall.place.title}, {cast.name(suspect)} {belonging.loss.replace("\n", " ")}.{trail}"
 }
