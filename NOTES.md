@@ -1,6 +1,12 @@
 # Notes
 
 ## Open questions
+- Does rule 3 cover an anchor that's known to lie with a severed end, at a place that hasn't been
+  dragged? A sharp player can tell that it's innocent, since it's either under that end or over it,
+  but can't tell which. Here a call has to say "too early" or "too late", so it's refused until that
+  place is dragged. The place is always a lead, so this only costs a player who has wasted hauls. It
+  comes up in the opening of about two seeds in five. Accepting such a call would need a third kind
+  of alibi, and refusing such nights would change what seeds give.
 - SPEC.md doesn't say whether the player may guess. Here a person can only be cleared by proof, but
   anyone who isn't cleared can be named, so that a game whose hauls were wasted still has an end.
 - SPEC.md says "a few places". Here that's five hauls among nine places.
@@ -15,6 +21,8 @@
 5. I get five hauls, and only dragging a new place spends one. A typing slip costs me nothing.
 6. The same seed always gives the same night.
 7. Whoever did it, and however I played, the first message through is a kind one for them.
+8. Until I name someone, nothing that's printed tells me more than the confessions, the meter and my
+   hauls do.
 
 ## Other rules
 - An anchor falls together with its rope, and both severed ends fall at the moment that the

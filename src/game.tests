@@ -1,4 +1,5 @@
-import ./samples { sample_night }
+import ./night { Thing, anchor_of }
+import ./samples { sample_falls, sample_night }
 
 test "the tide turns after five hauls" {
   var game = Game.new(sample_night())
@@ -33,4 +34,16 @@ test "the radio still works after the tide has turned, for all but the culprit" 
   }
 
   expect game.awake() == [2]
+}
+
+// This is the first open question in NOTES.md.
+test "an anchor that's known to lie with a severed end is cleared only once that place is hauled" {
+  var falls = sample_falls
+  falls[anchor_of(4).index()].place = falls[Thing.cable.index()].place
+  var game = Game.new(Night.from_falls(2, falls) else panic("the night is still coherent"))
+  expect game.radio(4, each(Alibi.all)) == :unproved
+  expect leads(game.notebook).map(lead => lead.place) == [:kettle]
+
+  _ = game.drag(:kettle)
+  expect game.radio(4, :early) == :cleared
 }
