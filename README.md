@@ -24,25 +24,47 @@ anchor went down too early or too late.
 | `name yusuf` | name the last, make the splice and hear the whole story |
 | `help`, `quit` | list the commands, or leave |
 
-A place is a *lead* if a severed end lies there, or if two things that you know to lie there would
-clear someone, should the right one be on top. Follow leads, in any order, and five hauls are enough.
+A place that you haven't dragged is a *lead* if you know that a severed end lies there, or if two
+things that you know to lie there would clear someone new, should the right one be on top. Follow
+leads, in any order, and five hauls are enough.
 
 ## What's proved, checked and tested
-**Proved,** of the game's rules, for every night and every way of playing:
+The proofs are about the game's rules, and stop short of the words that it reads and prints.
+src/evidence.stet defines what you've been shown, what that proves and what a lead is.
+
+**Proved,** for every night and every way of playing:
 - Each account and each tangle has just the things that belong in it, in the order that they fell
-  in the night's one history.
+  in the night's one history. The list that the closing story is told from has everything, in order.
+- The game's notes have every account and every hauled tangle, and assume nothing else. They have a
+  thing's far end exactly when a haul has shown it.
 - The person who did it can never be cleared, and "too early" or "too late" is accepted only when
   it's true.
-- You get five hauls. A new place spends one, and a repeated place or a radio call doesn't.
+- A call with the true reason clears someone exactly when the evidence rules them out: when no order
+  of events that fits the accounts and your hauls has their anchor fall at the cut. That leaves out
+  an anchor that's only known to lie with an end, which is an open question in NOTES.md.
+- The leads that the game works with are exactly those defined above.
+- On any night that's offered, there's always a lead to follow until the evidence leaves only the
+  culprit. Whichever you pick, that takes at most five hauls, and the other four can then be cleared.
+- You get five hauls. Dragging a new place spends one, and no other command does. A line that isn't
+  understood changes nothing.
+- Until you name someone, the opening and the reply to each command are the same, word for word, on
+  any two nights that have shown you the same. So they can't give away the culprit or a tangle that
+  you haven't hauled. The seed is no secret, and anyone can replay it to see the ending.
 
-**Checked as each game starts:** a night is offered only after every order of following its leads
-has been played out, and each has left one suspect within five hauls.
+The compiler also makes sure that a game uses no clock and no chance but its seed.
+
+**Checked as each game starts:** nights are drawn until one passes a check that plays out every order
+of following its leads. What's proved is that a night which passes is fair, and not that one is found.
 
 **Only tested:**
-- That the check above is right, and that the search for such a night ends. Of 50,000 seeds, the
-  slowest took under 0.2 seconds.
-- That whenever the evidence rules someone out, the game lets you clear them. This is compared with
-  a slow model that tries to retell the night with them to blame.
-- All reading and printing, including the proofs read out on the radio, the hints, whose message
-  comes first, and that the printed confessions and tangles agree with the story at the end.
-- That a seed always gives the same night.
+- That the search for a fair night ends, and that its leads take at least four hauls. Of 50,000
+  seeds, the slowest took under 0.2 seconds.
+- That the printed words say what the game knows. On generated seeds, a player who sees only the text
+  takes notes, and reasons with a slow model of their own. Their confessions, meter, tangles and far
+  ends have to match the night. The chart, each sentence of a radio proof and each hint have to match
+  their notes, and every order of following the leads that they see has to win.
+- That a line is read as the command that was meant, and that the reply to a line that isn't
+  understood gives nothing away.
+- That the first message is the culprit's however the game went, and that the printed story is true.
+- That a seed gives the night that it always has. The first hundred are pinned.
+- That the game never crashes. The proofs are about the calls that return.
