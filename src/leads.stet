@@ -72,32 +72,12 @@ fn promising_meeting(notebook: Notebook, things: [Thing]) -> Meeting? {
       }
     }
 
-    for markers_done, marker in things {
-      invariant every a in things[..markers_done] {
-        every b in things { not may_clear(notebook, suspect, a, b) }
-      }
-
-      for links_done, link in things {
-        invariant every b in things[..links_done] { not may_clear(notebook, suspect, marker, b) }
-
+    for marker in things {
+      for link in things {
         for alibi in Alibi.all {
           meeting = Meeting { suspect, alibi, marker, link }
           if meeting.is_promising(notebook) { return meeting }
         }
-      }
-    }
-  }
-
-  prove every suspect: Suspect {
-    if notebook.alibi(suspect) is none { suspects.has(suspect) }
-  }
-
-  prove every suspect in suspects {
-    every under in things {
-      every over in things {
-        not may_clear(notebook, suspect, under, over)
-          and not may_clear(notebook, suspect, over, under)
-          and not completes_chain(notebook, under, over, suspect)
       }
     }
   }

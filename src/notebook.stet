@@ -7,7 +7,7 @@ import ./evidence { look_alike, Telling, is_seen_at, is_seen_before, seen_far_en
 import ./night {
   Night, Suspect, Thing, all_suspects, all_things, anchor_of, suspect_count, thing_at, thing_count,
 }
-import ./order { Order, same_facts_same_order }
+import ./order { Order }
 import ./places { Place }
 
 pub type Source = account(Suspect) | haul(Place)
@@ -107,7 +107,6 @@ pub fn Notebook.open(night: Night) -> Notebook {
       }
     }
 
-    prove is_listing(night, :account(suspect), night.account(suspect))
     notebook.write(:account(suspect), night.account(suspect))
   }
 
@@ -121,7 +120,6 @@ pub fn Notebook.record_haul(edit self, night: Night, place: Place) {
 
   tangle = night.tangle(place)
   for at, thing in tangle {
-    invariant @whereabouts.size == (old @whereabouts).size
     invariant if @whereabouts.size == thing_count {
       every other: Thing {
         was = (old @whereabouts)[other.index()]
@@ -160,13 +158,7 @@ fn Notebook.write(edit self, source: Source, things: [Thing]) {
     every j in 0..i { @order.fell_before(things[j], things[i]) }
   }
 
-  for at in 1..things.size {
-    invariant every i in 0..min(at, things.size) {
-      every j in 0..i { @order.fell_before(things[j], things[i]) }
-    }
-
-    @order.learn(things[at - 1], things[at])
-  }
+  for at in 1..things.size { @order.learn(things[at - 1], things[at]) }
 
   @entries.push(Entry { source, things })
 }

@@ -7,7 +7,6 @@ pub proof fn same_evidence_same_notebook(a: Notebook, b: Notebook, a_night: Nigh
 
   claim identical(a, b)
 
-  unfold look_alike(a_night, b_night, a.dragged)
   prove every telling: Telling {
     telling.fits_evidence(a_night, a.dragged) == telling.fits_evidence(b_night, b.dragged)
   }
@@ -19,17 +18,12 @@ pub proof fn same_evidence_same_notebook(a: Notebook, b: Notebook, a_night: Nigh
     order_is_proof(b, b_night, x, y)
   }
 
-  same_facts_same_order(a.order, b.order)
-
   prove every at in 0..thing_count {
     a.whereabouts[thing_at(at).index()] == b.whereabouts[thing_at(at).index()]
       and a.whereabouts[at] == b.whereabouts[at]
   }
 
-  prove a.whereabouts == b.whereabouts
-
   prove every at in 0..a.entries.size { a.entries[at] == b.entries[at] } by {
-    prove a.entries[at].source == b.entries[at].source
     same_listing(
       a.entries[at].source,
       a.entries[at].things,
@@ -55,16 +49,6 @@ proof fn same_listing(
 
   claim a == b
 
-  unfold look_alike(a_night, b_night, dragged)
-  unfold is_listing(a_night, source, a)
-  unfold is_listing(b_night, source, b)
-  prove every thing: Thing { a.has(thing) == b.has(thing) }
-  prove every i in 0..b.size {
-    every j in 0..i {
-      is_seen_before(b_night, dragged, b[j], b[i]) and is_seen_before(a_night, dragged, b[j], b[i])
-    }
-  }
-
   one_way_to_sort(a, b, a_night)
 }
 
@@ -74,12 +58,5 @@ proof fn one_way_to_sort(a: [Thing], b: [Thing], night: Night) {
 
   claim a == b
 
-  if a.size > 0 and b.size > 0 {
-    prove b.has(a[0]) and a.has(b[0])
-    prove a[0] == b[0]
-    one_way_to_sort(a[1..], b[1..], night)
-  } else {
-    prove if a.size > 0 { b.has(a[0]) }
-    prove if b.size > 0 { a.has(b[0]) }
-  }
+  if a.size > 0 and b.size > 0 { one_way_to_sort(a[1..], b[1..], night) }
 }

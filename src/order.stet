@@ -1,5 +1,5 @@
 // What's known about which things fell before which.
-import ./night { Night, Thing, ThingIndex, all_things, thing_at, thing_count }
+import ./night { Night, Thing, ThingIndex, all_things, thing_count }
 
 // `is_before[a][b]` is by the things' indexes, and includes all that follows from what was learned.
 pub type Order { is_before: [Row; thing_count] }
@@ -56,23 +56,6 @@ pub fn Order.learn(edit self, earlier: Thing, later: Thing) {
 
     if a == first or known[a][first] { @is_before[a] = with_all(known[a], known[second], second) }
   }
-}
-
-pub proof fn same_facts_same_order(one: Order, other: Order) {
-  require every a: Thing {
-    every b: Thing { one.fell_before(a, b) == other.fell_before(a, b) }
-  }
-
-  claim identical(one, other)
-
-  prove every x in 0..thing_count {
-    every y in 0..thing_count {
-      one.fell_before(thing_at(x), thing_at(y)) == other.fell_before(thing_at(x), thing_at(y))
-        and one.is_before[x][y] == other.is_before[x][y]
-    }
-  }
-
-  prove every x in 0..thing_count { one.is_before[x] == other.is_before[x] }
 }
 
 // Adds `index`, and all that's in `more`, to a set of things.

@@ -69,7 +69,7 @@ spec fn is_fair_cost(command: Command, before: Game, after: Game) -> Bool {
 }
 
 fn Session.carry_out(edit self, command: Command) -> Page {
-  claim is_fair_cost(command, old @game, @game) by { cases command }
+  claim is_fair_cost(command, old @game, @game)
 
   var page = Page.new()
   if command == :nothing { return page }
