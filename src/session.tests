@@ -38,6 +38,25 @@ test "slips and repeats cost no haul" {
     == "You've already had up all that there is at Kettle Rock. There's time for 4 more hauls."
 }
 
+test "a line that's only partly understood costs no haul" {
+  line = each(
+    "drag for her anchor",
+    "drag the sea bed",
+    "drag the sea",
+    "drag 2 or 4?",
+    "drag gull or ketle",
+    "drag anywhere but 5",
+  )
+
+  expect last_reply([line, "chart"]).ends_with("There's time for 5 more hauls.")
+}
+
+test "a line that's only partly understood doesn't end the game" {
+  var session = sample_session()
+  _ = session.play(["name tam", each("yes, no wait", "yes, name priya", "quit calling her")])
+  expect not session.is_over
+}
+
 test "a sixth haul shows nothing" {
   expect last_reply(["drag 1", "drag 2", "drag 3", "drag 4", "drag 5", "drag 6"])
     == "The mate shakes her head. The tide has turned, and the grapnel is stowed. Radio whoever you can clear, and then name the last."
