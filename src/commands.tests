@@ -1,3 +1,4 @@
+import ./islanders { islanders }
 import ./samples { sample_cast }
 
 fn parsed(line: Str) -> Command { parse(line, sample_cast()) }
@@ -16,6 +17,59 @@ test "a line that doesn't pick out one place drags none" {
   expect parsed(
     each("drag", "drag 0", "drag 10", "drag -1", "drag 1 2", "drag gull rock", "drag s")
   ) fails :which_place
+}
+
+fn cannot_be_taken_back(line: Str) -> Bool {
+  command = parsed(line) catch _ { return false }
+  command is :drag(_) | :yes | :quit
+}
+
+// The islanders' speeches are a sample of ordinary English about the sea, and they name no place.
+test "ordinary words after a command never spend a haul or end the game" {
+  verb = each("drag", "yes", "quit")
+  for islander in islanders {
+    words = [
+      islander.errand,
+      islander.dread,
+      islander.relief,
+      islander.sender,
+      islander.message,
+    ].join(" ")
+      .words()
+      .list()
+    for at in 0..words.size - 1 {
+      expect not cannot_be_taken_back("{verb} {words[at..at + 2].join(" ")}")
+    }
+  }
+}
+
+type Spelling = number | title | first_word | last_word | three_letters
+
+fn spell(place: Place, spelling: Spelling) -> Text {
+  match spelling {
+    :number => "{place.number()}"
+    :title => place.title
+    :first_word => place.title.cut(' ').0
+    :last_word => place.title.cut(' ').1 else panic("a title has two words")
+    :three_letters => place.title[..3]
+  }
+}
+
+test "a place is dragged however its name is given" {
+  place = each(Place.all)
+  expect parsed("drag {spell(place, each(Spelling.all))}") == :drag(place)
+  expect parsed("Haul up the grapnel at {place.title} now, please.") == :drag(place)
+}
+
+test "a second place stops a haul, whatever is stuck to its name" (
+  first: (Place, Spelling),
+  second: (Place, Spelling),
+  before: Text,
+  after: Text,
+) {
+  if first.0 == second.0 { return }
+  both: List<Text> = [spell(first.0, first.1), before + spell(second.0, second.1) + after]
+  expect not cannot_be_taken_back("drag {each(both, both.reversed()).join(" ")}")
 }
 
 expect parsed(" \t") == :nothing
