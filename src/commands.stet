@@ -1,5 +1,6 @@
-// Reads what the player types. It forgives case, punctuation and spare words, but since a haul
-// can't be taken back, it never picks between two things that a line might mean.
+// Reads what the player types. It forgives case, punctuation and spare words, but never picks
+// between two things that a line might mean. A haul or an ending can't be taken back, so for those
+// it has to understand every word.
 import ./cast { Cast }
 import ./night { Suspect, all_suspects }
 import ./notebook { Alibi }
@@ -30,13 +31,13 @@ pub fn parse(line: Str, cast: Cast) -> Command {
     "radio" | "clear" | "call" | "r" => :radio(person_in(rest, cast), alibi_in(rest))
     "too" | "early" | "late" => :reason(alibi_in(words) else fail Slip.unknown_verb)
     "name" | "accuse" => :name(person_in(rest, cast))
-    "yes" | "y" => :yes
+    "yes" | "y" if is_only_polite(rest) => :yes
     "no" | "n" => :no
     "ask" => :ask(person_in(rest, cast))
     "chart" | "notes" | "look" | "c" => :chart
     "hint" | "mate" => :hint
     "help" | "?" => :help
-    "quit" | "exit" | "q" => :quit
+    "quit" | "exit" | "q" if is_only_polite(rest) => :quit
     else => fail Slip.unknown_verb
   }
 }
@@ -48,15 +49,40 @@ fn words_of(text: Str) -> List<Text> {
   plain.words().map(word => Text(word.trim_chars(punctuation))).filter(word => not word.is_empty())
 }
 
-// A name can be shortened to its first three letters.
+// These can't change what a line means.
+const polite_words: List<Str> = ["now", "please"]
+const words_about_dragging: List<Str> = ["at", "grapnel", "number", "place", "the", "up"]
+
+fn is_only_polite(words: [Text]) -> Bool { words.all(word => polite_words.has(word)) }
+
+// These are also the start of Herring Hole, Seal Skerry and the shepherd.
+const everyday_words: List<Str> = ["her", "sea", "she"]
+
+// A name can be shortened to its first three letters. If that makes an everyday word, it's only a
+// name when it stands alone.
+fn is_short_for(word: Str, title: Str, is_alone: Bool) -> Bool {
+  word.size >= 3
+    and (is_alone or not everyday_words.has(word))
+    and words_of(title).any(full => full.starts_with(word))
+}
+
 fn mentions(words: [Text], title: Str) -> Bool {
-  words_of(title).any(full => words.any(word => word.size >= 3 and full.starts_with(word)))
+  words.any(word => is_short_for(word, title, is_alone: words.size == 1))
 }
 
 fn place_in(words: [Text]) -> Place {
-  [place] = Place.all.filter(place => words.has("{place.number()}") or mentions(words, place.title))
-    else fail Slip.which_place
+  [place] = Place.all.filter(place => spells_out(words, place)) else fail Slip.which_place
   place
+}
+
+// The words give this place, and say nothing else.
+fn spells_out(words: [Text], place: Place) -> Bool {
+  naming = words.filter(word => not polite_words.has(word) and not words_about_dragging.has(word))
+  not naming.is_empty()
+    and naming.all(
+      word => word == "{place.number()}"
+        or is_short_for(word, place.title, is_alone: words.size == 1)
+    )
 }
 
 fn person_in(words: [Text], cast: Cast) -> Suspect {

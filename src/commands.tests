@@ -95,3 +95,11 @@ expect parsed("radio Morag, too late!") == :radio(0, :late)
 expect parsed("clear the crabber") == :radio(3, none)
 expect parsed("radio tam early or late") == :radio(3, none)
 expect parsed("too early") == :reason(:early)
+expect parsed("Yes, please!") == :yes
+expect parsed("quit now") == :quit
+
+test "'she' in a sentence isn't the shepherd" {
+  cast = Cast { members: copy islanders[3..] }
+  expect parse("radio Bea, she was too late", cast) == :radio(1, :late)
+  expect parse("radio she was too late", cast) fails :which_person
+}
