@@ -94,6 +94,17 @@ test "a call without a reason asks for one, and waits through a slip but not a c
   expect last_reply(["drag 4", "radio morag", "chart", "late"]).starts_with("Who was?")
 }
 
+test "a line with two people, or both reasons, makes no call" {
+  var session = sample_session()
+  _ = session.play(["radio morag"])
+  _ = session.play([each("radio morag or tam? late", "radio tam early or late?", "too late, tam")])
+  expect session.game.hasty_calls == 0
+}
+
+test "a line with two people names neither" {
+  expect last_reply(["name morag or tam?"]).starts_with("Who?")
+}
+
 test "a call without proof gives nothing away" {
   expect last_reply(["radio priya late"]).replace("Priya", "Morag")
     == last_reply(["radio morag late"])
