@@ -1,3 +1,4 @@
+import unicode
 import ./islanders { islanders }
 import ./samples { sample_cast }
 
@@ -102,4 +103,29 @@ test "'she' in a sentence isn't the shepherd" {
   cast = Cast { members: copy islanders[3..] }
   expect parse("radio Bea, she was too late", cast) == :radio(1, :late)
   expect parse("radio she was too late", cast) fails :which_person
+}
+
+// Whatever isn't a letter or a digit, apart from an apostrophe, which is part of a word.
+type Mark = Char where not unicode.is_letter(it) and not it.is_digit() and it != '\'' and it != '’'
+
+fn marked(word: Str, marks: (Mark, Mark)) -> Text { "{marks.0}{word}{marks.1}" }
+
+test "two people are never taken for one, whatever marks are around a name" (
+  first: Suspect,
+  second: Suspect,
+  marks: (Mark, Mark),
+) {
+  if first == second { return }
+  cast = sample_cast()
+  other = marked(each(cast.name(second), cast.member(second).trade), marks)
+  expect parsed("{each("radio", "name", "ask")} {cast.name(first)} or {other}") fails :which_person
+
+  // The mate may have asked this about anyone.
+  expect parsed("too late {other}") fails _
+}
+
+test "two reasons are never taken for one, whatever marks are around them" (marks: (Mark, Mark)) {
+  both = each("early or {marked("late", marks)}", "{marked("early", marks)} or late")
+  expect parsed("radio tam {both}") == :radio(3, none)
+  expect parsed("too {both}") fails _
 }
