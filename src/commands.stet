@@ -1,6 +1,7 @@
 // Reads what the player types. It forgives case, punctuation and spare words, but never picks
 // between two things that a line might mean. A haul or an ending can't be taken back, so for those
 // it has to understand every word.
+import unicode
 import ./cast { Cast }
 import ./night { Suspect, all_suspects }
 import ./notebook { Alibi }
@@ -29,7 +30,7 @@ pub fn parse(line: Str, cast: Cast) -> Command {
   match verb {
     "drag" | "haul" | "d" => :drag(place_in(rest))
     "radio" | "clear" | "call" | "r" => :radio(person_in(rest, cast), alibi_in(rest))
-    "too" | "early" | "late" => :reason(alibi_in(words) else fail Slip.unknown_verb)
+    "too" | "early" | "late" => :reason(reason_in(words, cast))
     "name" | "accuse" => :name(person_in(rest, cast))
     "yes" | "y" if is_only_polite(rest) => :yes
     "no" | "n" => :no
@@ -66,10 +67,6 @@ fn is_short_for(word: Str, title: Str, is_alone: Bool) -> Bool {
     and words_of(title).any(full => full.starts_with(word))
 }
 
-fn mentions(words: [Text], title: Str) -> Bool {
-  words.any(word => is_short_for(word, title, is_alone: words.size == 1))
-}
-
 fn place_in(words: [Text]) -> Place {
   [place] = Place.all.filter(place => spells_out(words, place)) else fail Slip.which_place
   place
@@ -85,15 +82,40 @@ fn spells_out(words: [Text], place: Place) -> Bool {
     )
 }
 
-fn person_in(words: [Text], cast: Cast) -> Suspect {
-  mentioned = all_suspects.filter(
-    suspect => mentions(words, cast.name(suspect)) or mentions(words, cast.member(suspect).trade)
+// Splits words at any mark that's left in them, so that none can hide a name or a reason.
+fn bare_words(words: [Text]) -> List<Text> {
+  var spaced = ""
+  for c in words.join(" ").chars {
+    spaced.push_char(if unicode.is_letter(c) or c.is_digit() { c } else { ' ' })
+  }
+
+  words_of(spaced)
+}
+
+fn mentions(words: [Text], title: Str) -> Bool {
+  words.any(word => is_short_for(word, title, is_alone: words.size == 1))
+}
+
+fn people_in(words: [Text], cast: Cast) -> List<Suspect> {
+  bare = bare_words(words)
+  all_suspects.filter(
+    suspect => mentions(bare, cast.name(suspect)) or mentions(bare, cast.member(suspect).trade)
   )
-  [suspect] = mentioned else fail Slip.which_person
+}
+
+fn person_in(words: [Text], cast: Cast) -> Suspect {
+  [suspect] = people_in(words, cast) else fail Slip.which_person
   suspect
 }
 
 fn alibi_in(words: [Text]) -> Alibi? {
-  [alibi] = Alibi.all.filter(alibi => words.has(alibi.name)) else return none
+  bare = bare_words(words)
+  [alibi] = Alibi.all.filter(alibi => bare.has(alibi.name)) else return none
   alibi
+}
+
+// This answers the mate's question about one person, so it mustn't bring in another.
+fn reason_in(words: [Text], cast: Cast) -> Alibi {
+  if not people_in(words, cast).is_empty() { fail Slip.unknown_verb }
+  alibi_in(words) else fail Slip.unknown_verb
 }
