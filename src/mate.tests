@@ -29,6 +29,15 @@ test "once the tide has turned, the mate gives no lead" {
     .ends_with("on a guess.")
 }
 
+test "the mate doesn't call it a guess when an anchor that lies with an end leaves only one" {
+  var reader = Reader.after(0, [:chapel, :gull, :herring, :kettle, :widow])
+  for name in ["Yusuf", "Oskar", "Morag"] { _ = reader.say("radio {name} early") }
+  expect reader.say("chart").contains("Otter Steps Nuala's anchor rope, the severed end")
+
+  hint = reader.say("hint")
+  expect not hint.contains("guess") and hint.contains("only Tam")
+}
+
 test "the mate says why a lead might show that someone was late" {
   meeting = Meeting { suspect: 2, alibi: :late, marker: anchor_of(1), link: :gear(2, :keepsake) }
   expect explain(sample_cast(), Lead { place: :puffin, reason: :meeting(meeting) })
