@@ -306,3 +306,38 @@ fn story_line(cast: Cast, night: Night, thing: Thing) -> Text {
 
   "{time} At {fall.place.title}, {cast.name(suspect)} {belonging.loss.replace("\n", " ")}.{trail}"
 }
+
+// The mate's last hint, once everyone who can be has been radioed.
+fn Session.last_hint(edit self) -> Text {
+  for suspect in all_suspects {
+    for alibi in Alibi.all { _ = @game.radio(suspect, alibi) }
+  }
+
+  @play(["hint"])
+}
+
+// Someone could have done it if there's a night on which they did, and which has shown the same.
+test "after any five hauls, the mate leaves in doubt just those who could have done it" (
+  seed: Int,
+) {
+  start = Session.new(seed)
+  for chosen in 0..(1 << 9) {
+    places = Place.all.filter(place => (chosen >> Int(place)) % 2 == 1)
+    if places.size != 5 { continue }
+    var session = copy start
+    for place in places { _ = session.game.drag(place) }
+
+    hint = session.last_hint()
+    possible =
+      all_suspects.filter(suspect => twin_of(start.game.night, places, suspect) is not none)
+    ruled_out = session.game.awake().filter(suspect => not possible.has(suspect))
+    expect hint.contains("guess") == (possible.size > 1)
+    if possible is [last] { expect hint.contains("only {start.cast.name(last)}") }
+    if ruled_out.is_empty() {
+      expect not hint.contains("rules out")
+    } else {
+      expect not hint.contains("all that we can prove")
+      expect hint.contains("rules out {listed(start.cast.names(ruled_out))},")
+    }
+  }
+}
