@@ -31,6 +31,8 @@
   one may leave the night unprovable.
 - The radio works after the tide has turned. A call that the evidence doesn't back clears nobody and
   gives nothing away. Such calls and hints cost nothing, but are counted in the mate's closing log.
+- Once the tide has turned, the mate's hint says who is ruled out by an anchor that lies with an end,
+  and calls the naming a guess only if more than one person could have done it.
 - Naming someone while others are awake has to be confirmed, and ends the game, right or wrong.
 - Quitting, or the end of the input, gives the seed and keeps the answer secret. Nothing is saved.
 - People go by name or trade, and any name can be cut to three letters. "Her", "sea" and "she" are

@@ -45,7 +45,14 @@ test "the mate says why a lead might show that someone was late" {
     == "We know that Ewan's anchor rope fell after the cut, and lies with Priya's soup flask, which fell before Priya's anchor rope. If we find Priya's soup flask on top, then Priya was too late."
 }
 
-type Hint = call | name | guess | no_lead | severed_end | meeting(is_late: Bool, has_bridge: Bool)
+type Hint =
+  | call
+  | name
+  | guess
+  | one_left
+  | no_lead
+  | severed_end
+  | meeting(is_late: Bool, has_bridge: Bool)
 
 // Asks for a hint, checks all that it says against the printed text, and returns what kind it was.
 fn checked_hint(edit reader: Reader, awake: [Suspect]) -> Hint {
@@ -63,6 +70,21 @@ fn checked_hint(edit reader: Reader, awake: [Suspect]) -> Hint {
   }
 
   if reader.tangles.size == 5 {
+    ends = Place.all.filter(place => reader.things_at(place).has(:cable))
+    doubted = awake.filter(
+      suspect => not ends.any(place => reader.things_at(place).has(anchor_of(suspect)))
+    )
+    if doubted is [last] {
+      expect hint.ends_with("It leaves only {reader.people[last].name}.")
+      return :one_left
+    }
+
+    if doubted != awake {
+      expect hint.contains(
+        "It leaves {listed(doubted.map(suspect => Text(reader.people[suspect].name)))}."
+      )
+    }
+
     expect hint.ends_with("You'll have to name one on a guess.")
     return :guess
   }
@@ -143,5 +165,8 @@ test "every kind of hint is given, and is true" {
   // It takes wasted hauls, and bad luck, to run out of leads.
   kinds.extend(hints_along(26, [:gull, :herring, :puffin]))
 
-  expect kinds.size == 9
+  // Here an anchor that lies with an end rules out the last but one.
+  kinds.extend(hints_along(0, [:chapel, :gull, :herring, :kettle, :widow]))
+
+  expect kinds.size == 10
 }
