@@ -1,12 +1,14 @@
 # Notes
 
 ## Open questions
-- Does rule 3 cover an anchor that's known to lie with a severed end, at a place that hasn't been
-  dragged? A sharp player can tell that it's innocent, since it's either under that end or over it,
-  but can't tell which. Here a call has to say "too early" or "too late", so it's refused until that
-  place is dragged. The place is always a lead, so this only costs a player who has wasted hauls. It
-  comes up in the opening of about two seeds in five. Accepting such a call would need a third kind
-  of alibi, and refusing such nights would change what seeds give.
+- Should an anchor that's known to lie with a severed end clear its owner, before that place is
+  dragged? Today it doesn't, which falls short of rule 3. It's either under that end or over it, so
+  it's innocent, but a call has to say "too early" or "too late". The place is always a lead, so this
+  only costs a player who has wasted hauls. It comes up in the opening of about two seeds in five,
+  and one choice of five places in twenty ends with the culprit known but someone else still awake.
+  To see it, play seed 0 and drag 1, 2, 3, 4 and 9. Accepting such a call would need a third kind of
+  alibi, and would clear someone before the first haul on those seeds. Refusing such nights would
+  change what seeds give.
 - SPEC.md doesn't say whether the player may guess. Here a person can only be cleared by proof, but
   anyone who isn't cleared can be named, so that a game whose hauls were wasted still has an end.
 - SPEC.md says "a few places". Here that's five hauls among nine places.

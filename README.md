@@ -48,8 +48,9 @@ src/evidence.stet defines what you've been shown, what that proves and what a le
 - You get five hauls. Dragging a new place spends one, and no other command does. A line that isn't
   understood changes nothing.
 - Until you name someone, the opening and the reply to each command are the same, word for word, on
-  any two nights that have shown you the same. So they can't give away the culprit or a tangle that
-  you haven't hauled. The seed is no secret, and anyone can replay it to see the ending.
+  any two nights with the same islanders that have shown you the same. So the wording can't give away
+  the culprit or a tangle that you haven't hauled. The seed is no secret, and anyone can replay it to
+  see the ending.
 
 The compiler also makes sure that a game uses no clock and no chance but its seed.
 
@@ -63,8 +64,10 @@ of following its leads. What's proved is that a night which passes is fair, and 
   takes notes, and reasons with a slow model of their own. Their confessions, meter, tangles and far
   ends have to match the night. The chart, each sentence of a radio proof and each hint have to match
   their notes, and every order of following the leads that they see has to win.
-- That a line is read as the command that was meant, and that the reply to a line that isn't
-  understood gives nothing away.
+- That the mate calls the naming a guess just when more than one person could have done it.
+- That a line is read as the command that was meant, that ordinary words or a second place never
+  spend a haul, and that the reply to a line that isn't understood gives nothing away.
+- That the draw favors no culprit by their place in the line, or by their turn among the anchors.
 - That the first message is the culprit's however the game went, and that the printed story is true.
 - That a seed gives the night that it always has. The first hundred are pinned.
 - That the game never crashes. The proofs are about the calls that return.
