@@ -101,6 +101,17 @@ test "a line with two people, or both reasons, makes no call" {
   expect session.game.hasty_calls == 0
 }
 
+test "'not late' isn't taken for late" {
+  var session = Session.new(42)
+  question = "The mate holds on to the handset. \"Was Bea too early, or too late?\""
+  expect session.play(["drag mussel", "radio bea not late"]) == question
+  expect session.play(["late, not"]) == "The mate didn't catch that. Type help for the commands."
+  expect session.play(["radio bea wasn't late"]) == question
+  expect session.play(["radio bea never end"]) == question
+  expect session.game.hasty_calls == 0
+  expect session.play(["radio bea late, over the end"]).contains("You were too late.")
+}
+
 test "a line with two people names neither" {
   expect last_reply(["name morag or tam?"]).starts_with("Who?")
 }
