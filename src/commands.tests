@@ -129,3 +129,31 @@ test "two reasons are never taken for one, whatever marks are around them" (mark
   expect parsed("radio tam {both}") == :radio(3, none)
   expect parsed("too {both}") fails _
 }
+
+const denials: List<Str> = ["not", "never", "isn't", "isnt", "isn’t", "wasn't", "wasnt", "wasn’t"]
+
+type CallWord = early | late | end | too | was | really
+
+test "a denial anywhere in a line leaves it no reason, whatever marks are around it" (
+  words: List<CallWord>,
+  position: Size,
+  marks: (Mark, Mark),
+  is_shouted: Bool,
+) {
+  denial = each(denials)
+  var line = words.map(word => Text(word.name))
+  line.insert(
+    position % (line.size + 1),
+    marked(if is_shouted { denial.upper_ascii() } else { denial }, marks),
+  )
+
+  rest = line.join(" ")
+  expect parsed("radio tam {rest}") == :radio(3, none)
+  expect parsed("radio {rest} tam") == :radio(3, none)
+  expect parsed(rest) fails :unknown_verb
+  expect parsed("too {rest}") fails :unknown_verb
+}
+
+test "a word that only contains a denial is forgiven like any other" {
+  expect parsed("radio tam late, {each("note", "knot", "nevertheless")}") == :radio(3, :late)
+}
