@@ -39,6 +39,7 @@
 - Quitting, or the end of the input, gives the seed and keeps the answer secret. Nothing is saved.
 - People go by name or trade, and any name can be cut to three letters. "Her", "sea" and "she" are
   only taken for names when they stand alone. A line that could mean two places or two people does
-  nothing, and nor does an answer to "too early, or too late?" that has a name in it.
+  nothing, and nor does an answer to "too early, or too late?" that has a name in it, or "not", "never",
+  "isn't" or "wasn't". The question then still stands.
 - A haul, a yes and quitting can't be taken back, so they're refused if the line has a spare word,
   apart from "please", "now" and a few that go with a place, such as "at the".

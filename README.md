@@ -24,6 +24,10 @@ anchor went down too early or too late.
 | `name yusuf` | name the last, make the splice and hear the whole story |
 | `help`, `quit` | list the commands, or leave |
 
+A line with "not", "never", "isn't" or "wasn't" in it, with or without the apostrophe, gives no
+reason, so the mate asks for one. Any other spare word in a call or a naming is ignored, even if it
+changes what you meant: `radio bea hardly late` says late, and `name not yusuf` names Yusuf.
+
 A place that you haven't dragged is a *lead* if you know that a severed end lies there, or if two
 things that you know to lie there would clear someone new, should the right one be on top. Follow
 leads, in any order, and five hauls are enough.
@@ -66,7 +70,8 @@ of following its leads. What's proved is that a night which passes is fair, and 
   their notes, and every order of following the leads that they see has to win.
 - That the mate calls the naming a guess just when more than one person could have done it.
 - That a line is read as the command that was meant, that ordinary words or a second place never
-  spend a haul, and that the reply to a line that isn't understood gives nothing away.
+  spend a haul, that a line with "not" or the like gives no reason, and that the reply to a line that
+  isn't understood gives nothing away.
 - That the draw favors no culprit by their place in the line, or by their turn among the anchors.
 - That the first message is the culprit's however the game went, and that the printed story is true.
 - That a seed gives the night that it always has. The first hundred are pinned.

@@ -108,8 +108,12 @@ fn person_in(words: [Text], cast: Cast) -> Suspect {
   suspect
 }
 
+// A line's words have lost their apostrophes.
+const denials: List<Str> = ["isnt", "never", "not", "wasnt"]
+
 fn alibi_in(words: [Text]) -> Alibi? {
   bare = bare_words(words)
+  if bare.any(word => denials.has(word)) { return none }
   [alibi] = Alibi.all.filter(alibi => bare.has(alibi.name)) else return none
   alibi
 }

@@ -130,7 +130,9 @@ test "two reasons are never taken for one, whatever marks are around them" (mark
   expect parsed("too {both}") fails _
 }
 
-const denials: List<Str> = ["not", "never", "isn't", "isnt", "isn’t", "wasn't", "wasnt", "wasn’t"]
+const typed_denials: List<Str> = [
+  "not", "never", "isn't", "isnt", "isn’t", "wasn't", "wasnt", "wasn’t",
+]
 
 type CallWord = early | late | end | too | was | really
 
@@ -140,7 +142,7 @@ test "a denial anywhere in a line leaves it no reason, whatever marks are around
   marks: (Mark, Mark),
   is_shouted: Bool,
 ) {
-  denial = each(denials)
+  denial = each(typed_denials)
   var line = words.map(word => Text(word.name))
   line.insert(
     position % (line.size + 1),
