@@ -5,14 +5,14 @@ import ./night { Night, Suspect, Thing, anchor_of, thing_at, thing_count }
 import ./notebook { Notebook }
 import ./order { Order }
 
-// Someone has an alibi exactly when no telling that fits the evidence could blame them.
-pub proof fn alibi_is_proof(notebook: Notebook, night: Night, suspect: Suspect) {
+// An anchor has a timing exactly when no telling that fits the evidence could blame it.
+pub proof fn timing_is_proof(notebook: Notebook, night: Night, suspect: Suspect) {
   require notebook.is_record_of(night)
 
-  claim (notebook.alibi(suspect) is not none)
+  claim (notebook.timing(suspect) is not none)
     == is_proved_innocent(night, notebook.dragged, suspect)
 
-  if notebook.alibi(suspect) is none {
+  if notebook.timing(suspect) is none {
     telling = Telling {
       minutes: range_list(0, thing_count)
         .map(index => retold(notebook.order, night, suspect, thing_at(index))),
@@ -27,7 +27,7 @@ pub proof fn alibi_is_proof(notebook: Notebook, night: Night, suspect: Suspect) 
   }
 }
 
-// When a thing falls in a telling that blames a suspect who has no alibi. Their anchor and the cut
+// When a thing falls in a telling that blames a suspect who has no timing. Their anchor and the cut
 // are at 0. What's known to come before either is moved far earlier, and the rest far later.
 spec fn retold(order: Order, night: Night, suspect: Suspect, thing: Thing) -> Int {
   if thing == :cable or thing == anchor_of(suspect) { return 0 }
@@ -41,12 +41,12 @@ pub proof fn solved_is_decided(notebook: Notebook, night: Night) {
   claim notebook.is_solved() == is_decided(night, notebook.dragged)
 
   prove every suspect: Suspect {
-    (notebook.alibi(suspect) is not none) == is_proved_innocent(night, notebook.dragged, suspect)
+    (notebook.timing(suspect) is not none) == is_proved_innocent(night, notebook.dragged, suspect)
   } by {
-    alibi_is_proof(notebook, night, suspect)
+    timing_is_proof(notebook, night, suspect)
   }
 
-  prove notebook.alibi(night.culprit) is none
+  prove notebook.timing(night.culprit) is none
 }
 
 // Finding `under` below `over` would clear someone exactly when it would complete a chain.
@@ -64,7 +64,7 @@ pub proof fn chain_would_clear(
 
   order = notebook.order
   dragged = notebook.dragged
-  alibi_is_proof(notebook, night, suspect)
+  timing_is_proof(notebook, night, suspect)
   unfold would_clear(night, dragged, under, over, suspect)
   if completes_chain(notebook, under, over, suspect) {
     telling = Telling {
@@ -73,7 +73,7 @@ pub proof fn chain_would_clear(
 
     prove every thing: Thing { telling.minute(thing) == sunk(order, night, under, thing) }
     prove telling.fits_with(night, dragged, under, over)
-  } else if notebook.alibi(suspect) is none and not order.is_or_fell_before(over, under) {
+  } else if notebook.timing(suspect) is none and not order.is_or_fell_before(over, under) {
     telling = Telling {
       minutes: range_list(0, thing_count)
         .map(index => retold_with(order, night, under, over, suspect, thing_at(index))),
@@ -95,7 +95,7 @@ pub spec fn completes_chain(
   suspect: Suspect,
 ) -> Bool {
   order = notebook.order
-  notebook.alibi(suspect) is none
+  notebook.timing(suspect) is none
     and not order.is_or_fell_before(over, under)
     and (is_before_with(order, under, over, :cable, anchor_of(suspect))
       or is_before_with(order, under, over, anchor_of(suspect), :cable))

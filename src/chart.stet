@@ -29,8 +29,8 @@ pub fn tell_losses(edit page: Page, cast: Cast, notebook: Notebook, cleared: [Su
   page.say("What they lost, earliest first:")
   for suspect in all_suspects {
     losses = notebook.account(suspect).map(thing => short_name(cast, thing)).join(", then ")
-    state = if cleared.has(suspect) and notebook.alibi(suspect) is some(alibi) {
-      " (asleep: too {alibi.name})"
+    state = if cleared.has(suspect) and notebook.timing(suspect) is some(timing) {
+      " (asleep: too {timing.name})"
     } else {
       ""
     }

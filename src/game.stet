@@ -1,5 +1,5 @@
 // The rules of play: what a haul costs, and who may be told to sleep.
-import ./alibis { alibi_is_proof, solved_is_decided }
+import ./alibis { timing_is_proof, solved_is_decided }
 import ./evidence { is_decided, is_on_course, is_proved_innocent }
 import ./leads { leads }
 import ./night { Night, Suspect, all_suspects, suspect_count }
@@ -52,7 +52,7 @@ pub fn Game.drag(edit self, place: Place) -> Drag {
 // not it happens to be true, so the radio can't be used to find things out.
 pub fn Game.radio(edit self, suspect: Suspect, alibi: Alibi) -> Call {
   claim (result == :cleared)
-    == (not (old @cleared).has(suspect) and @notebook.alibi(suspect) == alibi)
+    == (not (old @cleared).has(suspect) and @notebook.backs(suspect, alibi))
   claim (result == :cleared)
     == (not (old @cleared).has(suspect)
       and is_proved_innocent(@night, @notebook.dragged, suspect)
@@ -64,9 +64,9 @@ pub fn Game.radio(edit self, suspect: Suspect, alibi: Alibi) -> Call {
   claim @hauls_left() == (old self).hauls_left()
   claim @night == old @night and identical(@notebook, old @notebook)
 
-  proof alibi_is_proof(@notebook, @night, suspect)
+  proof timing_is_proof(@notebook, @night, suspect)
   if @cleared.has(suspect) { return :already_cleared }
-  if @notebook.alibi(suspect) != alibi {
+  if not @notebook.backs(suspect, alibi) {
     @hasty_calls += 1
     return :unproved
   }

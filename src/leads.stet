@@ -2,17 +2,17 @@
 import ./alibis { chain_would_clear, completes_chain }
 import ./evidence { is_lead, would_clear }
 import ./night { Night, Suspect, Thing, anchor_of }
-import ./notebook { Alibi, Notebook }
+import ./notebook { Timing, Notebook }
 import ./places { Place }
 
 pub data Lead { place: Place, reason: Reason }
 
 pub type Reason = severed_end | meeting(Meeting)
 
-// Two things that lie together, and would give the suspect this alibi if they lie the right way up.
+// Two things that lie together, and would show this timing if they lie the right way up.
 // For `late`, the marker is known to have fallen after the cut, and the link no later than the
 // suspect's anchor, so the hope is that the link is on top. For `early`, it's all the other way.
-pub data Meeting { suspect: Suspect, alibi: Alibi, marker: Thing, link: Thing }
+pub data Meeting { suspect: Suspect, timing: Timing, marker: Thing, link: Thing }
 
 pub fn leads(notebook: Notebook) -> List<Lead> {
   claim every night: Night {
@@ -64,7 +64,7 @@ fn promising_meeting(notebook: Notebook, things: [Thing]) -> Meeting? {
     }
   }
 
-  suspects = notebook.without_alibi()
+  suspects = notebook.untimed()
   for done, suspect in suspects {
     invariant every other in suspects[..done] {
       every a in things {
@@ -74,8 +74,8 @@ fn promising_meeting(notebook: Notebook, things: [Thing]) -> Meeting? {
 
     for marker in things {
       for link in things {
-        for alibi in Alibi.all {
-          meeting = Meeting { suspect, alibi, marker, link }
+        for timing in Timing.all {
+          meeting = Meeting { suspect, timing, marker, link }
           if meeting.is_promising(notebook) { return meeting }
         }
       }
@@ -86,14 +86,14 @@ fn promising_meeting(notebook: Notebook, things: [Thing]) -> Meeting? {
 }
 
 spec fn may_clear(notebook: Notebook, suspect: Suspect, marker: Thing, link: Thing) -> Bool {
-  Meeting { suspect, alibi: :early, marker, link }.is_promising(notebook)
-    or Meeting { suspect, alibi: :late, marker, link }.is_promising(notebook)
+  Meeting { suspect, timing: :early, marker, link }.is_promising(notebook)
+    or Meeting { suspect, timing: :late, marker, link }.is_promising(notebook)
 }
 
 fn Meeting.is_promising(self, notebook: Notebook) -> Bool {
   order = notebook.order
   anchor = anchor_of(@suspect)
-  match @alibi {
+  match @timing {
     :late => order.fell_before(:cable, @marker)
       and order.is_or_fell_before(@link, anchor)
       and not order.is_or_fell_before(@link, @marker)

@@ -13,12 +13,12 @@ test "one severed end leads to the other" {
 }
 
 test "a line from under the severed end leads to the anchor that it meets" {
-  meeting = Meeting { suspect: 4, alibi: :early, marker: :gear(3, :line), link: anchor_of(4) }
+  meeting = Meeting { suspect: 4, timing: :early, marker: :gear(3, :line), link: anchor_of(4) }
   expect leads_after([:kettle, :chapel]).has(Lead { place: :herring, reason: :meeting(meeting) })
 }
 
 test "a late anchor leads to something that was lost before another anchor" {
-  meeting = Meeting { suspect: 2, alibi: :late, marker: anchor_of(1), link: :gear(2, :keepsake) }
+  meeting = Meeting { suspect: 2, timing: :late, marker: anchor_of(1), link: :gear(2, :keepsake) }
   expect leads_after([:kettle]).has(Lead { place: :puffin, reason: :meeting(meeting) })
 }
 

@@ -7,7 +7,7 @@ import ./page { listed }
 import ./places { Place }
 
 pub fn advice(cast: Cast, notebook: Notebook, awake: [Suspect], hauls_left: Int) -> Text {
-  if awake.first_where(suspect => notebook.alibi(suspect) is not none) is some(suspect) {
+  if awake.first_where(suspect => notebook.timing(suspect) is not none) is some(suspect) {
     return "There's enough on deck to let {cast.name(suspect)} sleep. Start from a severed end, and work your way to that anchor."
   }
 
@@ -46,7 +46,7 @@ fn anchor_lies_with_an_end(notebook: Notebook, suspect: Suspect) -> Bool {
 fn explain(cast: Cast, lead: Lead) -> Text {
   :meeting(meeting) = lead.reason
     else return "Whatever lies with a severed end fell either before the cut or after it."
-  (time, side, lost) = match meeting.alibi {
+  (time, side, lost) = match meeting.timing {
     :early => ("before", "underneath", "after")
     :late => ("after", "on top", "before")
   }
@@ -56,6 +56,6 @@ fn explain(cast: Cast, lead: Lead) -> Text {
   """
     We know that {cast.label(meeting.marker)} fell {time} the cut, and lies with
     {cast.label(meeting.link)}{bridge}. If we find {cast.label(meeting.link)} {side}, then
-    {cast.name(meeting.suspect)} was too {meeting.alibi.name}.
+    {cast.name(meeting.suspect)} was too {meeting.timing.name}.
     """
 }

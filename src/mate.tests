@@ -39,7 +39,7 @@ test "the mate doesn't call it a guess when an anchor that lies with an end leav
 }
 
 test "the mate says why a lead might show that someone was late" {
-  meeting = Meeting { suspect: 2, alibi: :late, marker: anchor_of(1), link: :gear(2, :keepsake) }
+  meeting = Meeting { suspect: 2, timing: :late, marker: anchor_of(1), link: :gear(2, :keepsake) }
   expect explain(sample_cast(), Lead { place: :puffin, reason: :meeting(meeting) })
       .replace("\n", " ")
     == "We know that Ewan's anchor rope fell after the cut, and lies with Priya's soup flask, which fell before Priya's anchor rope. If we find Priya's soup flask on top, then Priya was too late."

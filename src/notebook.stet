@@ -27,6 +27,9 @@ pub spec fn is_listing(night: Night, source: Source, things: [Thing]) -> Bool {
 }
 
 // An anchor that fell before the cable parted, or after, didn't cut it.
+pub type Timing = early | late
+
+// The reason that a call gives. Its name is the word that the player types.
 pub type Alibi = early | late
 
 // Where a thing is known to lie. Its far end is found by hauling up the near one, or the reverse.
@@ -201,14 +204,21 @@ pub fn Notebook.things_at(self, place: Place) -> List<Thing> {
   })
 }
 
-pub fn Notebook.alibi(self, suspect: Suspect) -> Alibi? {
-  claim every night: Night {
-    if @order.is_true_of(night) and result is some(alibi) { holds(alibi, suspect, night) }
-  }
-
+pub fn Notebook.timing(self, suspect: Suspect) -> Timing? {
   if @order.fell_before(anchor_of(suspect), :cable) { return :early }
   if @order.fell_before(:cable, anchor_of(suspect)) { return :late }
   none
+}
+
+pub fn Notebook.backs(self, suspect: Suspect, alibi: Alibi) -> Bool {
+  claim every night: Night {
+    if @order.is_true_of(night) and result { holds(alibi, suspect, night) }
+  }
+
+  match alibi {
+    :early => @timing(suspect) == :early
+    :late => @timing(suspect) == :late
+  }
 }
 
 pub spec fn holds(alibi: Alibi, suspect: Suspect, night: Night) -> Bool {
@@ -218,8 +228,8 @@ pub spec fn holds(alibi: Alibi, suspect: Suspect, night: Night) -> Bool {
   }
 }
 
-pub fn Notebook.without_alibi(self) -> List<Suspect> {
-  all_suspects.filter(suspect => @alibi(suspect) is none)
+pub fn Notebook.untimed(self) -> List<Suspect> {
+  all_suspects.filter(suspect => @timing(suspect) is none)
 }
 
-pub fn Notebook.is_solved(self) -> Bool { @without_alibi().size == 1 }
+pub fn Notebook.is_solved(self) -> Bool { @untimed().size == 1 }

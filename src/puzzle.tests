@@ -11,7 +11,7 @@ test "any seed is solved in time by any choice of leads" (seed: Int, choices: [u
     notebook.record_haul(night, open[Int(choice) % open.size].place)
   }
 
-  expect notebook.without_alibi() == [night.culprit]
+  expect notebook.untimed() == [night.culprit]
   expect notebook.dragged.size >= 4
 }
 
@@ -44,7 +44,7 @@ test "neither a place in the line nor a turn among the anchors gives the culprit
   expect by_turn.all(count => 25 <= count <= 55)
 }
 
-test "someone has an alibi exactly when no telling of the night could blame them" (
+test "an anchor has a timing exactly when no order of events could blame it" (
   seed: Int,
   dragged: Set<Place>,
 ) {
@@ -54,7 +54,7 @@ test "someone has an alibi exactly when no telling of the night could blame them
 
   notebook = notebook_after(night, dragged.keys())
   for suspect in 0..suspect_count {
-    expect (notebook.alibi(suspect) is none) == could_have_done_it(suspect, seen)
+    expect (notebook.timing(suspect) is none) == could_have_done_it(suspect, seen)
   }
 }
 

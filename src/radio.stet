@@ -1,7 +1,7 @@
 // What's said over the radio.
 import ./cast { Cast }
 import ./night { Suspect, Thing }
-import ./notebook { Alibi, Notebook }
+import ./notebook { Alibi, Notebook, Timing }
 import ./page { Page, listed }
 import ./reasons { Step, steps_to }
 
@@ -13,21 +13,30 @@ pub fn tell_clearing(
   suspect: Suspect,
   alibi: Alibi,
 ) {
-  steps = steps_to(notebook, suspect, alibi) else panic("whoever is cleared has an alibi")
-  reasons = steps.map(step => read_out(cast, step, suspect, alibi)).join(" ")
-  verdict = match alibi {
-    :early => "Your anchor was down and lost while the cable was still whole. You were too early."
-    :late => "The cable was already cut when your anchor went down. You were too late."
+  grounds = match alibi {
+    :early => timing_proof(cast, notebook, suspect, :early)
+    :late => timing_proof(cast, notebook, suspect, :late)
   }
 
-  page.say("\"{cast.name(suspect)}, this is the repair ship. {reasons} {verdict} It wasn't you.\"")
+  page.say("\"{cast.name(suspect)}, this is the repair ship. {grounds} It wasn't you.\"")
   page.say("The radio hisses for a moment.")
   page.say("\"{cast.member(suspect).relief}\"")
   page.say("Across the water, a lamp goes out. {who_is_awake(cast, awake)}")
 }
 
-fn read_out(cast: Cast, step: Step, listener: Suspect, alibi: Alibi) -> Text {
-  (side, time) = match alibi {
+fn timing_proof(cast: Cast, notebook: Notebook, suspect: Suspect, timing: Timing) -> Text {
+  steps = steps_to(notebook, suspect, timing) else panic("whoever is cleared has an alibi")
+  reasons = steps.map(step => read_out(cast, step, suspect, timing)).join(" ")
+  verdict = match timing {
+    :early => "Your anchor was down and lost while the cable was still whole. You were too early."
+    :late => "The cable was already cut when your anchor went down. You were too late."
+  }
+
+  "{reasons} {verdict}"
+}
+
+fn read_out(cast: Cast, step: Step, listener: Suspect, timing: Timing) -> Text {
+  (side, time) = match timing {
     :early => ("under", "before")
     :late => ("over", "after")
   }

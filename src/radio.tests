@@ -6,22 +6,22 @@ import ./reader { Reader, place_called, quoted }
 type Witness = tangle | listener | someone_else
 
 // One sentence of a proof: `further` fell before or after `nearer`, which is nearer to the cut.
-data Link { nearer: Thing, further: Thing, alibi: Alibi, witness: Witness }
+data Link { nearer: Thing, further: Thing, timing: Timing, witness: Witness }
 
 // Reads a sentence, and checks it against the tangle or the confession that it cites.
 fn checked_link(reader: Reader, listener: Suspect, sentence: Str) -> Link {
   name = reader.people[listener].name
   if sentence.starts_with("At ") {
     plain = sentence.replace("your ", "{name}'s ") + "."
-    (side, alibi) = if plain.contains(" lay under ") {
-      ("under", Alibi.early)
+    (side, timing) = if plain.contains(" lay under ") {
+      ("under", Timing.early)
     } else {
-      ("over", Alibi.late)
+      ("over", Timing.late)
     }
 
     further = reader.thing_called(quoted(plain, ", ", " lay "))
     nearer = reader.thing_called(quoted(plain, " lay {side} ", "."))
-    link = Link { nearer, further, alibi, witness: :tangle }
+    link = Link { nearer, further, timing, witness: :tangle }
     expect reader.tangles.get(place_called(quoted(plain, "At ", ","))) is some(tangle)
       and link.is_in(tangle)
     return link
@@ -30,10 +30,10 @@ fn checked_link(reader: Reader, listener: Suspect, sentence: Str) -> Link {
   who = sentence.cut(' ').0
   teller = if who == "You" { listener } else { reader.person_called(who) }
   owner = reader.people[teller].name
-  (time, alibi) = if sentence.contains(" before the ") {
-    ("before", Alibi.early)
+  (time, timing) = if sentence.contains(" before the ") {
+    ("before", Timing.early)
   } else {
-    ("after", Alibi.late)
+    ("after", Timing.late)
   }
 
   further = reader.thing_called("{owner}'s {quoted(sentence, " lost the ", " {time} ")}")
@@ -41,7 +41,7 @@ fn checked_link(reader: Reader, listener: Suspect, sentence: Str) -> Link {
   link = Link {
     nearer,
     further,
-    alibi,
+    timing,
     witness: if teller == listener { :listener } else { :someone_else },
   }
 
@@ -51,7 +51,7 @@ fn checked_link(reader: Reader, listener: Suspect, sentence: Str) -> Link {
 
 fn Link.is_in(self, earliest_first: [Thing]) -> Bool {
   both = earliest_first.filter(thing => thing == @nearer or thing == @further)
-  both == if @alibi == :early { [@further, @nearer] } else { [@nearer, @further] }
+  both == if @timing == :early { [@further, @nearer] } else { [@nearer, @further] }
 }
 
 // Makes all ten calls, checks each reply, and returns the links of the proofs that were read out.
@@ -59,10 +59,10 @@ fn call_everyone(seed: Int, places: [Place]) -> List<Link> {
   reader = Reader.after(seed, places)
   var links = List<Link>()
   for suspect in all_suspects {
-    for alibi in Alibi.all {
+    for timing in Timing.all {
       var caller = copy reader
-      reply = caller.say("radio {reader.people[suspect].name} {alibi.name}")
-      (is_proved, verdict) = match alibi {
+      reply = caller.say("radio {reader.people[suspect].name} {timing.name}")
+      (is_proved, verdict) = match timing {
         :early => (
           is_known_before(reader.seen(), anchor_of(suspect), :cable),
           ". Your anchor was down and lost while the cable was still whole. You were too early.",
@@ -80,7 +80,7 @@ fn call_everyone(seed: Int, places: [Place]) -> List<Link> {
       greeting = "{reader.people[suspect].name}, this is the repair ship. "
       for sentence in quoted(reply, greeting, verdict).split_text(". ") {
         link = checked_link(reader, suspect, sentence)
-        expect link.nearer == at and link.alibi == alibi
+        expect link.nearer == at and link.timing == timing
         at = link.further
         links.push(link)
       }
@@ -100,9 +100,9 @@ test "a call succeeds just when the printed text proves it, and reads out a true
 }
 
 test "early and late proofs both go through tangles, one's own account and someone else's" {
-  var kinds = Set<(Alibi, Witness)>()
+  var kinds = Set<(Timing, Witness)>()
   for seed in 0..20 {
-    for link in call_everyone(seed, Place.all) { kinds.add((link.alibi, link.witness)) }
+    for link in call_everyone(seed, Place.all) { kinds.add((link.timing, link.witness)) }
   }
 
   expect kinds.size == 6

@@ -8,26 +8,26 @@ test "the steps skip a thing that lies between" {
     == [Step { from: :cable, to: anchor_of(0), source: :haul(:kettle) }]
 }
 
-test "every alibi has steps, and each is true and was seen or heard" (
+test "every timing has steps, and each is true and was seen or heard" (
   seed: Int,
   dragged: Set<Place>,
 ) {
   night = night_for(seed)
   notebook = notebook_after(night, dragged.keys())
   for suspect in all_suspects {
-    for alibi in Alibi.all {
-      steps = steps_to(notebook, suspect, alibi)
-      expect (steps is not none) == (notebook.alibi(suspect) == alibi)
-      if steps is some(found) { check_steps(found, night, dragged, suspect, alibi) }
+    for timing in Timing.all {
+      steps = steps_to(notebook, suspect, timing)
+      expect (steps is not none) == (notebook.timing(suspect) == timing)
+      if steps is some(found) { check_steps(found, night, dragged, suspect, timing) }
     }
   }
 }
 
-fn check_steps(steps: [Step], night: Night, dragged: Set<Place>, suspect: Suspect, alibi: Alibi) {
+fn check_steps(steps: [Step], night: Night, dragged: Set<Place>, suspect: Suspect, timing: Timing) {
   var at = Thing.cable
   for step in steps {
     expect step.from == at
-    expect (night.minute(step.to) > night.minute(at)) == (alibi == :late)
+    expect (night.minute(step.to) > night.minute(at)) == (timing == :late)
     expect match step.source {
       :account(teller) => at.owner() == teller and step.to.owner() == teller
       :haul(place) =>
