@@ -88,6 +88,18 @@ test "a proof can run through someone else's gear" {
   expect reply.contains("At Herring Hole, your anchor rope lay under Tam's float line.")
 }
 
+test "someone whose anchor lies with an end can be cleared after the tide has turned" {
+  var session = Session.new(0)
+  _ = session.play(["drag 1", "drag 2", "drag 3", "drag 4", "drag 9"])
+  _ = session.play(["radio yusuf early", "radio oskar early", "radio morag early"])
+  reply = session.play(["radio nuala end"])
+  expect reply.starts_with(
+    "\"Nuala, this is the repair ship. Your anchor rope lies with a severed end at Otter Steps, so it fell either before the cut or after it. It wasn't you.\" The radio hisses for a moment. \"D'you hear that, Fly?"
+  )
+  expect reply.ends_with("Only one is still burning, and it's time to name the last.")
+  expect session.play(["name tam"]).contains("4 of 4 cleared, 5 hauls, 0 hasty calls")
+}
+
 test "a call without a reason asks for one, and waits through a slip but not a command" {
   expect last_reply(["drag 4", "radio morag"]).ends_with("Was Morag too early, or too late?\"")
   expect last_reply(["drag 4", "radio morag", "ltae", "", "late"]).contains("It wasn't you.")
