@@ -330,16 +330,29 @@ fn story_line(cast: Cast, night: Night, thing: Thing) -> Text {
   "{time} At {fall.place.title}, {cast.name(suspect)} {belonging.loss.replace("\n", " ")}.{trail}"
 }
 
-// The mate's last hint, once everyone who can be has been radioed.
-fn Session.last_hint(edit self) -> Text {
+fn Session.try_every_call(edit self) {
   for suspect in all_suspects {
     for alibi in Alibi.all { _ = @game.radio(suspect, alibi) }
   }
-
-  @play(["hint"])
 }
 
 // Someone could have done it if there's a night on which they did, and which has shown the same.
+fn possible_culprits(game: Game) -> List<Suspect> {
+  all_suspects.filter(suspect => twin_of(game.night, game.notebook.dragged, suspect) is not none)
+}
+
+test "after any hauls, some call clears each person who couldn't have done it, and nobody else" (
+  seed: Int,
+  places: [Place; 6],
+) {
+  var session = Session.new(seed)
+  for turn in 0..=places.size {
+    if turn > 0 { _ = session.game.drag(places[turn - 1]) }
+    session.try_every_call()
+    expect session.game.awake() == possible_culprits(session.game)
+  }
+}
+
 test "after any five hauls, the mate leaves in doubt just those who could have done it" (
   seed: Int,
 ) {
@@ -350,9 +363,9 @@ test "after any five hauls, the mate leaves in doubt just those who could have d
     var session = copy start
     for place in places { _ = session.game.drag(place) }
 
-    hint = session.last_hint()
-    possible =
-      all_suspects.filter(suspect => twin_of(start.game.night, places, suspect) is not none)
+    session.try_every_call()
+    hint = session.play(["hint"])
+    possible = possible_culprits(session.game)
     ruled_out = session.game.awake().filter(suspect => not possible.has(suspect))
     expect hint.contains("guess") == (possible.size > 1)
     if possible is [last] { expect hint.contains("only {start.cast.name(last)}") }
