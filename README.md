@@ -12,12 +12,14 @@ that will let four of them sleep. It's a game of deduction for the terminal, pla
 Whatever lies on top fell later. So what's under a severed end fell before the cut, and what's over
 one fell after. Each islander tells you in what order they lost their things, and a long thing lies
 in two places, which ties one tangle to another. Chain these together until you can show that an
-anchor went down too early or too late.
+anchor went down too early or too late. An anchor that lies with a severed end was one or the other,
+so it's enough that the chart has the two at one place, whether or not you've dragged it.
 
 | Type (with seed 42) | To |
 |-|-|
 | `drag mussel`, or `drag 5` | haul up what lies at a place |
 | `radio bea late` | clear someone as too `early` or too `late` |
+| `radio bea end` | clear someone whose anchor lies with a severed end |
 | `chart` | see all that you know so far |
 | `ask oskar` | hear a confession again |
 | `hint` | ask the mate, who knows only what you do |

@@ -29,14 +29,14 @@ pub fn tell_losses(edit page: Page, cast: Cast, notebook: Notebook, cleared: [Su
   page.say("What they lost, earliest first:")
   for suspect in all_suspects {
     losses = notebook.account(suspect).map(thing => short_name(cast, thing)).join(", then ")
-    state = if cleared.has(suspect) and notebook.timing(suspect) is some(timing) {
-      " (asleep: too {timing.name})"
-    } else {
-      ""
-    }
-
+    state = if cleared.has(suspect) { " (asleep: {why_asleep(notebook, suspect)})" } else { "" }
     page.item("  {cast.name(suspect)}".pad_end(9), losses + state)
   }
+}
+
+// A timing says more than an end does, so it's shown whichever reason the call gave.
+fn why_asleep(notebook: Notebook, suspect: Suspect) -> Text {
+  if notebook.timing(suspect) is some(timing) { "too {timing.name}" } else { "with an end" }
 }
 
 fn short_name(cast: Cast, thing: Thing) -> Text {

@@ -30,7 +30,7 @@ pub fn parse(line: Str, cast: Cast) -> Command {
   match verb {
     "drag" | "haul" | "d" => :drag(place_in(rest))
     "radio" | "clear" | "call" | "r" => :radio(person_in(rest, cast), alibi_in(rest))
-    "too" | "early" | "late" => :reason(reason_in(words, cast))
+    "too" | "early" | "late" | "end" => :reason(reason_in(words, cast))
     "name" | "accuse" => :name(person_in(rest, cast))
     "yes" | "y" if is_only_polite(rest) => :yes
     "no" | "n" => :no
@@ -114,8 +114,12 @@ const denials: List<Str> = ["isnt", "never", "not", "wasnt"]
 fn alibi_in(words: [Text]) -> Alibi? {
   bare = bare_words(words)
   if bare.any(word => denials.has(word)) { return none }
-  [alibi] = Alibi.all.filter(alibi => bare.has(alibi.name)) else return none
-  alibi
+
+  // "Late, over the end" is how a player would put a timing, so there "end" is a spare word.
+  match Alibi.all.filter(alibi => bare.has(alibi.name)) {
+    [alibi] | [alibi, :end] => alibi
+    else => none
+  }
 }
 
 // This answers the mate's question about one person, so it mustn't bring in another.

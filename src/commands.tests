@@ -96,6 +96,13 @@ expect parsed("radio Morag, too late!") == :radio(0, :late)
 expect parsed("clear the crabber") == :radio(3, none)
 expect parsed("radio tam early or late") == :radio(3, none)
 expect parsed("too early") == :reason(:early)
+expect parsed("radio tam, with an END.") == :radio(3, :end)
+expect parsed("radio tam early, under the end") == :radio(3, :early)
+expect parsed("radio tam end late") == :radio(3, :late)
+expect parsed("radio tam early or late, with an end") == :radio(3, none)
+expect parsed("end") == :reason(:end)
+expect parsed("late, over the end") == :reason(:late)
+expect parsed("end, tam") fails :unknown_verb
 expect parsed("Yes, please!") == :yes
 expect parsed("quit now") == :quit
 

@@ -36,14 +36,16 @@ test "the radio still works after the tide has turned, for all but the culprit" 
   expect game.awake() == [2]
 }
 
-// This is the first open question in NOTES.md.
-test "an anchor that's known to lie with a severed end is cleared only once that place is hauled" {
+test "an anchor that's known to lie with a severed end is an alibi, but has no timing until it's hauled" {
   var falls = sample_falls
   falls[anchor_of(4).index()].place = falls[Thing.cable.index()].place
   var game = Game.new(Night.from_falls(2, falls) else panic("the night is still coherent"))
-  expect game.radio(4, each(Alibi.all)) == :unproved
+  expect game.radio(4, each(Alibi.early, Alibi.late)) == :unproved
   expect leads(game.notebook).map(lead => lead.place) == [:kettle]
 
+  var unhauled = copy game
+  expect unhauled.radio(4, :end) == :cleared
+
   _ = game.drag(:kettle)
-  expect game.radio(4, :early) == :cleared
+  expect game.radio(4, each(Alibi.early, Alibi.end)) == :cleared
 }

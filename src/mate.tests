@@ -1,5 +1,5 @@
 import ./leads { Meeting }
-import ./model { could_have_done_it, is_known_before, would_clear }
+import ./model { is_known_before, would_clear }
 import ./night { all_suspects }
 import ./places { Place }
 import ./player { between }
@@ -24,9 +24,11 @@ test "the mate says why a lead might clear someone" {
   )
 }
 
+// Gull Ledge shows that Morag's anchor rope trails to the end at Kettle Rock.
 test "once the tide has turned, the mate gives no lead" {
-  expect advice_after([:gull, :mussel, :otter, :puffin, :widow], [0, 1, 2, 3, 4])
-    .ends_with("on a guess.")
+  places: List<Place> = [:gull, :mussel, :otter, :puffin, :widow]
+  expect advice_after(places, [0, 1, 2, 3, 4]).starts_with("There's enough on deck to let Morag")
+  expect advice_after(places, [1, 2, 3, 4]).ends_with("on a guess.")
 }
 
 test "the mate doesn't call it a guess when an anchor that lies with an end leaves only one" {
@@ -34,8 +36,12 @@ test "the mate doesn't call it a guess when an anchor that lies with an end leav
   for name in ["Yusuf", "Oskar", "Morag"] { _ = reader.say("radio {name} early") }
   expect reader.say("chart").contains("Otter Steps Nuala's anchor rope, the severed end")
 
-  hint = reader.say("hint")
-  expect not hint.contains("guess") and hint.contains("only Tam")
+  expect reader.say("hint").ends_with(
+    "\"There's enough on deck to let Nuala sleep. Start from a severed end, and work your way to that anchor.\""
+  )
+
+  _ = reader.say("radio nuala end")
+  expect reader.say("hint").ends_with("\"There's only Tam left. Go gently.\"")
 }
 
 test "the mate says why a lead might show that someone was late" {
@@ -45,19 +51,12 @@ test "the mate says why a lead might show that someone was late" {
     == "We know that Ewan's anchor rope fell after the cut, and lies with Priya's soup flask, which fell before Priya's anchor rope. If we find Priya's soup flask on top, then Priya was too late."
 }
 
-type Hint =
-  | call
-  | name
-  | guess
-  | one_left
-  | no_lead
-  | severed_end
-  | meeting(is_late: Bool, has_bridge: Bool)
+type Hint = call | name | guess | no_lead | severed_end | meeting(is_late: Bool, has_bridge: Bool)
 
 // Asks for a hint, checks all that it says against the printed text, and returns what kind it was.
 fn checked_hint(edit reader: Reader, awake: [Suspect]) -> Hint {
   hint = quoted(reader.say("hint"), "\"", "\"")
-  provable = awake.filter(suspect => not could_have_done_it(suspect, reader.seen()))
+  provable = awake.filter(suspect => not reader.suspects().has(suspect))
   if between(hint, "enough on deck to let ", " sleep") is some(name) {
     expect provable.has(reader.person_called(name))
     return :call
@@ -70,22 +69,7 @@ fn checked_hint(edit reader: Reader, awake: [Suspect]) -> Hint {
   }
 
   if reader.tangles.size == 5 {
-    ends = Place.all.filter(place => reader.things_at(place).has(:cable))
-    doubted = awake.filter(
-      suspect => not ends.any(place => reader.things_at(place).has(anchor_of(suspect)))
-    )
-    if doubted is [last] {
-      expect hint.ends_with("It leaves only {reader.people[last].name}.")
-      return :one_left
-    }
-
-    if doubted != awake {
-      expect hint.contains(
-        "It leaves {listed(doubted.map(suspect => Text(reader.people[suspect].name)))}."
-      )
-    }
-
-    expect hint.ends_with("You'll have to name one on a guess.")
+    expect hint == "We've cleared all that we can prove. You'll have to name one on a guess."
     return :guess
   }
 
@@ -142,7 +126,7 @@ fn hints_along(seed: Int, places: [Place]) -> List<Hint> {
     reader.drag(place)
     hints.push(checked_hint(edit reader, awake))
     for suspect in all_suspects {
-      for alibi in ["early", "late"] {
+      for alibi in ["early", "late", "end"] {
         reply = reader.say("radio {reader.people[suspect].name} {alibi}")
         if reply.contains("It wasn't you.") { awake.retain(other => other != suspect) }
       }
@@ -168,5 +152,5 @@ test "every kind of hint is given, and is true" {
   // Here an anchor that lies with an end rules out the last but one.
   kinds.extend(hints_along(0, [:chapel, :gull, :herring, :kettle, :widow]))
 
-  expect kinds.size == 10
+  expect kinds.size == 9
 }

@@ -29,8 +29,9 @@ pub spec fn is_listing(night: Night, source: Source, things: [Thing]) -> Bool {
 // An anchor that fell before the cable parted, or after, didn't cut it.
 pub type Timing = early | late
 
-// The reason that a call gives. Its name is the word that the player types.
-pub type Alibi = early | late
+// The reason that a call gives, by the word that the player types. With `end`, the anchor lies with
+// a severed end, and so fell either before the cut or after it.
+pub type Alibi = early | late | end
 
 // Where a thing is known to lie. Its far end is found by hauling up the near one, or the reverse.
 pub data Whereabouts { place: Place, far_end: Place? }
@@ -210,21 +211,37 @@ pub fn Notebook.timing(self, suspect: Suspect) -> Timing? {
   none
 }
 
+// The lowest-numbered place that's known to have both the suspect's anchor and a severed end.
+pub fn Notebook.place_with_an_end(self, suspect: Suspect) -> Place? {
+  Place.all.first_where(place => {
+    things = @things_at(place)
+    things.has(:cable) and things.has(anchor_of(suspect))
+  })
+}
+
 pub fn Notebook.backs(self, suspect: Suspect, alibi: Alibi) -> Bool {
   claim every night: Night {
-    if @order.is_true_of(night) and result { holds(alibi, suspect, night) }
+    if @is_record_of(night) and result { holds(alibi, suspect, night) }
   }
 
   match alibi {
     :early => @timing(suspect) == :early
     :late => @timing(suspect) == :late
+    :end => @place_with_an_end(suspect) is not none
   }
+}
+
+pub fn Notebook.has_alibi(self, suspect: Suspect) -> Bool {
+  Alibi.all.any(alibi => @backs(suspect, alibi))
 }
 
 pub spec fn holds(alibi: Alibi, suspect: Suspect, night: Night) -> Bool {
   match alibi {
     :early => night.minute(anchor_of(suspect)) < night.minute(:cable)
     :late => night.minute(anchor_of(suspect)) > night.minute(:cable)
+    :end => any place: Place {
+      night.fall(anchor_of(suspect)).lies_at(place) and night.fall(:cable).lies_at(place)
+    }
   }
 }
 

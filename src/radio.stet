@@ -16,12 +16,18 @@ pub fn tell_clearing(
   grounds = match alibi {
     :early => timing_proof(cast, notebook, suspect, :early)
     :late => timing_proof(cast, notebook, suspect, :late)
+    :end => end_proof(notebook, suspect)
   }
 
   page.say("\"{cast.name(suspect)}, this is the repair ship. {grounds} It wasn't you.\"")
   page.say("The radio hisses for a moment.")
   page.say("\"{cast.member(suspect).relief}\"")
   page.say("Across the water, a lamp goes out. {who_is_awake(cast, awake)}")
+}
+
+fn end_proof(notebook: Notebook, suspect: Suspect) -> Text {
+  place = notebook.place_with_an_end(suspect) else panic("whoever is cleared has an alibi")
+  "Your anchor rope lies with a severed end at {place.title}, so it fell either before the cut or after it."
 }
 
 fn timing_proof(cast: Cast, notebook: Notebook, suspect: Suspect, timing: Timing) -> Text {
@@ -55,8 +61,14 @@ fn as_heard(cast: Cast, thing: Thing, listener: Suspect) -> Text {
 }
 
 pub fn tell_hasty_call(edit page: Page, cast: Cast, suspect: Suspect, alibi: Alibi) {
+  echo = match alibi {
+    :early => "Too early"
+    :late => "Too late"
+    :end => "With a severed end"
+  }
+
   page.say("""
-    "Too {alibi.name}?" says {cast.name(suspect)}. "How do you know?" You look at what's on deck, and
+    "{echo}?" says {cast.name(suspect)}. "How do you know?" You look at what's on deck, and
     can't make it show that. Nobody lies here, not even kindly, so you say that you'll call back.
     """)
 }

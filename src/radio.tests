@@ -54,7 +54,8 @@ fn Link.is_in(self, earliest_first: [Thing]) -> Bool {
   both == if @timing == :early { [@further, @nearer] } else { [@nearer, @further] }
 }
 
-// Makes all ten calls, checks each reply, and returns the links of the proofs that were read out.
+// Makes all ten calls that give a timing, checks each reply, and returns the links of the proofs
+// that were read out.
 fn call_everyone(seed: Int, places: [Place]) -> List<Link> {
   reader = Reader.after(seed, places)
   var links = List<Link>()
@@ -106,4 +107,23 @@ test "early and late proofs both go through tangles, one's own account and someo
   }
 
   expect kinds.size == 6
+}
+
+test "a call that says 'end' succeeds just when the printed text has the two at one place" (
+  seed: Int,
+  places: List<Place>,
+) {
+  var reader = Reader.after(seed, places)
+  for suspect in all_suspects {
+    name = Text(reader.people[suspect].name)
+    reply = reader.say("radio {name} end")
+    if reader.places_with_an_end(suspect) is [place, ..] {
+      expect reply.starts_with(
+        "\"{name}, this is the repair ship. Your anchor rope lies with a severed end at {place.title}, so it fell either before the cut or after it. It wasn't you.\" The radio hisses"
+      )
+    } else {
+      expect reply
+        == "\"With a severed end?\" says {name}. \"How do you know?\" You look at what's on deck, and can't make it show that. Nobody lies here, not even kindly, so you say that you'll call back."
+    }
+  }
 }

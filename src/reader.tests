@@ -1,7 +1,7 @@
 // A careful player, who takes notes from the printed text and never sees the night or the notebook.
 import ./islanders { Islander, islanders }
-import ./model { is_lead }
-import ./night { Gear, Suspect, Thing, all_suspects, all_things }
+import ./model { is_lead, still_suspected }
+import ./night { Gear, Suspect, Thing, all_suspects, all_things, anchor_of }
 import ./places { Place }
 import ./player { between, one_line }
 import ./session { Session }
@@ -99,6 +99,17 @@ pub fn Reader.things_at(self, place: Place) -> List<Thing> {
 }
 
 pub fn Reader.seen(self) -> List<List<Thing>> { @accounts + @tangles.values() }
+
+pub fn Reader.places_with_an_end(self, suspect: Suspect) -> List<Place> {
+  Place.all.filter(
+    place => @sightings.has((:cable, place)) and @sightings.has((anchor_of(suspect), place))
+  )
+}
+
+// Those who could still have done it.
+pub fn Reader.suspects(self) -> List<Suspect> {
+  still_suspected(@seen()).filter(suspect => @places_with_an_end(suspect).is_empty())
+}
 
 pub fn Reader.leads(self) -> List<Place> {
   Place.all.filter(place => not @tangles.has(place) and is_lead(@seen(), @things_at(place)))

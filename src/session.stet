@@ -182,6 +182,7 @@ fn explain(slip: Slip, cast: Cast) -> Text {
 table Help | usage: Str              | meaning: Str {
   drag     | "drag PLACE"            | "haul up what lies there (by name or number)"
   radio    | "radio NAME early/late" | "clear someone whose anchor you can prove fell before the cut, or after it"
+  end      | "radio NAME end"        | "clear someone whose anchor lies with a severed end"
   last     | "name NAME"             | "name the last, and make the splice"
   chart    | "chart"                 | "see all that you know so far"
   ask      | "ask NAME"              | "hear a confession again"

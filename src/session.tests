@@ -100,6 +100,45 @@ test "someone whose anchor lies with an end can be cleared after the tide has tu
   expect session.play(["name tam"]).contains("4 of 4 cleared, 5 hauls, 0 hasty calls")
 }
 
+test "an end clears someone before the first haul, and the chart gives their timing once it's known" {
+  var session = Session.new(2)
+  expect session.play(["radio priya early"]).starts_with("\"Too early?\" says Priya.")
+  expect session.play(["radio priya late"]).starts_with("\"Too late?\" says Priya.")
+  expect session.play(["radio priya"]).ends_with("Was Priya too early, or too late?\"")
+  expect session.play(["end"]).contains("lies with a severed end at Kettle Rock, so")
+  expect session.play(["chart"]).contains("then bandage (asleep: with an end) Nuala")
+  expect session.play(["radio priya end"]) == "Priya is in the clear, and fast asleep."
+  expect session.play(["drag kettle"]).contains("then bandage (asleep: too late) Nuala")
+}
+
+// Tam did it. Nuala's anchor does lie with an end, and Yusuf can be proved too early.
+test "an end that isn't on the chart is a hasty call, true or not" {
+  var session = Session.new(0)
+  for name in ["Tam", "Nuala", "Morag"] {
+    expect session.play(["radio {name} end"]).starts_with("\"With a severed end?\" says {name}.")
+  }
+
+  expect session.play(["drag herring", "radio morag end"]).contains("end at Widow's Elbow, so")
+  expect session.play(["drag widow"]).contains("then ANCHOR (asleep: too early)")
+  for name in ["Yusuf", "Tam"] {
+    expect session.play(["radio {name} end"]).starts_with("\"With a severed end?\" says {name}.")
+  }
+
+  expect session.game.hasty_calls == 5
+}
+
+test "of two places with an end, the call gives the lower-numbered, hauled or not" {
+  var session = Session.new(5)
+  expect session.play(["drag widow", "radio oskar end"]).contains("end at Otter Steps, so")
+  expect session.play(["chart"]).contains("then string of lights (asleep: too early)")
+}
+
+test "the help has a row for an end, under the other radio row" {
+  expect last_reply(["help"]).contains(
+    "or after it radio NAME end clear someone whose anchor lies with a severed end name NAME"
+  )
+}
+
 test "a call without a reason asks for one, and waits through a slip but not a command" {
   expect last_reply(["drag 4", "radio morag"]).ends_with("Was Morag too early, or too late?\"")
   expect last_reply(["drag 4", "radio morag", "ltae", "", "late"]).contains("It wasn't you.")
@@ -366,14 +405,13 @@ test "after any five hauls, the mate leaves in doubt just those who could have d
     session.try_every_call()
     hint = session.play(["hint"])
     possible = possible_culprits(session.game)
-    ruled_out = session.game.awake().filter(suspect => not possible.has(suspect))
-    expect hint.contains("guess") == (possible.size > 1)
-    if possible is [last] { expect hint.contains("only {start.cast.name(last)}") }
-    if ruled_out.is_empty() {
-      expect not hint.contains("rules out")
+    expect session.game.awake() == possible
+    if possible is [last] {
+      expect hint.ends_with("\"There's only {start.cast.name(last)} left. Go gently.\"")
     } else {
-      expect not hint.contains("all that we can prove")
-      expect hint.contains("rules out {listed(start.cast.names(ruled_out))},")
+      expect hint.ends_with(
+        "\"We've cleared all that we can prove. You'll have to name one on a guess.\""
+      )
     }
   }
 }
