@@ -23,11 +23,18 @@ pub fn leads(notebook: Notebook) -> List<Lead> {
     }
   }
 
-  Place.all.filter_map(place => reason_to_drag(notebook, place)
+  leads_for(notebook, notebook.without_alibi())
+}
+
+// The leads, and also the places that might time an anchor that's known to lie with an end.
+pub fn timing_leads(notebook: Notebook) -> List<Lead> { leads_for(notebook, notebook.untimed()) }
+
+fn leads_for(notebook: Notebook, suspects: [Suspect]) -> List<Lead> {
+  Place.all.filter_map(place => reason_to_drag(notebook, suspects, place)
     .map(reason => Lead { place, reason }))
 }
 
-fn reason_to_drag(notebook: Notebook, place: Place) -> Reason? {
+fn reason_to_drag(notebook: Notebook, suspects: [Suspect], place: Place) -> Reason? {
   claim every night: Night {
     if notebook.is_record_of(night) {
       (result is not none) == is_lead(night, notebook.dragged, place)
@@ -53,10 +60,10 @@ fn reason_to_drag(notebook: Notebook, place: Place) -> Reason? {
     chain_would_clear(notebook, night, under, over, suspect)
   }
 
-  promising_meeting(notebook, things).map(meeting => :meeting(meeting))
+  promising_meeting(notebook, suspects, things).map(meeting => :meeting(meeting))
 }
 
-fn promising_meeting(notebook: Notebook, things: [Thing]) -> Meeting? {
+fn promising_meeting(notebook: Notebook, suspects: [Suspect], things: [Thing]) -> Meeting? {
   proved require not things.has(:cable)
   claim (result is not none) == any suspect: Suspect {
     any under in things {
@@ -64,7 +71,6 @@ fn promising_meeting(notebook: Notebook, things: [Thing]) -> Meeting? {
     }
   }
 
-  suspects = notebook.untimed()
   for done, suspect in suspects {
     invariant every other in suspects[..done] {
       every a in things {

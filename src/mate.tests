@@ -44,6 +44,17 @@ test "the mate doesn't call it a guess when an anchor that lies with an end leav
   expect reader.say("hint").ends_with("\"There's only Tam left. Go gently.\"")
 }
 
+test "the mate offers no hope of clearing someone who's asleep" {
+  var reader = Reader.after(86, [:herring])
+  _ = reader.say("radio priya late")
+  expect reader.say("hint").contains("There's enough on deck to let Ewan sleep.")
+  expect reader.say("radio ewan end").contains("lies with a severed end at Seal Skerry, so")
+
+  // Otter Steps comes first, but could only show that Ewan was too late.
+  expect reader.say("hint")
+    == "The mate leans on the rail. \"Whatever lies with a severed end fell either before the cut or after it. I'd drag Seal Skerry.\""
+}
+
 test "the mate says why a lead might show that someone was late" {
   meeting = Meeting { suspect: 2, timing: :late, marker: anchor_of(1), link: :gear(2, :keepsake) }
   expect explain(sample_cast(), Lead { place: :puffin, reason: :meeting(meeting) })
@@ -79,7 +90,7 @@ fn checked_hint(edit reader: Reader, awake: [Suspect]) -> Hint {
   }
 
   place = place_called(quoted(hint, "I'd drag ", "."))
-  expect reader.leads().has(place)
+  expect reader.leads().first() == place
   if hint.starts_with("Whatever lies with a severed end") {
     expect reader.things_at(place).has(:cable)
     return :severed_end
@@ -118,12 +129,13 @@ fn checked_meeting(reader: Reader, hint: Str, place: Place, awake: [Suspect]) ->
   :meeting(is_late, bridge is not none)
 }
 
-// Checks a hint after each haul, both before and after radioing everyone who can be cleared.
+// Checks a hint at the start and after each haul, both before and after radioing everyone who can
+// be cleared.
 fn hints_along(seed: Int, places: [Place]) -> List<Hint> {
   var reader = Reader.after(seed, []), awake = copy all_suspects
-  var hints: List<Hint> = [checked_hint(edit reader, awake)]
-  for place in places {
-    reader.drag(place)
+  var hints = List<Hint>()
+  for turn in 0..=places.size {
+    if turn > 0 { reader.drag(places[turn - 1]) }
     hints.push(checked_hint(edit reader, awake))
     for suspect in all_suspects {
       for alibi in ["early", "late", "end"] {

@@ -42,9 +42,9 @@ pub fn would_clear(seen: [List<Thing>], under: Thing, over: Thing, suspect: Susp
 }
 
 // README.md's definition, for a place that hasn't been dragged and is known to have these things.
-pub fn is_lead(seen: [List<Thing>], things: [Thing]) -> Bool {
+pub fn is_lead(seen: [List<Thing>], suspects: [Suspect], things: [Thing]) -> Bool {
   things.has(:cable)
-    or still_suspected(seen).any(
+    or suspects.any(
       suspect => things.any(
         under => things.any(over => under != over and would_clear(seen, under, over, suspect))
       )

@@ -249,4 +249,8 @@ pub fn Notebook.untimed(self) -> List<Suspect> {
   all_suspects.filter(suspect => @timing(suspect) is none)
 }
 
-pub fn Notebook.is_solved(self) -> Bool { @untimed().size == 1 }
+pub fn Notebook.without_alibi(self) -> List<Suspect> {
+  all_suspects.filter(suspect => not @has_alibi(suspect))
+}
+
+pub fn Notebook.is_solved(self) -> Bool { @without_alibi().size == 1 }

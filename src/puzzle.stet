@@ -2,7 +2,7 @@
 import random { Rng }
 import ./alibis { solved_is_decided }
 import ./evidence { is_on_course }
-import ./leads { leads }
+import ./leads { timing_leads }
 import ./night {
   Fall, Night, Suspect, Thing, all_suspects, all_things, anchor_of, suspect_count, thing_at,
   thing_count,
@@ -12,7 +12,8 @@ import ./places { Place }
 
 pub const max_hauls = 5
 
-// A night that the leads solve sooner than this is too easy to be offered.
+// A night whose four innocent anchors the leads can time sooner than this is too easy to be
+// offered.
 const min_hauls = 4
 
 pub fn night_for(seed: Int) -> Night {
@@ -36,15 +37,17 @@ pub fn is_fair(night: Night) -> Bool {
   every_lead_wins(night, Notebook.open(night))
 }
 
+// This asks more than a game does: that each innocent anchor gets a timing, even if it lies with an
+// end. Asking less would pass other nights, and so change what seeds give.
 fn every_lead_wins(night: Night, notebook: Notebook) -> Bool {
   proved require notebook.is_record_of(night)
   claim if result { is_on_course(night, notebook.dragged) }
 
   proof solved_is_decided(notebook, night)
-  if notebook.is_solved() { return notebook.dragged.size >= min_hauls }
+  if notebook.untimed().size == 1 { return notebook.dragged.size >= min_hauls }
   if notebook.dragged.size >= max_hauls { return false }
 
-  choices = leads(notebook)
+  choices = timing_leads(notebook)
   for done, lead in choices {
     invariant every tried in choices[..done] {
       is_on_course(night, notebook.dragged + [tried.place])

@@ -1,3 +1,4 @@
+import ./leads { leads }
 import ./model { could_have_done_it, still_suspected }
 import ./reader { Reader }
 import ./samples { notebook_after, sample_night }
@@ -8,6 +9,21 @@ test "any seed is solved in time by any choice of leads" (seed: Int, choices: [u
   for choice in choices {
     if notebook.is_solved() { break }
     open = leads(notebook)
+    notebook.record_haul(night, open[Int(choice) % open.size].place)
+  }
+
+  expect notebook.without_alibi() == [night.culprit]
+}
+
+test "timing all four innocent anchors takes four or five hauls, by any choice of leads" (
+  seed: Int,
+  choices: [u8; max_hauls],
+) {
+  night = night_for(seed)
+  var notebook = Notebook.open(night)
+  for choice in choices {
+    if notebook.untimed().size == 1 { break }
+    open = timing_leads(notebook)
     notebook.record_haul(night, open[Int(choice) % open.size].place)
   }
 
@@ -65,9 +81,12 @@ fn follow_printed_leads(reader: Reader, culprit: Suspect, edit tried: Set<List<P
   if tried.has(dragged) { return }
   tried.add(dragged)
 
-  suspects = still_suspected(reader.seen())
+  suspects = reader.suspects()
   if suspects.size == 1 {
-    expect suspects == [culprit] and dragged.size >= 4
+    expect suspects == [culprit]
+
+    // Only an anchor that lies with an end makes it quicker.
+    expect dragged.size >= 4 or still_suspected(reader.seen()) != suspects
     return
   }
 
@@ -80,9 +99,7 @@ fn follow_printed_leads(reader: Reader, culprit: Suspect, edit tried: Set<List<P
   }
 }
 
-test "every order of following the leads in the printed text wins in four or five hauls" (
-  seed: Int,
-) {
+test "every order of following the leads in the printed text wins within five hauls" (seed: Int) {
   var tried = Set<List<Place>>()
   follow_printed_leads(Reader.after(seed, []), night_for(seed).culprit, edit tried)
 }

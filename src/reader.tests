@@ -112,5 +112,8 @@ pub fn Reader.suspects(self) -> List<Suspect> {
 }
 
 pub fn Reader.leads(self) -> List<Place> {
-  Place.all.filter(place => not @tangles.has(place) and is_lead(@seen(), @things_at(place)))
+  suspects = @suspects()
+  Place.all.filter(
+    place => not @tangles.has(place) and is_lead(@seen(), suspects, @things_at(place))
+  )
 }

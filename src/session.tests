@@ -228,7 +228,7 @@ test "a hint costs no haul, but goes in the log" {
 }
 
 // Players pass seeds on to each other, so a change to this number breaks a promise. It moves if the
-// drawing changes, or what counts as a lead, or the order of the islanders.
+// drawing changes, or the check of fairness, or the order of the islanders.
 test "the first hundred seeds give the nights and the casts that they always have" {
   var facts = ""
   for seed in 0..100 {
