@@ -1,16 +1,28 @@
 // Why the notebook's chains find all that the evidence proves. Where there's no chain, these proofs
 // build a telling of the night that shows why. None of this is built into the program.
-import ./evidence { Telling, is_decided, is_proved_innocent, would_clear }
+import ./evidence {
+  Telling, is_decided, is_lead, is_proved_innocent, is_ruled_out_by_order, would_clear,
+}
 import ./night { Night, Suspect, Thing, anchor_of, thing_at, thing_count }
 import ./notebook { Notebook }
 import ./order { Order }
+import ./places { Place }
+
+// Some call is backed exactly when the evidence proves the suspect innocent.
+pub proof fn alibi_is_proof(notebook: Notebook, night: Night, suspect: Suspect) {
+  require notebook.is_record_of(night)
+
+  claim notebook.has_alibi(suspect) == is_proved_innocent(night, notebook.dragged, suspect)
+
+  timing_is_proof(notebook, night, suspect)
+}
 
 // An anchor has a timing exactly when no telling that fits the evidence could blame it.
 pub proof fn timing_is_proof(notebook: Notebook, night: Night, suspect: Suspect) {
   require notebook.is_record_of(night)
 
   claim (notebook.timing(suspect) is not none)
-    == is_proved_innocent(night, notebook.dragged, suspect)
+    == is_ruled_out_by_order(night, notebook.dragged, suspect)
 
   if notebook.timing(suspect) is none {
     telling = Telling {
@@ -41,16 +53,17 @@ pub proof fn solved_is_decided(notebook: Notebook, night: Night) {
   claim notebook.is_solved() == is_decided(night, notebook.dragged)
 
   prove every suspect: Suspect {
-    (notebook.timing(suspect) is not none) == is_proved_innocent(night, notebook.dragged, suspect)
+    notebook.has_alibi(suspect) == is_proved_innocent(night, notebook.dragged, suspect)
   } by {
-    timing_is_proof(notebook, night, suspect)
+    alibi_is_proof(notebook, night, suspect)
   }
 
-  prove notebook.timing(night.culprit) is none
+  prove not notebook.has_alibi(night.culprit)
 }
 
-// Finding `under` below `over` would clear someone exactly when it would complete a chain.
-pub proof fn chain_would_clear(
+// Finding `under` below `over` would clear someone exactly when they have no alibi yet, and it
+// would complete a chain.
+proof fn chain_would_clear(
   notebook: Notebook,
   night: Night,
   under: Thing,
@@ -60,11 +73,11 @@ pub proof fn chain_would_clear(
   require notebook.is_record_of(night)
 
   claim would_clear(night, notebook.dragged, under, over, suspect)
-    == completes_chain(notebook, under, over, suspect)
+    == (not notebook.has_alibi(suspect) and completes_chain(notebook, under, over, suspect))
 
   order = notebook.order
   dragged = notebook.dragged
-  timing_is_proof(notebook, night, suspect)
+  alibi_is_proof(notebook, night, suspect)
   unfold would_clear(night, dragged, under, over, suspect)
   if completes_chain(notebook, under, over, suspect) {
     telling = Telling {
@@ -105,6 +118,48 @@ pub spec fn completes_chain(
 spec fn is_before_with(order: Order, under: Thing, over: Thing, a: Thing, b: Thing) -> Bool {
   order.fell_before(a, b)
     or (order.is_or_fell_before(a, under) and order.is_or_fell_before(over, b))
+}
+
+// Hauling an anchor with an end would have timed it, so that place is still to be dragged.
+pub proof fn untimed_end_is_a_lead(notebook: Notebook, night: Night, suspect: Suspect) {
+  require notebook.is_record_of(night),
+    notebook.timing(suspect) is none,
+    notebook.has_alibi(suspect)
+
+  claim any place: Place { is_lead(night, notebook.dragged, place) }
+
+  if notebook.place_with_an_end(suspect) is some(place) {
+    prove is_lead(night, notebook.dragged, place)
+  }
+}
+
+// The place is still to be dragged, and has a severed end or might time one of these suspects.
+pub spec fn is_lead_for(notebook: Notebook, suspects: [Suspect], place: Place) -> Bool {
+  things = notebook.things_at(place)
+  not notebook.dragged.has(place)
+    and (things.has(:cable) or any suspect in suspects {
+      any under in things {
+        any over in things { completes_chain(notebook, under, over, suspect) }
+      }
+    })
+}
+
+pub proof fn lead_is_for_no_alibi(notebook: Notebook, night: Night, place: Place) {
+  require notebook.is_record_of(night)
+
+  claim is_lead(night, notebook.dragged, place)
+    == is_lead_for(notebook, notebook.without_alibi(), place)
+
+  prove every under: Thing {
+    every over: Thing {
+      every suspect: Suspect {
+        would_clear(night, notebook.dragged, under, over, suspect)
+          == (not notebook.has_alibi(suspect) and completes_chain(notebook, under, over, suspect))
+      }
+    }
+  } by {
+    chain_would_clear(notebook, night, under, over, suspect)
+  }
 }
 
 // The notebook puts one thing before another exactly when every telling that fits does.

@@ -64,6 +64,17 @@ pub spec fn Telling.blames(self, suspect: Suspect) -> Bool {
 }
 
 pub spec fn is_proved_innocent(night: Night, dragged: [Place], suspect: Suspect) -> Bool {
+  is_ruled_out_by_order(night, dragged, suspect) or is_seen_with_an_end(night, dragged, suspect)
+}
+
+pub spec fn is_seen_with_an_end(night: Night, dragged: [Place], suspect: Suspect) -> Bool {
+  any place: Place {
+    is_seen_at(night, dragged, anchor_of(suspect), place)
+      and is_seen_at(night, dragged, :cable, place)
+  }
+}
+
+pub spec fn is_ruled_out_by_order(night: Night, dragged: [Place], suspect: Suspect) -> Bool {
   every telling: Telling {
     if telling.fits_evidence(night, dragged) { not telling.blames(suspect) }
   }

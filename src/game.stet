@@ -1,6 +1,6 @@
 // The rules of play: what a haul costs, and who may be told to sleep.
 import ./alibis { timing_is_proof, solved_is_decided }
-import ./evidence { is_decided, is_on_course, is_proved_innocent }
+import ./evidence { is_decided, is_on_course, is_ruled_out_by_order, is_seen_with_an_end }
 import ./leads { leads }
 import ./night { Night, Suspect, all_suspects, suspect_count }
 import ./notebook { Alibi, Notebook, holds }
@@ -54,9 +54,11 @@ pub fn Game.radio(edit self, suspect: Suspect, alibi: Alibi) -> Call {
   claim (result == :cleared)
     == (not (old @cleared).has(suspect) and @notebook.backs(suspect, alibi))
   claim (result == :cleared)
-    == (not (old @cleared).has(suspect)
-      and is_proved_innocent(@night, @notebook.dragged, suspect)
-      and holds(alibi, suspect, @night))
+    == (not (old @cleared).has(suspect) and holds(alibi, suspect, @night) and match alibi {
+      :early | :late => is_ruled_out_by_order(@night, @notebook.dragged, suspect)
+      :end => is_seen_with_an_end(@night, @notebook.dragged, suspect)
+    })
+
   claim if result == :cleared { holds(alibi, suspect, @night) and suspect != @night.culprit }
   claim @cleared == if result == :cleared { old @cleared + [suspect] } else { old @cleared }
   claim @hasty_calls == old @hasty_calls + if result == :unproved { 1 } else { 0 }
@@ -103,6 +105,7 @@ pub fn following_leads_lets_four_sleep(seed: Int, picks: [Size; 5]) -> Bool {
 
     _ = game.radio(suspect, :early)
     _ = game.radio(suspect, :late)
+    _ = game.radio(suspect, :end)
   }
 
   game.awake() == [game.night.culprit]

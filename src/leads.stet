@@ -1,6 +1,6 @@
 // Where the clues say to drag next. This sees only the notebook, as the player does.
-import ./alibis { chain_would_clear, completes_chain }
-import ./evidence { is_lead, would_clear }
+import ./alibis { completes_chain, is_lead_for, lead_is_for_no_alibi, untimed_end_is_a_lead }
+import ./evidence { is_lead }
 import ./night { Night, Suspect, Thing, anchor_of }
 import ./notebook { Timing, Notebook }
 import ./places { Place }
@@ -23,49 +23,89 @@ pub fn leads(notebook: Notebook) -> List<Lead> {
     }
   }
 
+  prove every night: Night {
+    every place: Place {
+      if notebook.is_record_of(night) {
+        is_lead(night, notebook.dragged, place)
+          == is_lead_for(notebook, notebook.without_alibi(), place)
+      }
+    }
+  } by {
+    lead_is_for_no_alibi(notebook, night, place)
+  }
+
   leads_for(notebook, notebook.without_alibi())
 }
 
-// The leads, and also the places that might time an anchor that's known to lie with an end.
-pub fn timing_leads(notebook: Notebook) -> List<Lead> { leads_for(notebook, notebook.untimed()) }
+// The leads, and also the places that might time an anchor that's known to lie with an end. That
+// end is a lead until the anchor is timed, so these never outlast the leads.
+pub fn timing_leads(notebook: Notebook) -> List<Lead> {
+  claim every night: Night {
+    if notebook.is_record_of(night) {
+      every place: Place {
+        if is_lead(night, notebook.dragged, place) { result.any(lead => lead.place == place) }
+      }
+    }
+  }
+
+  claim every night: Night {
+    if notebook.is_record_of(night) and not result.is_empty() {
+      any place: Place { is_lead(night, notebook.dragged, place) }
+    }
+  }
+
+  prove every night: Night {
+    every place: Place {
+      if notebook.is_record_of(night) {
+        is_lead(night, notebook.dragged, place)
+          == is_lead_for(notebook, notebook.without_alibi(), place)
+      }
+    }
+  } by {
+    lead_is_for_no_alibi(notebook, night, place)
+  }
+
+  prove every night: Night {
+    every suspect: Suspect {
+      if notebook.is_record_of(night)
+          and notebook.timing(suspect) is none
+          and notebook.has_alibi(suspect) {
+        any place: Place { is_lead(night, notebook.dragged, place) }
+      }
+    }
+  } by {
+    untimed_end_is_a_lead(notebook, night, suspect)
+  }
+
+  found = leads_for(notebook, notebook.untimed())
+  prove if not found.is_empty() { is_lead_for(notebook, notebook.untimed(), found[0].place) }
+  found
+}
 
 fn leads_for(notebook: Notebook, suspects: [Suspect]) -> List<Lead> {
+  proved require every suspect in suspects { notebook.timing(suspect) is none }
+  claim every place: Place {
+    result.any(lead => lead.place == place) == is_lead_for(notebook, suspects, place)
+  }
+
   Place.all.filter_map(place => reason_to_drag(notebook, suspects, place)
     .map(reason => Lead { place, reason }))
 }
 
 fn reason_to_drag(notebook: Notebook, suspects: [Suspect], place: Place) -> Reason? {
-  claim every night: Night {
-    if notebook.is_record_of(night) {
-      (result is not none) == is_lead(night, notebook.dragged, place)
-    }
-  }
+  proved require every suspect in suspects { notebook.timing(suspect) is none }
+  claim (result is not none) == is_lead_for(notebook, suspects, place)
 
   if notebook.dragged.has(place) { return none }
   things = notebook.things_at(place)
   if things.has(:cable) { return :severed_end }
-
-  prove every night: Night {
-    every under: Thing {
-      every over: Thing {
-        every suspect: Suspect {
-          if notebook.is_record_of(night) {
-            would_clear(night, notebook.dragged, under, over, suspect)
-              == completes_chain(notebook, under, over, suspect)
-          }
-        }
-      }
-    }
-  } by {
-    chain_would_clear(notebook, night, under, over, suspect)
-  }
-
   promising_meeting(notebook, suspects, things).map(meeting => :meeting(meeting))
 }
 
 fn promising_meeting(notebook: Notebook, suspects: [Suspect], things: [Thing]) -> Meeting? {
   proved require not things.has(:cable)
-  claim (result is not none) == any suspect: Suspect {
+  proved require every suspect in suspects { notebook.timing(suspect) is none }
+  claim (result is not none) == any suspect in suspects {
     any under in things {
       any over in things { completes_chain(notebook, under, over, suspect) }
     }

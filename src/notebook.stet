@@ -3,7 +3,9 @@
 part notebook_secrecy
 
 import ./alibis { order_is_proof }
-import ./evidence { look_alike, Telling, is_seen_at, is_seen_before, seen_far_end }
+import ./evidence {
+  look_alike, Telling, is_seen_at, is_seen_before, is_seen_with_an_end, seen_far_end,
+}
 import ./night {
   Night, Suspect, Thing, all_suspects, all_things, anchor_of, suspect_count, thing_at, thing_count,
 }
@@ -42,6 +44,7 @@ pub type Notebook {
   pub readonly order: Order,
   whereabouts: List<Whereabouts>,
 }
+  claim @whereabouts.size == thing_count
 
 // The notebook has all that the player has been told or shown of this night, and no more.
 pub spec fn Notebook.is_record_of(self, night: Night) -> Bool {
@@ -65,7 +68,7 @@ spec fn Notebook.has_true_entries(self, night: Night) -> Bool {
 }
 
 spec fn Notebook.has_seen_ends(self, night: Night) -> Bool {
-  @whereabouts.size == thing_count and every thing: Thing {
+  every thing: Thing {
     known = @whereabouts[thing.index()]
     known.place == night.fall(thing).place and known.far_end == seen_far_end(night, @dragged, thing)
   }
@@ -124,12 +127,10 @@ pub fn Notebook.record_haul(edit self, night: Night, place: Place) {
 
   tangle = night.tangle(place)
   for at, thing in tangle {
-    invariant if @whereabouts.size == thing_count {
-      every other: Thing {
-        was = (old @whereabouts)[other.index()]
-        far_end = if tangle[..at].has(other) { night.fall(other).far_end } else { was.far_end }
-        @whereabouts[other.index()] == Whereabouts { place: was.place, far_end }
-      }
+    invariant every other: Thing {
+      was = (old @whereabouts)[other.index()]
+      far_end = if tangle[..at].has(other) { night.fall(other).far_end } else { was.far_end }
+      @whereabouts[other.index()] == Whereabouts { place: was.place, far_end }
     }
 
     @whereabouts[thing.index()].far_end = night.fall(thing).far_end
@@ -213,6 +214,12 @@ pub fn Notebook.timing(self, suspect: Suspect) -> Timing? {
 
 // The lowest-numbered place that's known to have both the suspect's anchor and a severed end.
 pub fn Notebook.place_with_an_end(self, suspect: Suspect) -> Place? {
+  claim every night: Night {
+    if @is_record_of(night) {
+      (result is not none) == is_seen_with_an_end(night, @dragged, suspect)
+    }
+  }
+
   Place.all.first_where(place => {
     things = @things_at(place)
     things.has(:cable) and things.has(anchor_of(suspect))

@@ -44,6 +44,7 @@ fn every_lead_wins(night: Night, notebook: Notebook) -> Bool {
   claim if result { is_on_course(night, notebook.dragged) }
 
   proof solved_is_decided(notebook, night)
+  prove if notebook.untimed().size == 1 { notebook.is_solved() }
   if notebook.untimed().size == 1 { return notebook.dragged.size >= min_hauls }
   if notebook.dragged.size >= max_hauls { return false }
 
