@@ -1,0 +1,109 @@
+// Why the three reasons miss no kind of proof. Whoever has no alibi did it on some night that has
+// shown the player just the same. None of this is built into the program.
+import arrays
+import ./alibis { alibi_is_proof }
+import ./evidence { Telling, is_proved_innocent, is_seen_with_an_end, look_alike, seen_far_end }
+import ./night { Fall, Night, Suspect, Thing, thing_at, thing_count }
+import ./notebook { Notebook }
+import ./places { Place }
+
+pub proof fn alibi_is_certainty(notebook: Notebook, night: Night, suspect: Suspect) {
+  require notebook.is_record_of(night)
+
+  claim notebook.has_alibi(suspect) == every other: Night {
+    if look_alike(night, other, notebook.dragged) { other.culprit != suspect }
+  }
+
+  dragged = notebook.dragged
+  alibi_is_proof(notebook, night, suspect)
+  prove every other: Night {
+    if look_alike(night, other, dragged) { not is_proved_innocent(night, dragged, other.culprit) }
+  } by {
+    twin_casts_doubt(night, other, dragged)
+  }
+
+  prove every telling: Telling {
+    if telling.fits_evidence(night, dragged)
+        and telling.blames(suspect)
+        and not is_seen_with_an_end(night, dragged, suspect) {
+      any other: Night {
+        look_alike(night, other, dragged) and other.culprit == suspect
+      }
+    }
+  } by {
+    telling_has_a_twin(telling, night, dragged, suspect)
+  }
+}
+
+proof fn twin_casts_doubt(night: Night, other: Night, dragged: [Place]) {
+  require look_alike(night, other, dragged)
+
+  claim not is_proved_innocent(night, dragged, other.culprit)
+
+  telling = Telling {
+    minutes: range_list(0, thing_count).map(index => other.minute(thing_at(index))),
+  }
+
+  prove every thing: Thing { telling.minute(thing) == other.minute(thing) }
+  prove telling.fits_evidence(night, dragged)
+  prove telling.blames(other.culprit)
+}
+
+proof fn telling_has_a_twin(telling: Telling, night: Night, dragged: [Place], suspect: Suspect) {
+  require telling.fits_evidence(night, dragged), telling.blames(suspect)
+  require not is_seen_with_an_end(night, dragged, suspect)
+
+  claim any other: Night {
+    look_alike(night, other, dragged) and other.culprit == suspect
+  }
+
+  prove every a: Thing {
+    every b: Thing {
+      (rank(telling, a) < rank(telling, b)) == (telling.minute(a) < telling.minute(b))
+    }
+  } by {
+    earlier_counts_fewer(telling, a, b, thing_count)
+    earlier_counts_fewer(telling, b, a, thing_count)
+  }
+
+  falls: [Fall; thing_count] = arrays.filled_by(index => Fall {
+    minute: rank(telling, thing_at(index)),
+    place: night.fall(thing_at(index)).place,
+    far_end: seen_far_end(night, dragged, thing_at(index)),
+  })
+
+  twin = Night.from_falls(suspect, falls)
+  prove twin is not none
+  if twin is some(other) {
+    prove every thing: Thing {
+      other.minute(thing) == rank(telling, thing)
+        and other.fall(thing).place == night.fall(thing).place
+        and other.fall(thing).far_end == seen_far_end(night, dragged, thing)
+    }
+
+    prove look_alike(night, other, dragged)
+  }
+}
+
+// A telling's minutes can be any size, so a night uses the number of things that fell earlier.
+spec fn rank(telling: Telling, thing: Thing) -> Int { count_earlier(telling, thing, thing_count) }
+
+// This counts among the things whose index is below `end`.
+spec fn count_earlier(telling: Telling, thing: Thing, end: Int) -> Int {
+  claim 0 <= result <= max(end, 0)
+
+  if end <= 0 or end > thing_count { return 0 }
+  count_earlier(telling, thing, end - 1)
+    + Int(telling.minute(thing_at(end - 1)) < telling.minute(thing))
+}
+
+proof fn earlier_counts_fewer(telling: Telling, a: Thing, b: Thing, end: Int) {
+  require 0 <= end <= thing_count
+
+  claim if telling.minute(a) <= telling.minute(b) {
+    count_earlier(telling, a, end) + Int(a.index() < end and telling.minute(a) < telling.minute(b))
+      <= count_earlier(telling, b, end)
+  }
+
+  if end > 0 { earlier_counts_fewer(telling, a, b, end - 1) }
+}
