@@ -19,7 +19,7 @@ so it's enough that the chart has the two at one place, whether or not you've dr
 |-|-|
 | `drag mussel`, or `drag 5` | haul up what lies at a place |
 | `radio bea late` | clear someone as too `early` or too `late` |
-| `radio bea end` | clear someone whose anchor lies with a severed end |
+| `radio oskar end` | clear someone whose anchor lies with a severed end |
 | `chart` | see all that you know so far |
 | `ask oskar` | hear a confession again |
 | `hint` | ask the mate, who knows only what you do |
@@ -31,8 +31,8 @@ reason, so the mate asks for one. Any other spare word in a call or a naming is 
 changes what you meant: `radio bea hardly late` says late, and `name not yusuf` names Yusuf.
 
 A place that you haven't dragged is a *lead* if you know that a severed end lies there, or if two
-things that you know to lie there would clear someone new, should the right one be on top. Follow
-leads, in any order, and five hauls are enough.
+things that you know to lie there would clear someone who can't be cleared yet, should the right one
+be on top. Follow leads, in any order, and five hauls are enough.
 
 ## What's proved, checked and tested
 The proofs are about the game's rules, and stop short of the words that it reads and prints.
@@ -43,11 +43,13 @@ src/evidence.stet defines what you've been shown, what that proves and what a le
   in the night's one history. The list that the closing story is told from has everything, in order.
 - The game's notes have every account and every hauled tangle, and assume nothing else. They have a
   thing's far end exactly when a haul has shown it.
-- The person who did it can never be cleared, and "too early" or "too late" is accepted only when
-  it's true.
-- A call with the true reason clears someone exactly when the evidence rules them out: when no order
-  of events that fits the accounts and your hauls has their anchor fall at the cut. That leaves out
-  an anchor that's only known to lie with an end, which is an open question in NOTES.md.
+- The person who did it can never be cleared, and a reason is accepted only when it's true.
+- Some call clears a person exactly when the evidence rules them out: when there's no night on which
+  they did it that would have shown you the same. Here a night is any history in which the culprit's
+  anchor falls at the cut and lies with neither end, whether or not a seed gives it.
+- `end` is accepted exactly when you've been shown their anchor and a severed end at one place. A true
+  `early` or `late` is accepted exactly when no order of events that fits the accounts and your hauls
+  has their anchor fall at the cut.
 - The leads that the game works with are exactly those defined above.
 - On any night that's offered, there's always a lead to follow until the evidence leaves only the
   culprit. Whichever you pick, that takes at most five hauls, and the other four can then be cleared.
@@ -64,13 +66,14 @@ The compiler also makes sure that a game uses no clock and no chance but its see
 of following its leads. What's proved is that a night which passes is fair, and not that one is found.
 
 **Only tested:**
-- That the search for a fair night ends, and that its leads take at least four hauls. Of 50,000
-  seeds, the slowest took under 0.2 seconds.
+- That the search for a fair night ends, and that its leads take at least four hauls unless an
+  anchor that lies with an end helps. Of 50,000 seeds, the slowest took under 0.2 seconds.
 - That the printed words say what the game knows. On generated seeds, a player who sees only the text
   takes notes, and reasons with a slow model of their own. Their confessions, meter, tangles and far
   ends have to match the night. The chart, each sentence of a radio proof and each hint have to match
   their notes, and every order of following the leads that they see has to win.
-- That the mate calls the naming a guess just when more than one person could have done it.
+- That doing as the mate says lets four sleep, that she offers no hope of clearing someone who's
+  asleep, and that she calls the naming a guess just when more than one person could have done it.
 - That a line is read as the command that was meant, that ordinary words or a second place never
   spend a haul, that a line with "not" or the like gives no reason, and that the reply to a line that
   isn't understood gives nothing away.
