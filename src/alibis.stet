@@ -30,10 +30,6 @@ pub proof fn timing_is_proof(notebook: Notebook, night: Night, suspect: Suspect)
         .map(index => retold(notebook.order, night, suspect, thing_at(index))),
     }
 
-    prove every thing: Thing {
-      telling.minute(thing) == retold(notebook.order, night, suspect, thing)
-    }
-
     prove telling.fits_evidence(night, notebook.dragged)
     prove telling.blames(suspect)
   }

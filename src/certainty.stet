@@ -45,6 +45,8 @@ proof fn twin_casts_doubt(night: Night, other: Night, dragged: [Place]) {
   }
 
   prove every thing: Thing { telling.minute(thing) == other.minute(thing) }
+
+  // The other night's own history fits what was seen, and blames its culprit.
   prove telling.fits_evidence(night, dragged)
   prove telling.blames(other.culprit)
 }

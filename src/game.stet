@@ -98,7 +98,6 @@ pub fn following_leads_lets_four_sleep(seed: Int, picks: [Size; 5]) -> Bool {
   }
 
   for suspect in 0..suspect_count {
-    invariant is_decided(game.night, game.notebook.dragged)
     invariant every called in 0..suspect {
       called == game.night.culprit or game.cleared.has(called)
     }
