@@ -59,7 +59,7 @@ pub proof fn solved_is_decided(notebook: Notebook, night: Night) {
 
 // Finding `under` below `over` would clear someone exactly when they have no alibi yet, and it
 // would complete a chain.
-proof fn chain_would_clear(
+pub proof fn chain_would_clear(
   notebook: Notebook,
   night: Night,
   under: Thing,

@@ -1,6 +1,5 @@
 // Why the three reasons miss no kind of proof. Whoever has no alibi did it on some night that has
 // shown the player just the same. None of this is built into the program.
-import arrays
 import ./alibis { alibi_is_proof }
 import ./evidence { Telling, is_proved_innocent, is_seen_with_an_end, look_alike, seen_far_end }
 import ./night { Fall, Night, Suspect, Thing, thing_at, thing_count }
@@ -68,12 +67,7 @@ proof fn telling_has_a_twin(telling: Telling, night: Night, dragged: [Place], su
     earlier_counts_fewer(telling, b, a, thing_count)
   }
 
-  falls: [Fall; thing_count] = arrays.filled_by(index => Fall {
-    minute: rank(telling, thing_at(index)),
-    place: night.fall(thing_at(index)).place,
-    far_end: seen_far_end(night, dragged, thing_at(index)),
-  })
-
+  falls = twin_falls(telling, night, dragged, thing_count)
   twin = Night.from_falls(suspect, falls)
   prove twin is not none
   if twin is some(other) {
@@ -84,6 +78,34 @@ proof fn telling_has_a_twin(telling: Telling, night: Night, dragged: [Place], su
     }
 
     prove look_alike(night, other, dragged)
+  }
+}
+
+// Fills in the things whose index is below `end`.
+spec fn twin_falls(
+  telling: Telling,
+  night: Night,
+  dragged: [Place],
+  end: Int,
+) -> [Fall; thing_count] {
+  claim if end <= thing_count {
+    every index in 0..end {
+      result[index] == twin_fall(telling, night, dragged, thing_at(index))
+    }
+  }
+
+  if end <= 0 or end > thing_count { return [night.fall(:cable); thing_count] }
+  var falls = twin_falls(telling, night, dragged, end - 1)
+  falls[end - 1] = twin_fall(telling, night, dragged, thing_at(end - 1))
+  falls
+}
+
+// A far end that hasn't been seen is left out, so that it can't lie with a severed end.
+spec fn twin_fall(telling: Telling, night: Night, dragged: [Place], thing: Thing) -> Fall {
+  Fall {
+    minute: rank(telling, thing),
+    place: night.fall(thing).place,
+    far_end: seen_far_end(night, dragged, thing),
   }
 }
 

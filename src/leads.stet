@@ -2,7 +2,7 @@
 import ./alibis { completes_chain, is_lead_for, lead_is_for_no_alibi, untimed_end_is_a_lead }
 import ./evidence { is_lead }
 import ./night { Night, Suspect, Thing, anchor_of }
-import ./notebook { Timing, Notebook }
+import ./notebook { Notebook, Timing }
 import ./places { Place }
 
 pub data Lead { place: Place, reason: Reason }

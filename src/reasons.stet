@@ -1,6 +1,6 @@
 // Puts an anchor's timing into steps that can be read out, from the severed end to the anchor.
 import ./night { Suspect, Thing, anchor_of }
-import ./notebook { Timing, Entry, Notebook, Source }
+import ./notebook { Entry, Notebook, Source, Timing }
 
 // For a `late` timing the source shows that `to` fell after `from`, and for `early`, before.
 pub data Step { from: Thing, to: Thing, source: Source }
