@@ -1,10 +1,15 @@
 # Notes
 
+## Open questions
+- Should `crab` alone, in a working, be Tam's crab pot? It's a word of that name, but it's also
+  "crabber" cut short, which fits all three of his things. For now it fits several, so it's a slip
+  that costs nothing. `pot` and `crab pot` both work.
+
 ## Rules that must always hold
 1. Nobody lies: what the islanders say, every tangle and the story at the end all agree with one
    history of the night.
-2. No reason ever clears the person who did it, nobody is given a false reason, and a call that fails
-   tells me nothing.
+2. No reason or working ever clears the person who did it, nobody is given a false reason, and a call
+   that fails tells me nothing that I haven't been shown.
 3. If what I've heard and hauled proves someone innocent, some call clears them, and that includes an
    anchor that lies with a severed end.
 4. Every seed has exactly one answer, and I can prove it before the tide turns without luck: it's
@@ -15,6 +20,9 @@
 7. Whoever did it, and however I played, the first message through is a kind one for them.
 8. Until I name someone, nothing that's printed tells me more than the confessions, the meter and my
    hauls do.
+9. On hard, early or late clears someone exactly when one account or one hauled tangle shows each step
+   that I gave. If the ordinary game could clear someone, the hints end in a line that does.
+10. Without `--hard`, nothing of the hard game shows, and `because` is a word like any other.
 
 ## Other rules
 - An anchor falls together with its rope, and both severed ends fall at the moment that the
@@ -34,8 +42,29 @@
   an end. Naming someone while others are awake has to be confirmed, and ends the game, right or wrong.
 - Quitting, or the end of the input, gives the seed and keeps the answer secret. Nothing is saved.
 - People go by name or trade, and any name can be cut to three letters. "Her", "sea" and "she" are
-  only taken for names when they stand alone. A line that could mean two places or two people does
-  nothing, and nor does an answer to "too early, or too late?" that has a name in it, or "not", "never",
-  "isn't" or "wasn't". The question then still stands.
+  only taken for names when they stand alone, or in a working. A line that could mean two places or two
+  people does nothing, and nor does an answer to "too early, or too late?" that has a name in it, or
+  "not", "never", "isn't" or "wasn't". The question then still stands.
 - A haul, a yes and quitting can't be taken back, so they're refused if the line has a spare word,
   apart from "please", "now" and a few that go with a place, such as "at the".
+
+## Other rules of the hard game
+- It plays the seed's usual night. The title says "hard", and the last line gives `--hard` with the seed.
+- An `early` or `late` for someone awake is asked for its working, provable or not, and isn't a hasty
+  call. That question waits through `chart`, `ask`, `hint` and `help`, and other commands drop it. A
+  `because` that has no such question to answer is a command, so it drops any other question.
+- In a call or an answer to the mate, only the words before the first `because` give the person and
+  the reason, or deny it. The working is ignored if they give `end`, no reason, or someone who's asleep.
+- Each word of an entry has to fit the thing: a word of its name on the chart, its owner's trade, or
+  "your" for the listener. Words come in any order, and can be cut to three letters. Case, marks, "the",
+  "'s" and its apostrophe don't matter. An anchor with no owner is the listener's.
+- A spare comma makes no entry, so `because` with nothing after it is a list that doesn't reach the anchor.
+- The first entry that fits no thing or several is a slip, and is counted as it was typed. Failing that,
+  so is a list that doesn't run from the end to their anchor, or back. Any question still stands.
+- A working that's accepted is read out step by step from the end, even if fewer would do. Each step
+  cites an account if one shows it, and otherwise the place that was dragged first.
+- A working with a step that isn't shown is a hasty call, which names the first such step from the end,
+  true or not. A thing that's given twice running is such a step.
+- The mate counts her hints about each person, whatever happens between them. The first is the usual
+  one. Later ones give `end` if that would do. Otherwise they give the steps that the ordinary game
+  would read out now: one in the second hint, two in the third, and so on until the line is whole.
