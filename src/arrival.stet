@@ -4,8 +4,8 @@ import ./night { Suspect, all_suspects }
 import ./notebook { Notebook }
 import ./page { Page }
 
-pub fn tell_arrival(edit page: Page, cast: Cast, notebook: Notebook, seed: Int) {
-  page.say("EVERYONE BROKE THE CABLE (seed {seed})")
+pub fn tell_arrival(edit page: Page, cast: Cast, notebook: Notebook, seed: Int, is_hard: Bool) {
+  page.say("EVERYONE BROKE THE CABLE (seed {seed}{if is_hard { ", hard" } else { "" }})")
   page.say("""
     Dawn, and the fog is lifting. Some time last night an anchor snapped the island's only internet
     cable. Your repair ship has barely tied up when five people who haven't slept come along the

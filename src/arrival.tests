@@ -19,6 +19,6 @@ test "a confession gives each loss with its place, in the order that they happen
 
 test "the opening says where to begin" {
   var page = Page.new()
-  tell_arrival(edit page, sample_cast(), notebook_after(sample_night(), []), 1)
+  tell_arrival(edit page, sample_cast(), notebook_after(sample_night(), []), 1, is_hard: false)
   expect page.lines.join(" ").contains("One end's at Kettle Rock.")
 }

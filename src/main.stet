@@ -7,6 +7,7 @@ import ./session { Session }
 // Five islanders each confess to snapping the cable. Drag the seabed, and let four of them sleep.
 data Options {
   seed: Int?,  // play this night, and not a random one
+  hard: Bool,  // show your working to clear someone as early or late
 }
 
 Options is cli.Cli { seed as "-s --seed N" }
@@ -19,8 +20,8 @@ fn show(page: Page) {
   Console.print("")
 }
 
-fn play(seed: Int) {
-  var session = Session.new(seed), input = io.stdin()
+fn play(seed: Int, is_hard: Bool) {
+  var session = Session.new(seed, is_hard), input = io.stdin()
   show(session.opening())
   while not session.is_over {
     line = if input.read_line() is some(bytes) { bytes.utf8_lossy() } else { "quit" }
@@ -30,7 +31,7 @@ fn play(seed: Int) {
 
 fn main() -> u8 {
   options = cli.read<Options>("cable") catch e { return cli.report(e) }
-  play(options.seed else Random.below(random_seed_count)) catch e {
+  play(options.seed else Random.below(random_seed_count), options.hard) catch e {
     return io.report(1, "cable: {e}")
   }
 

@@ -26,6 +26,17 @@ test "the end of the input ends the game, and says how to play that night again"
   })
 }
 
+test "a hard game has the seed's usual night, and says that it's hard" with scenarios {
+  scenarios.run(main, autostart: false, () => {
+    input = each("drag 5\nquit\n", "drag 5\nname yusuf\nyes\n")
+    expected = run_command("--seed 42", input: input).stdout
+      .replace("(seed 42)", "(seed 42, hard)")
+      .replace("--seed 42.", "--seed 42 --hard.")
+    expect expected.contains("(seed 42, hard)\n") and expected.ends_with(" --hard.\n\n")
+    expect run_command("--seed 42 --hard", input: input).stdout == expected
+  })
+}
+
 test "a seed that isn't a number is refused" with scenarios {
   scenarios.run(main, autostart: false, () => { expect run_command("--seed fog").exit_code == 2 })
 }

@@ -22,6 +22,7 @@ type Question = early_or_late(Suspect) | name_anyway(Suspect)
 
 pub type Session {
   seed: Int,
+  is_hard: Bool = false,
   cast: Cast,
   game: Game,
   hints: Size = 0,
@@ -30,15 +31,15 @@ pub type Session {
 }
 
 // These three use no clock and no chance, so a seed and the lines typed decide all that's printed.
-pub fn Session.new(seed: Int) -> Session uses nothing {
+pub fn Session.new(seed: Int, is_hard: Bool = false) -> Session uses nothing {
   claim is_on_course(result.game.night, result.game.notebook.dragged)
 
-  Session { seed, cast: Cast.for_seed(seed), game: Game.new(night_for(seed)) }
+  Session { seed, is_hard, cast: Cast.for_seed(seed), game: Game.new(night_for(seed)) }
 }
 
 pub fn Session.opening(self) -> Page uses nothing {
   var page = Page.new()
-  tell_arrival(edit page, @cast, @game.notebook, @seed)
+  tell_arrival(edit page, @cast, @game.notebook, @seed, @is_hard)
   tell_help(edit page)
   page
 }
@@ -154,7 +155,7 @@ fn Session.finish(edit self, edit page: Page, named: Suspect) {
   claim @is_over
 
   tell_ending(edit page, @cast, @game, named, @hints)
-  page.say("That was --seed {@seed}.")
+  page.say("That was {@options()}.")
   @is_over = true
 }
 
@@ -163,9 +164,12 @@ fn tell_asleep(edit page: Page, cast: Cast, suspect: Suspect) {
 }
 
 fn Session.leave(edit self, edit page: Page) {
-  page.say("You cast off. The same night will be waiting at --seed {@seed}.")
+  page.say("You cast off. The same night will be waiting at {@options()}.")
   @is_over = true
 }
+
+// What to type to play this game again.
+fn Session.options(self) -> Text { "--seed {@seed}{if @is_hard { " --hard" } else { "" }}" }
 
 fn explain(slip: Slip, cast: Cast) -> Text {
   match slip {

@@ -36,7 +36,7 @@ pub fn command_keeps_the_secret(
 }
 
 pub proof fn opening_keeps_the_secret(a: Session, b: Session) {
-  require a.seed == b.seed, identical(a.cast, b.cast)
+  require a.seed == b.seed, a.is_hard == b.is_hard, identical(a.cast, b.cast)
   require a.game.notebook.dragged.is_empty(), b.game.notebook.dragged.is_empty()
   require look_alike(a.game.night, b.game.night, [])
 
