@@ -6,6 +6,7 @@ import ./night { Night, Suspect, all_suspects, suspect_count }
 import ./notebook { Alibi, Notebook, holds }
 import ./places { Place }
 import ./puzzle { max_hauls, night_for }
+import ./reasons { Gap, Step, Working, steps_of }
 
 pub type Game {
   pub readonly night: Night,
@@ -19,6 +20,7 @@ pub type Game {
 
 pub type Drag = hauled | already_dragged | tide_has_turned
 pub type Call = cleared | already_cleared | unproved
+pub type Verdict = cleared(List<Step>) | already_cleared | unproved(Gap)
 
 pub fn Game.new(take night: Night) -> Game {
   claim result.hauls_left() == 5 and result.cleared.is_empty()
@@ -75,6 +77,18 @@ pub fn Game.radio(edit self, suspect: Suspect, alibi: Alibi) -> Call {
 
   @cleared.push(suspect)
   :cleared
+}
+
+// A call in the hard game. It's judged on the player's own steps, whatever else could be proved.
+pub fn Game.show_working(edit self, working: Working) -> Verdict {
+  if @cleared.has(working.suspect) { return :already_cleared }
+  steps = steps_of(@notebook, working) catch gap {
+    @hasty_calls += 1
+    return :unproved(gap)
+  }
+
+  @cleared.push(working.suspect)
+  :cleared(steps)
 }
 
 pub fn Game.awake(self) -> List<Suspect> {

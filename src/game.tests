@@ -49,3 +49,15 @@ test "an anchor that's known to lie with a severed end is an alibi, but has no t
   _ = game.drag(:kettle)
   expect game.radio(4, each(Alibi.early, Alibi.end)) == :cleared
 }
+
+test "a working with a gap is a hasty call, even for someone who could be cleared" {
+  var game = Game.new(sample_night())
+  _ = game.drag(:kettle)
+  leap = Working { suspect: 1, timing: :late, things: [:cable, anchor_of(1)] }
+  whole = Working { ..leap, things: [:cable, :gear(1, :keepsake), anchor_of(1)] }
+  expect game.show_working(leap) == :unproved(Gap { from: :cable, to: anchor_of(1) })
+  expect game.cleared.is_empty()
+  expect game.show_working(whole) is :cleared([_, _])
+  expect game.show_working(each(leap, whole)) == :already_cleared
+  expect game.cleared == [1] and game.hasty_calls == 1
+}

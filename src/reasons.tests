@@ -39,3 +39,33 @@ fn check_steps(steps: [Step], night: Night, dragged: Set<Place>, suspect: Suspec
 
   expect at == anchor_of(suspect)
 }
+
+const bell: Thing = :gear(1, :keepsake)
+const twine: Thing = :gear(1, :line)
+
+fn judged(places: [Place], suspect: Suspect, timing: Timing, between: [Thing]) -> List<Step> {
+  var things: List<Thing> = [:cable]
+  things.extend(between)
+  things.push(anchor_of(suspect))
+  steps_of(notebook_after(sample_night(), places), Working { suspect, timing, things })
+}
+
+test "a working keeps its own steps, even if fewer would do" {
+  expect judged([:kettle], 0, :late, []).size == 1
+  expect judged([:kettle], 0, :late, [bell]) == [
+    Step { from: :cable, to: bell, source: :haul(:kettle) },
+    Step { from: bell, to: anchor_of(0), source: :haul(:kettle) },
+  ]
+}
+
+test "a working fails at the first step that isn't shown, true or not" {
+  expect judged([], 1, :late, [bell]) fails Gap { from: :cable, to: :gear(1, :keepsake) }
+  expect judged([:kettle], 1, :early, [bell]) fails Gap { from: :cable, to: :gear(1, :keepsake) }
+  expect judged([:kettle], 2, :late, [bell]) fails Gap { to: :gear(2, :anchor), .. }
+  expect judged([:kettle], 1, :late, [bell, bell]) fails Gap { to: :gear(1, :keepsake), .. }
+}
+
+test "a step that takes two sources isn't shown" {
+  expect judged([:kettle], 1, :late, [bell, twine]).size == 3
+  expect judged([:kettle], 1, :late, [twine]) fails Gap { from: :cable, to: :gear(1, :line) }
+}
