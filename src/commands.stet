@@ -1,11 +1,14 @@
 // Reads what the player types. It forgives case, punctuation and spare words, but never picks
 // between two things that a line might mean. A haul or an ending can't be taken back, so for those
 // it has to understand every word.
+part commands_hard
+
 import unicode
 import ./cast { Cast }
-import ./night { Suspect, all_suspects }
-import ./notebook { Alibi }
+import ./night { Suspect, Thing, all_suspects, all_things, anchor_of }
+import ./notebook { Alibi, Timing }
 import ./places { Place }
+import ./reasons { Working }
 
 pub type Command =
   | drag(Place)
@@ -21,7 +24,7 @@ pub type Command =
   | quit
   | nothing
 
-pub type Slip = unknown_verb | which_place | which_person
+pub type Slip = unknown_verb | which_place | which_person | which_thing(Int) | wrong_ends(Suspect)
 
 pub fn parse(line: Str, cast: Cast) -> Command {
   words = words_of(line)

@@ -166,3 +166,81 @@ test "a denial anywhere in a line leaves it no reason, whatever marks are around
 test "a word that only contains a denial is forgiven like any other" {
   expect parsed("radio tam late, {each("note", "knot", "nevertheless")}") == :radio(3, :late)
 }
+
+// Bea is listening.
+fn things_listed(list: Str) -> List<Thing> { working_in(list, sample_cast(), 4, :late).things }
+
+fn thing_called(entry: Str) -> Thing { things_listed("end, {entry}, anchor")[1] }
+
+test "a thing goes by any words of its name, and its owner by name or trade" {
+  expect thing_called(
+    each(
+      "pot",
+      "The CRAB pot!",
+      "tam pot",
+      "Tam's pot",
+      "tam’s pot",
+      "tams pot",
+      "pot the crabber's",
+    )
+  ) == :gear(3, :keepsake)
+  expect thing_called(each("morag's anchor", "the baker's rope", "mor anc", "BAK'S ANC"))
+    == anchor_of(0)
+  expect thing_called(each("end", "the severed end", "sev")) == :cable
+}
+
+test "'your' is the listener, and so is an anchor with no owner" {
+  expect thing_called(each("your anchor", "anchor", "the rope", "anc rop")) == anchor_of(4)
+  expect thing_called("your string") == :gear(4, :line)
+}
+
+test "an entry that fits no thing, or several, is a slip" {
+  expect thing_called(
+    each("fog", "po", "pots", "your pot", "morag's pot", "oskar's anchor", "end anchor", "not pot")
+  ) fails :which_thing(2)
+  expect thing_called(each("bea", "your", "the", "crab")) fails :which_thing(2)
+}
+
+test "the first unclear entry is counted as it was typed, and comes before wrong ends" {
+  expect things_listed("anchor, pot, fog, mist, end") fails :which_thing(3)
+  expect things_listed("pot, fog") fails :which_thing(2)
+}
+
+test "a list runs from the end to the listener's anchor, or back" {
+  expect things_listed(
+    each("end, pot, tin, anchor", "anchor,tin,pot,end", ", end,, pot, tin, rope,")
+  ) == [:cable, :gear(3, :keepsake), :gear(0, :keepsake), anchor_of(4)]
+  expect things_listed(
+    each(
+      "",
+      "end",
+      "anchor",
+      "pot, anchor",
+      "end, tam's anchor",
+      "end, anchor, end",
+      "end, anchor, pot",
+    )
+  ) fails :wrong_ends(4)
+}
+
+test "every thing goes by its name on the chart, whole or cut short" (
+  seed: Int,
+  listener: Suspect,
+) {
+  cast = Cast.for_seed(seed)
+  for thing in all_things {
+    label = cast.label(thing)
+    var entries: List<Text> = [
+      label,
+      label.words().map(word => Text(word.first_bytes(3))).join(" "),
+    ]
+    if thing.owner() is some(owner) {
+      entries.push("the {cast.member(owner).trade}'s {cast.noun(thing)}")
+      if owner == listener { entries.push("your {cast.noun(thing)}") }
+    }
+
+    for entry in entries {
+      expect working_in("end, {entry}, anchor", cast, listener, :late).things[1] == thing
+    }
+  }
+}

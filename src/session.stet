@@ -180,6 +180,9 @@ fn explain(slip: Slip, cast: Cast) -> Text {
     }
     :which_person =>
       "Who? Put one name after the command. There's {listed(cast.names(all_suspects))}."
+    :which_thing(number) =>
+      "The mate covers the handset. \"I can't tell which thing is number {number} in that list.\""
+    :wrong_ends(suspect) => "The mate covers the handset. \"Go from the end to {cast.name(suspect)}'s anchor, or the other way.\""
   }
 }
 

@@ -1,0 +1,49 @@
+// Reads the working that the hard game asks for. Here no word is spare: each has to fit its thing.
+part of commands
+
+fn working_in(list: Str, cast: Cast, suspect: Suspect, timing: Timing) -> Working {
+  names = all_things.map(thing => words_for(thing, cast, suspect))
+  var things = List<Thing>()
+  for entry in list.split(',') {
+    words = entry_words(entry)
+    if words.is_empty() { continue }
+    things.push(thing_in(words, names, suspect) else fail Slip.which_thing(things.size + 1))
+  }
+
+  if things.last() == :cable { things.reverse() }
+  if things.first() != :cable or things.last() != anchor_of(suspect) {
+    fail Slip.wrong_ends(suspect)
+  }
+
+  Working { suspect, timing, things }
+}
+
+fn entry_words(entry: Str) -> List<Text> {
+  typed = entry.lower_ascii().replace("’", "'")
+  plain = typed.words().map(word => Text(word.trim_chars(punctuation).trim_suffix("'s")))
+  bare_words(words_of(plain.join(" ")))
+}
+
+// The words that a thing goes by. Its owner keeps an "s", for those who type no apostrophes.
+fn words_for(thing: Thing, cast: Cast, listener: Suspect) -> List<Text> {
+  owner = thing.owner() else return words_of(cast.noun(thing))
+  your = if owner == listener { "your" } else { "" }
+  words_of("{your} {cast.name(owner)}s {cast.member(owner).trade}s {cast.noun(thing)}")
+}
+
+// `names` has the words for each thing, by its index.
+fn thing_in(words: [Text], names: [List<Text>], listener: Suspect) -> Thing? {
+  fitting = all_things.filter(thing => words.all(word => fits(word, names[thing.index()])))
+  if fitting is [thing] { return thing }
+
+  // Only an anchor with no owner fits just the five anchors.
+  if fitting == all_suspects.map(suspect => anchor_of(suspect)) {
+    anchor_of(listener)
+  } else {
+    none
+  }
+}
+
+fn fits(word: Str, name: [Text]) -> Bool {
+  word == "the" or name.any(full => full == word or (word.size >= 3 and full.starts_with(word)))
+}
