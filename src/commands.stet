@@ -14,6 +14,8 @@ pub type Command =
   | drag(Place)
   | radio(Suspect, Alibi?)
   | reason(Alibi)
+  | working(Working)
+  | unasked_working
   | name(Suspect)
   | yes
   | no
@@ -23,6 +25,9 @@ pub type Command =
   | help
   | quit
   | nothing
+
+// A question that the next command may answer.
+pub type Question = early_or_late(Suspect) | how_do_you_know(Suspect, Timing) | name_anyway(Suspect)
 
 pub type Slip = unknown_verb | which_place | which_person | which_thing(Int) | wrong_ends(Suspect)
 
@@ -86,13 +91,20 @@ fn spells_out(words: [Text], place: Place) -> Bool {
 }
 
 // Splits words at any mark that's left in them, so that none can hide a name or a reason.
-fn bare_words(words: [Text]) -> List<Text> {
+fn bare_words(words: [Text]) -> List<Text> { words_of(without_marks(words.join(" "))) }
+
+// Each byte of a mark becomes a space, so the words stay where they were.
+fn without_marks(text: Str) -> Text {
   var spaced = ""
-  for c in words.join(" ").chars {
-    spaced.push_char(if unicode.is_letter(c) or c.is_digit() { c } else { ' ' })
+  for c in text.chars {
+    if unicode.is_letter(c) or c.is_digit() {
+      spaced.push_char(c)
+    } else {
+      for _ in 0..c.utf8_size() { spaced.push(' ') }
+    }
   }
 
-  words_of(spaced)
+  spaced
 }
 
 fn mentions(words: [Text], title: Str) -> Bool {

@@ -1,6 +1,19 @@
 // Reads the working that the hard game asks for. Here no word is spare: each has to fit its thing.
 part of commands
 
+// A working is read here, where nothing can be changed, so that a slip in it costs nothing.
+pub fn parse_hard(line: Str, cast: Cast, question: Question?) -> Command {
+  (start, list) = cut_at_because(line) else return parse(line, cast)
+  if not words_of(start).is_empty() { return parse(line, cast) }
+  :how_do_you_know(suspect, timing) = question else return :unasked_working
+  :working(working_in(list, cast, suspect, timing))
+}
+
+fn cut_at_because(line: Str) -> (Str, Str)? {
+  at = try " {without_marks(line).lower_ascii()} ".find_bytes(" because ")
+  (line[..at], line[at + "because".size..])
+}
+
 fn working_in(list: Str, cast: Cast, suspect: Suspect, timing: Timing) -> Working {
   names = all_things.map(thing => words_for(thing, cast, suspect))
   var things = List<Thing>()

@@ -26,11 +26,14 @@ test "the end of the input ends the game, and says how to play that night again"
   })
 }
 
-test "a hard game has the seed's usual night, and says that it's hard" with scenarios {
+test "a hard game has the seed's usual night, a row of help, and says that it's hard"
+    with scenarios {
   scenarios.run(main, autostart: false, () => {
     input = each("drag 5\nquit\n", "drag 5\nname yusuf\nyes\n")
+    row = "  because THING, THING    give your working, from a severed end to their\n{" ".repeat(26)}anchor\n"
     expected = run_command("--seed 42", input: input).stdout
       .replace("(seed 42)", "(seed 42, hard)")
+      .replace("  name NAME", "{row}  name NAME")
       .replace("--seed 42.", "--seed 42 --hard.")
     expect expected.contains("(seed 42, hard)\n") and expected.ends_with(" --hard.\n\n")
     expect run_command("--seed 42 --hard", input: input).stdout == expected

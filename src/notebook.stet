@@ -35,6 +35,14 @@ pub type Timing = early | late
 // a severed end, and so fell either before the cut or after it.
 pub type Alibi = early | late | end
 
+pub fn Alibi.timing(self) -> Timing? {
+  match self {
+    :early => :early
+    :late => :late
+    :end => none
+  }
+}
+
 // Where a thing is known to lie. Its far end is found by hauling up the near one, or the reverse.
 pub data Whereabouts { place: Place, far_end: Place? }
 

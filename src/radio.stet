@@ -3,7 +3,7 @@ import ./cast { Cast }
 import ./night { Suspect, Thing }
 import ./notebook { Alibi, Notebook, Timing }
 import ./page { Page, listed }
-import ./reasons { Step, steps_to }
+import ./reasons { Gap, Step, Working, steps_to }
 
 pub fn tell_clearing(
   edit page: Page,
@@ -13,12 +13,28 @@ pub fn tell_clearing(
   suspect: Suspect,
   alibi: Alibi,
 ) {
-  grounds = match alibi {
-    :early => timing_proof(cast, notebook, suspect, :early)
-    :late => timing_proof(cast, notebook, suspect, :late)
-    :end => end_proof(notebook, suspect)
+  grounds = if alibi.timing() is some(timing) {
+    steps = steps_to(notebook, suspect, timing) else panic("whoever is cleared has an alibi")
+    timing_proof(cast, steps, suspect, timing)
+  } else {
+    end_proof(notebook, suspect)
   }
 
+  tell_relief(edit page, cast, awake, suspect, grounds)
+}
+
+pub fn tell_working(
+  edit page: Page,
+  cast: Cast,
+  awake: [Suspect],
+  working: Working,
+  steps: [Step],
+) {
+  grounds = timing_proof(cast, steps, working.suspect, working.timing)
+  tell_relief(edit page, cast, awake, working.suspect, grounds)
+}
+
+fn tell_relief(edit page: Page, cast: Cast, awake: [Suspect], suspect: Suspect, grounds: Str) {
   page.say("\"{cast.name(suspect)}, this is the repair ship. {grounds} It wasn't you.\"")
   page.say("The radio hisses for a moment.")
   page.say("\"{cast.member(suspect).relief}\"")
@@ -30,8 +46,7 @@ fn end_proof(notebook: Notebook, suspect: Suspect) -> Text {
   "Your anchor rope lies with a severed end at {place.title}, so it fell either before the cut or after it."
 }
 
-fn timing_proof(cast: Cast, notebook: Notebook, suspect: Suspect, timing: Timing) -> Text {
-  steps = steps_to(notebook, suspect, timing) else panic("whoever is cleared has an alibi")
+fn timing_proof(cast: Cast, steps: [Step], suspect: Suspect, timing: Timing) -> Text {
   reasons = steps.map(step => read_out(cast, step, suspect, timing)).join(" ")
   verdict = match timing {
     :early => "Your anchor was down and lost while the cable was still whole. You were too early."
@@ -70,6 +85,25 @@ pub fn tell_hasty_call(edit page: Page, cast: Cast, suspect: Suspect, alibi: Ali
   page.say("""
     "{echo}?" says {cast.name(suspect)}. "How do you know?" You look at what's on deck, and
     can't make it show that. Nobody lies here, not even kindly, so you say that you'll call back.
+    """)
+}
+
+pub fn ask_for_working(edit page: Page, cast: Cast, suspect: Suspect, timing: Timing) {
+  page.say("""
+    "Too {timing.name}?" says {cast.name(suspect)}. "How do you know?" Type because, and the things
+    that lead from the end to the anchor, with commas between.
+    """)
+}
+
+pub fn tell_gap(edit page: Page, cast: Cast, working: Working, gap: Gap) {
+  time = match working.timing {
+    :early => "before"
+    :late => "after"
+  }
+
+  page.say("""
+    "Slow down," says {cast.name(working.suspect)}. No single tangle or account has
+    {cast.label(gap.to)} falling {time} {cast.label(gap.from)}, so you say that you'll call back.
     """)
 }
 

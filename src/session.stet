@@ -4,7 +4,7 @@ part session_secrecy
 import ./arrival { tell_arrival, tell_confession }
 import ./cast { Cast }
 import ./chart { tell_chart, tell_losses }
-import ./commands { Command, Slip }
+import ./commands { Command, Question, Slip }
 import ./deck { tell_haul, tide_report }
 import ./ending { tell_ending }
 import ./evidence { is_on_course, look_alike }
@@ -15,10 +15,8 @@ import ./notebook { Alibi, same_evidence_same_notebook }
 import ./page { Page, listed }
 import ./places { Place }
 import ./puzzle { night_for }
-import ./radio { tell_clearing, tell_hasty_call }
-
-// A question that the next command may answer. Any other command drops it.
-type Question = early_or_late(Suspect) | name_anyway(Suspect)
+import ./radio { ask_for_working, tell_clearing, tell_gap, tell_hasty_call, tell_working }
+import ./reasons { Working }
 
 pub type Session {
   seed: Int,
@@ -40,23 +38,25 @@ pub fn Session.new(seed: Int, is_hard: Bool = false) -> Session uses nothing {
 pub fn Session.opening(self) -> Page uses nothing {
   var page = Page.new()
   tell_arrival(edit page, @cast, @game.notebook, @seed, @is_hard)
-  tell_help(edit page)
+  tell_help(edit page, @is_hard)
   page
 }
 
 pub fn Session.reply(edit self, line: Str) -> Page uses nothing {
-  claim if commands.parse(line, old @cast) fails _ { identical(self, old self) }
-  claim if commands.parse(line, old @cast) returns command {
-    is_fair_cost(command, old @game, @game)
-  }
+  claim if (old self).parse(line) fails _ { identical(self, old self) }
+  claim if (old self).parse(line) returns command { is_fair_cost(command, old @game, @game) }
 
   var page = Page.new()
-  command = commands.parse(line, @cast) catch slip {
+  command = @parse(line) catch slip {
     page.say(explain(slip, @cast))
     return page
   }
 
   @carry_out(command)
+}
+
+fn Session.parse(self, line: Str) -> Command {
+  if @is_hard { commands.parse_hard(line, @cast, @question) } else { commands.parse(line, @cast) }
 }
 
 // Dragging a new place spends one haul, if there's one left, and nothing else does.
@@ -74,7 +74,8 @@ fn Session.carry_out(edit self, command: Command) -> Page {
 
   var page = Page.new()
   if command == :nothing { return page }
-  question = @question.take()
+  question = @question
+  if not leaves_waiting(command, question) { @question = none }
   match command {
     :drag(place) => @drag(edit page, place)
     :radio(suspect, alibi) => @radio(edit page, suspect, alibi)
@@ -82,6 +83,8 @@ fn Session.carry_out(edit self, command: Command) -> Page {
       :early_or_late(suspect) => @radio(edit page, suspect, alibi)
       else => page.say("Who was? Type radio NAME {alibi.name}.")
     }
+    :working(working) => @show_working(edit page, working)
+    :unasked_working => page.say("Who was? Type radio NAME early or late first.")
     :name(suspect) => @name(edit page, suspect)
     :yes => match question {
       :name_anyway(suspect) => @finish(edit page, suspect)
@@ -99,12 +102,17 @@ fn Session.carry_out(edit self, command: Command) -> Page {
         "The mate leans on the rail. \"{advice(@cast, @game.notebook, @game.awake(), @game.hauls_left())}\""
       )
     }
-    :help => tell_help(edit page)
+    :help => tell_help(edit page, @is_hard)
     :quit => @leave(edit page)
     :nothing => {}
   }
 
   page
+}
+
+// The player may look things up before giving a working. Otherwise a command drops the question.
+fn leaves_waiting(command: Command, question: Question?) -> Bool {
+  question is :how_do_you_know(_, _) and command is :chart | :ask(_) | :hint | :help
 }
 
 fn Session.drag(edit self, edit page: Page, place: Place) {
@@ -122,7 +130,10 @@ fn Session.drag(edit self, edit page: Page, place: Place) {
 
 fn Session.radio(edit self, edit page: Page, suspect: Suspect, reason: Alibi?) {
   name = @cast.name(suspect)
-  if reason is some(alibi) {
+  if @is_hard and not @game.cleared.has(suspect) and reason?.timing() is some(timing) {
+    ask_for_working(edit page, @cast, suspect, timing)
+    @question = :how_do_you_know(suspect, timing)
+  } else if reason is some(alibi) {
     match @game.radio(suspect, alibi) {
       :cleared => tell_clearing(edit page, @cast, @game.notebook, @game.awake(), suspect, alibi)
       :unproved => tell_hasty_call(edit page, @cast, suspect, alibi)
@@ -133,6 +144,14 @@ fn Session.radio(edit self, edit page: Page, suspect: Suspect, reason: Alibi?) {
   } else {
     page.say("The mate holds on to the handset. \"Was {name} too early, or too late?\"")
     @question = :early_or_late(suspect)
+  }
+}
+
+fn Session.show_working(edit self, edit page: Page, working: Working) {
+  match @game.show_working(working) {
+    :cleared(steps) => tell_working(edit page, @cast, @game.awake(), working, steps)
+    :unproved(gap) => tell_gap(edit page, @cast, working, gap)
+    :already_cleared => tell_asleep(edit page, @cast, working.suspect)
   }
 }
 
@@ -190,6 +209,7 @@ table Help | usage: Str              | meaning: Str {
   drag     | "drag PLACE"            | "haul up what lies there (by name or number)"
   radio    | "radio NAME early/late" | "clear someone whose anchor you can prove fell before the cut, or after it"
   end      | "radio NAME end"        | "clear someone whose anchor lies with a severed end"
+  because  | "because THING, THING"  | "give your working, from a severed end to their anchor"
   last     | "name NAME"             | "name the last, and make the splice"
   chart    | "chart"                 | "see all that you know so far"
   ask      | "ask NAME"              | "hear a confession again"
@@ -197,7 +217,9 @@ table Help | usage: Str              | meaning: Str {
   quit     | "help, quit"            | "show this list, or leave"
 }
 
-fn tell_help(edit page: Page) {
+fn tell_help(edit page: Page, is_hard: Bool) {
   page.gap()
-  for help in Help.all { page.item("  {help.usage}".pad_end(26), help.meaning) }
+  for help in Help.all {
+    if is_hard or help != :because { page.item("  {help.usage}".pad_end(26), help.meaning) }
+  }
 }
