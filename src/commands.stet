@@ -31,14 +31,17 @@ pub type Question = early_or_late(Suspect) | how_do_you_know(Suspect, Timing) | 
 
 pub type Slip = unknown_verb | which_place | which_person | which_thing(Int) | wrong_ends(Suspect)
 
+const call_verbs: List<Str> = ["radio", "clear", "call", "r"]
+const answer_verbs: List<Str> = ["too", "early", "late", "end"]
+
 pub fn parse(line: Str, cast: Cast) -> Command {
   words = words_of(line)
   verb = words.first() else return :nothing
   rest = words[1..]
   match verb {
     "drag" | "haul" | "d" => :drag(place_in(rest))
-    "radio" | "clear" | "call" | "r" => :radio(person_in(rest, cast), alibi_in(rest))
-    "too" | "early" | "late" | "end" => :reason(reason_in(words, cast))
+    _ if call_verbs.has(verb) => :radio(person_in(rest, cast), alibi_in(rest))
+    _ if answer_verbs.has(verb) => :reason(reason_in(words, cast))
     "name" | "accuse" => :name(person_in(rest, cast))
     "yes" | "y" if is_only_polite(rest) => :yes
     "no" | "n" => :no

@@ -2,11 +2,28 @@
 part of commands
 
 // A working is read here, where nothing can be changed, so that a slip in it costs nothing.
-pub fn parse_hard(line: Str, cast: Cast, question: Question?) -> Command {
+pub fn parse_hard(line: Str, cast: Cast, question: Question?, asleep: [Suspect]) -> Command {
   (start, list) = cut_at_because(line) else return parse(line, cast)
-  if not words_of(start).is_empty() { return parse(line, cast) }
-  :how_do_you_know(suspect, timing) = question else return :unasked_working
+  opening = words_of(start)
+  verb = opening.first() else {
+    :how_do_you_know(suspect, timing) = question else return :unasked_working
+    return :working(working_in(list, cast, suspect, timing))
+  }
+
+  if not call_verbs.has(verb) and not answer_verbs.has(verb) { return parse(line, cast) }
+  command = parse(start, cast)
+  (suspect, timing) = timing_given(command, question) else return command
+  if asleep.has(suspect) { return command }
   :working(working_in(list, cast, suspect, timing))
+}
+
+// Who a call or an answer to the mate says was too early or too late.
+fn timing_given(command: Command, question: Question?) -> (Suspect, Timing)? {
+  match command {
+    :radio(suspect, some(alibi)) => (suspect, try alibi.timing())
+    :reason(alibi) if question is :early_or_late(suspect) => (suspect, try alibi.timing())
+    else => none
+  }
 }
 
 fn cut_at_because(line: Str) -> (Str, Str)? {

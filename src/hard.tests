@@ -94,6 +94,79 @@ test "an end needs no working" {
   expect last_reply(42, ["radio oskar end"]).starts_with("\"With a severed end?\" says Oskar.")
 }
 
+test "the working can follow the reason, in a call or an answer to the mate" {
+  hauls: List<Str> = ["drag herring", "drag seal"]
+  list = "end, Oskar's lights, the baker's anchor"
+  expected = last_reply(42, hauls + ["radio morag late", "because {list}"])
+  expect expected.starts_with(
+    "\"Morag, this is the repair ship. At Herring Hole, Oskar's string of lights lay over the severed end. At Seal Skerry, your anchor rope lay over Oskar's string of lights. The cable"
+  )
+
+  reason = each("late because", "too late,BECAUSE", "late — because:")
+  expect last_reply(42, hauls + ["radio morag {reason} {list}"]) == expected
+  expect last_reply(42, hauls + ["radio morag", "{reason} {list}"]) == expected
+}
+
+test "only the words before because give the person and the reason" {
+  expect last_reply(42, ["radio because bea, late"]).starts_with("Who?")
+  expect last_reply(42, [
+    "drag mussel",
+    each("radio bea because end", "radio bea not late because"),
+  ]).ends_with("Was Bea too early, or too late?\"")
+  expect last_reply(42, ["radio bea late because end, not early, anchor"]) == unclear(2)
+  expect last_reply(42, ["late because end, anchor"]) == "Who was? Type radio NAME late."
+}
+
+test "a working is ignored for an end, and for someone who's asleep" {
+  var session = hard_game(42, ["drag mussel", "radio oskar"])
+  expect say(edit session, each("radio oskar end because bunting", "end because not bea, late"))
+    .contains("Your anchor rope lies with a severed end at Mussel Bank, so")
+  expect say(
+    edit session,
+    each("radio oskar late because fog", "radio oskar early because end, rope"),
+  ) == "Oskar is in the clear, and fast asleep."
+}
+
+test "a slip in a working on the reason's line leaves any question standing" {
+  slip = each("radio morag late because end, bea, anchor", "radio morag late because end")
+  expect last_reply(42, ["drag mussel", "radio bea late", slip, "because end, anchor"])
+    .starts_with("\"Bea, this is")
+  expect last_reply(42, ["radio bea", slip, "late because fog", "late"])
+    .starts_with("\"Too late?\"")
+  expect hard_game(42, ["name bea", slip, "yes"]).is_over
+}
+
+test "because is a spare word in other commands, and so is a word that only contains it" {
+  expect last_reply(42, ["name because yusuf"]).ends_with("Name Yusuf anyway?\" (yes or no)")
+  expect last_reply(42, ["drag 5 because"]).starts_with("Drag where?")
+  expect not hard_game(42, ["name bea", "yes because", "quit because"]).is_over
+  expect last_reply(42, ["radio bea late becauses"]).starts_with("\"Too late?\"")
+}
+
+test "a step that isn't shown gets the same words, true or not" {
+  name = each("Nuala", "Yusuf")
+  expect last_reply(42, ["drag herring", "radio {name} late because end, kite, anchor"])
+    == slow_down(name, "{name}'s anchor rope falling after Bea's kite string")
+  expect last_reply(42, ["drag herring", "radio bea late because end, anchor"])
+    == slow_down("Bea", "Bea's anchor rope falling after the severed end")
+}
+
+test "the steps read out are mine, and cite the place that was dragged first" {
+  (first, second) = each(("Widow's Elbow", "Herring Hole"), ("Herring Hole", "Widow's Elbow"))
+  call = "radio oskar early because end, dog bowl, hose, morag's anchor, anchor"
+  expect last_reply(0, ["drag {first}", "drag {second}", call]).starts_with(
+    "\"Oskar, this is the repair ship. At Widow's Elbow, Nuala's dog bowl lay under the severed end. At Widow's Elbow, Yusuf's fuel hose lay under Nuala's dog bowl. At {first}, Morag's anchor rope lay under Yusuf's fuel hose. At Herring Hole, your anchor rope lay under Morag's anchor rope. Your anchor was down and lost"
+  )
+}
+
+// Gull Ledge shows both steps.
+test "a step cites an account before a tangle" {
+  expect last_reply(15, ["drag gull", "drag widow", "radio oskar late because end, lights, anchor"])
+    .starts_with(
+      "\"Oskar, this is the repair ship. At Gull Ledge, your string of lights lay over the severed end. You lost the anchor rope after the string of lights. The cable"
+    )
+}
+
 test "the ordinary game doesn't know the word" {
   var session = Session.new(42)
   _ = session.reply("drag mussel")

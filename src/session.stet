@@ -56,7 +56,11 @@ pub fn Session.reply(edit self, line: Str) -> Page uses nothing {
 }
 
 fn Session.parse(self, line: Str) -> Command {
-  if @is_hard { commands.parse_hard(line, @cast, @question) } else { commands.parse(line, @cast) }
+  if @is_hard {
+    commands.parse_hard(line, @cast, @question, @game.cleared)
+  } else {
+    commands.parse(line, @cast)
+  }
 }
 
 // Dragging a new place spends one haul, if there's one left, and nothing else does.

@@ -23,6 +23,28 @@ expect_text 'The first message through is for Yusuf'
 expect_text '21:34  THAT WAS THE CABLE'
 expect_text 'Never saw it done better'
 
+# The same night, on hard.
+"$PROGRAM" --seed 42 --hard > out <<'GAME'
+drag mussel
+radio bea late
+because end, anchor
+radio oskar end because bunting
+drag herring
+drag kettle
+radio nuala late because your anchor, the kite string, the end
+drag seal
+radio morag
+late because end, Oskar's lights, the baker's anchor
+name yusuf
+GAME
+expect_text '4 of 4 cleared, 4 hauls, 0 hasty calls, 0 hints'
+expect_text 'That was --seed 42 --hard.'
+
+# A very long working is read to its last entry, and judged.
+{ printf 'drag mussel\nradio bea late because '; yes 'end,' | head -n 300000 | tr -d '\n'; echo rope; } |
+  "$PROGRAM" --seed 42 --hard > out
+expect_text 'No single tangle or account has the severed end'
+
 # The search for a fair night ends, for many seeds and for the largest.
 for seed in $(seq 0 500) -9223372036854775808 9223372036854775807; do
   "$PROGRAM" --seed "$seed" < /dev/null > out
