@@ -1,5 +1,5 @@
 // The hard game, as its player sees it.
-import ./player { one_line }
+import ./player { between, one_line }
 import ./session { Session }
 
 fn say(edit session: Session, line: Str) -> Text { one_line(session.reply(line).lines) }
@@ -48,16 +48,14 @@ test "a working that's shown clears someone as usual" {
 }
 
 test "the question waits while I look things up, and through a slip" {
-  between = each("chart", "ask bea", "hint", "help", "", "fog", "because fog", "because end")
-  expect last_reply(42, ["drag mussel", "radio bea late", between, "because end, anchor"])
+  line = each("chart", "ask bea", "hint", "help", "", "fog", "because fog", "because end")
+  expect last_reply(42, ["drag mussel", "radio bea late", line, "because end, anchor"])
     .contains("It wasn't you.")
 }
 
 test "any other command drops the question" {
-  between =
-    each("drag 1", "drag mussel", "radio oskar", "radio oskar end", "late", "name bea", "no")
-  expect last_reply(42, ["drag mussel", "radio bea late", between, "because end, anchor"])
-    == unasked
+  line = each("drag 1", "drag mussel", "radio oskar", "radio oskar end", "late", "name bea", "no")
+  expect last_reply(42, ["drag mussel", "radio bea late", line, "because end, anchor"]) == unasked
 }
 
 test "the mate's questions still don't wait" {
@@ -174,4 +172,53 @@ test "the ordinary game doesn't know the word" {
     == "The mate didn't catch that. Type help for the commands."
   expect say(edit session, "radio bea late because bunting").contains("It wasn't you.")
   expect say(edit session, "radio oskar late because end, bea anchor").starts_with("Who?")
+}
+
+fn hint(edit session: Session) -> Text {
+  between(say(edit session, "hint"), "rail. \"", "\"") else panic("the mate said nothing")
+}
+
+fn first_hint(name: Str) -> Text {
+  "There's enough on deck to let {name} sleep. Start from a severed end, and work your way to that anchor."
+}
+
+test "later hints give an end if that would do, but only on hard" {
+  var session = hard_game(42, ["drag mussel"]), ordinary = Session.new(42)
+  _ = ordinary.reply("drag mussel")
+  expect hint(edit session) == first_hint("Bea")
+  for _ in 0..3 {
+    expect hint(edit session) == "Try radio Bea end."
+    expect hint(edit ordinary) == first_hint("Bea")
+  }
+}
+
+test "hints about one person grow by a step each time, and then stay whole" {
+  var session = hard_game(1, ["hint", "drag herring", "drag kettle"])
+  netting = "early because the severed end, Nuala's sheep netting"
+  expect hint(edit session) == first_hint("Nuala")
+  expect hint(edit session) == "Try radio Nuala {netting}, and so on."
+  _ = session.reply("radio nuala early because end, netting, anchor")
+
+  whole = "radio Tam {netting}, Nuala's anchor rope, Tam's anchor rope."
+  expect hint(edit session) == first_hint("Tam")
+  expect hint(edit session) == "Try radio Tam {netting}, and so on."
+  expect hint(edit session) == "Try radio Tam {netting}, Nuala's anchor rope, and so on."
+  for _ in 0..2 { expect hint(edit session) == "Try {whole}" }
+  expect say(edit session, whole).starts_with(
+    "\"Tam, this is the repair ship. At Herring Hole, Nuala's sheep netting lay under the severed end. Nuala lost the anchor rope before the sheep netting. At Kettle Rock, your anchor rope lay under Nuala's anchor rope. Your anchor was down"
+  )
+}
+
+test "the mate picks up where she left off, after hints about someone else" {
+  var session = hard_game(42, ["drag herring", "radio bea late because end, kite, anchor"])
+  expect hint(edit session) == first_hint("Oskar")
+  _ = session.reply("drag kettle")
+  expect hint(edit session) == first_hint("Nuala")
+  _ = session.reply("radio nuala late because end, kite, anchor")
+  expect hint(edit session)
+    == "Try radio Oskar late because the severed end, Oskar's string of lights, and so on."
+
+  // A haul can give her something better to say.
+  _ = session.reply("drag mussel")
+  expect hint(edit session) == "Try radio Oskar end."
 }

@@ -3,9 +3,14 @@ import ./cast { Cast }
 import ./leads { Lead, leads }
 import ./night { Suspect, anchor_of }
 import ./notebook { Notebook }
+import ./reasons { steps_to }
+
+pub fn next_to_clear(notebook: Notebook, awake: [Suspect]) -> Suspect? {
+  awake.first_where(suspect => notebook.has_alibi(suspect))
+}
 
 pub fn advice(cast: Cast, notebook: Notebook, awake: [Suspect], hauls_left: Int) -> Text {
-  if awake.first_where(suspect => notebook.has_alibi(suspect)) is some(suspect) {
+  if next_to_clear(notebook, awake) is some(suspect) {
     return "There's enough on deck to let {cast.name(suspect)} sleep. Start from a severed end, and work your way to that anchor."
   }
 
@@ -17,6 +22,18 @@ pub fn advice(cast: Cast, notebook: Notebook, awake: [Suspect], hauls_left: Int)
   lead = leads(notebook).first()
     else return "I've no lead that I'd swear to. Try a place with plenty in it."
   "{explain(cast, lead)} I'd drag {lead.place.title}."
+}
+
+// In the hard game, she spells out a call for someone who can be cleared, up to this many steps.
+pub fn call_to_try(cast: Cast, notebook: Notebook, suspect: Suspect, step_count: Size) -> Text {
+  call = "Try radio {cast.name(suspect)}"
+  if notebook.backs(suspect, :end) { return "{call} end." }
+
+  timing = notebook.timing(suspect) else panic("an alibi is an end or a timing")
+  steps = steps_to(notebook, suspect, timing) else panic("every timing has steps")
+  things = steps.first_items(step_count).map(step => cast.label(step.to)).join(", ")
+  rest = if step_count < steps.size { ", and so on" } else { "" }
+  "{call} {timing.name} because {cast.label(:cable)}, {things}{rest}."
 }
 
 fn explain(cast: Cast, lead: Lead) -> Text {

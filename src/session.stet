@@ -9,8 +9,8 @@ import ./deck { tell_haul, tide_report }
 import ./ending { tell_ending }
 import ./evidence { is_on_course, look_alike }
 import ./game { Game }
-import ./mate { advice }
-import ./night { Suspect, all_suspects }
+import ./mate { advice, call_to_try, next_to_clear }
+import ./night { Suspect, all_suspects, suspect_count }
 import ./notebook { Alibi, same_evidence_same_notebook }
 import ./page { Page, listed }
 import ./places { Place }
@@ -24,6 +24,7 @@ pub type Session {
   cast: Cast,
   game: Game,
   hints: Size = 0,
+  hints_about: [Size; suspect_count] = [0; suspect_count],  // counted only on hard
   question: Question? = none,
   pub readonly is_over: Bool = false,
 }
@@ -100,12 +101,7 @@ fn Session.carry_out(edit self, command: Command) -> Page {
       tell_chart(edit page, @cast, @game.notebook, @game.cleared)
       page.say(tide_report(@game.hauls_left()))
     }
-    :hint => {
-      @hints += 1
-      page.say(
-        "The mate leans on the rail. \"{advice(@cast, @game.notebook, @game.awake(), @game.hauls_left())}\""
-      )
-    }
+    :hint => page.say("The mate leans on the rail. \"{@next_hint()}\"")
     :help => tell_help(edit page, @is_hard)
     :quit => @leave(edit page)
     :nothing => {}
@@ -157,6 +153,19 @@ fn Session.show_working(edit self, edit page: Page, working: Working) {
     :unproved(gap) => tell_gap(edit page, @cast, working, gap)
     :already_cleared => tell_asleep(edit page, @cast, working.suspect)
   }
+}
+
+fn Session.next_hint(edit self) -> Text {
+  @hints += 1
+  if @is_hard and next_to_clear(@game.notebook, @game.awake()) is some(suspect) {
+    earlier = @hints_about[suspect]
+    @hints_about[suspect] += 1
+    if earlier > 0 {
+      return call_to_try(@cast, @game.notebook, suspect, step_count: earlier)
+    }
+  }
+
+  advice(@cast, @game.notebook, @game.awake(), @game.hauls_left())
 }
 
 fn Session.name(edit self, edit page: Page, suspect: Suspect) {
