@@ -98,17 +98,19 @@ test "every confession that's printed agrees with the story at the end" (seed: I
   }
 }
 
-type Typed = command(Verb, Int, Text) | anything(Text)
+type Typed = command(Verb, Int, Text) | working(Int, Text, Text) | anything(Text)
 type Verb = drag | radio | early | late | end | ask | chart | hint | help | accuse | yes
 
 test "nothing that's typed breaks the game or overflows a line" (seed: Int, typed: List<Typed>) {
-  var session = Session.new(seed)
+  var session = Session.new(seed, is_hard: each(false, true))
   cast = Cast.for_seed(seed)
   expect session.opening().lines.all(line => line.size <= 78)
   for each_line in typed {
     line = match each_line {
       :command(verb, pick, rest) =>
         "{verb.name} {pick.floor_mod(9) + 1} {cast.name(pick.floor_mod(5))} {rest}"
+      :working(pick, before, list) =>
+        "radio {cast.name(pick.floor_mod(5))} late {before}because {list}"
       :anything(text) => text
     }
 

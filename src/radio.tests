@@ -1,5 +1,5 @@
 import ./model { is_known_before }
-import ./night { all_suspects, anchor_of }
+import ./night { all_suspects, all_things, anchor_of }
 import ./places { Place }
 import ./reader { Reader, place_called, quoted }
 
@@ -126,4 +126,156 @@ test "a call that says 'end' succeeds just when the printed text has the two at 
         == "\"With a severed end?\" says {name}. \"How do you know?\" You look at what's on deck, and can't make it show that. Nobody lies here, not even kindly, so you say that you'll call back."
     }
   }
+}
+
+// The sentence for one step of a working, or none if the printed text has no source for it.
+fn sentence_for(reader: Reader, listener: Suspect, link: Link) -> Text? {
+  if link.nearer == link.further { return none }
+  if reader.accounts.find_where(account => link.is_in(account)) is some(teller) {
+    who = if teller == listener { "You" } else { reader.people[teller].name }
+    time = if link.timing == :early { "before" } else { "after" }
+    return "{who} lost the {reader.noun(link.further)} {time} the {reader.noun(link.nearer)}."
+  }
+
+  hauled = reader.tangles.keys()
+  place = try hauled.first_where(place => link.is_in(reader.tangles[place]))
+  side = if link.timing == :early { "under" } else { "over" }
+  "At {place.title}, {reader.label(link.further)} lay {side} {reader.label(link.nearer)}.".replace(
+    "{reader.people[listener].name}'s",
+    "your",
+  )
+}
+
+// Gives a working, checks the reply against the printed text, and returns whether it cleared them.
+fn checked_working(reader: Reader, working: Working, is_reversed: Bool) -> Bool {
+  Working { suspect, timing, things } = working
+  name = reader.people[suspect].name
+  typed = if is_reversed { things.reversed() } else { things }
+  var caller = copy reader, proof_text = ""
+  reply = caller.say(
+    "radio {name} {timing.name} because {typed.map(thing => reader.label(thing)).join(", ")}"
+  )
+  for at in 1..things.size {
+    link = Link { nearer: things[at - 1], further: things[at], timing, witness: :tangle }
+    sentence = sentence_for(reader, suspect, link) else {
+      time = if timing == :early { "before" } else { "after" }
+      expect reply
+        == "\"Slow down,\" says {name}. No single tangle or account has {reader.label(link.further)} falling {time} {reader.label(link.nearer)}, so you say that you'll call back."
+      expect not caller.say("chart").contains("(asleep")
+      return false
+    }
+
+    proof_text.add("{sentence} ")
+  }
+
+  verdict = if timing == :early { "Your anchor was down" } else { "The cable was already cut" }
+  expect reply.starts_with("\"{name}, this is the repair ship. {proof_text}{verdict}")
+  expect caller.say("radio {name}") == "{name} is in the clear, and fast asleep."
+  expect not reader.suspects().has(suspect)
+  true
+}
+
+// A thing picked at random would seldom make a step that's shown, so most picks are among those.
+type Pick = shown(Size) | shown_too(Size) | anything(Thing)
+
+// Walks out from the end. At each thing, tries going straight on to each person's anchor.
+fn try_workings(reader: Reader, timing: Timing, picks: [Pick], is_reversed: Bool) -> List<Working> {
+  var walk: List<Thing> = [:cable], accepted = List<Working>()
+  for pick in picks {
+    for suspect in all_suspects {
+      working = Working { suspect, timing, things: walk + [anchor_of(suspect)] }
+      if checked_working(reader, working, is_reversed) { accepted.push(working) }
+    }
+
+    nearer = walk[walk.size - 1]
+    onward = all_things.filter(
+      further => sentence_for(reader, 0, Link { nearer, further, timing, witness: :tangle })
+        is not none
+    )
+    match pick {
+      :shown(n) | :shown_too(n) => if onward.size > 0 { walk.push(onward[n % onward.size]) }
+      :anything(thing) => walk.push(thing)
+    }
+  }
+
+  accepted
+}
+
+test "a working clears someone just when the printed text shows each step, and is read out as given" (
+  seed: Int,
+  places: [Place; 6],
+  picks: [Pick; 5],
+  is_reversed: Bool,
+) {
+  reader = Reader.after(seed, places, is_hard: true)
+  for timing in Timing.all { _ = try_workings(reader, timing, picks, is_reversed) }
+}
+
+// This shows that the walks reach long workings, which few nights have.
+test "early and late workings of one to four steps are all accepted" {
+  var kinds = Set<(Timing, Int)>()
+  for seed in 0..60 {
+    reader = Reader.after(seed, Place.all, is_hard: true)
+    for timing in Timing.all {
+      for pick in 0..6 {
+        for working in try_workings(reader, timing, List.filled(4, Pick.shown(pick)), false) {
+          kinds.add((timing, working.things.size - 1))
+        }
+      }
+    }
+  }
+
+  expect kinds.size == 8
+}
+
+// The things that the ordinary game reads out after the severed end, if this timing clears them.
+fn ordinary_steps(reader: Reader, suspect: Suspect, timing: Timing) -> List<Thing>? {
+  var caller = copy reader
+  reply = caller.say("radio {reader.people[suspect].name} {timing.name}")
+  if not reply.contains("It wasn't you.") { return none }
+  verdict = if timing == :early { ". Your anchor was down" } else { ". The cable was already" }
+  quoted(reply, "repair ship. ", verdict)
+    .split_text(". ")
+    .map(sentence => checked_link(reader, suspect, sentence).further)
+}
+
+// What the mate should say about someone who can be cleared, from her second hint on.
+fn calls_to_try(ordinary: Reader, suspect: Suspect) -> List<Text> {
+  call = "radio {ordinary.people[suspect].name}"
+  if not ordinary.places_with_an_end(suspect).is_empty() { return ["{call} end."] }
+  for timing in Timing.all {
+    things = ordinary_steps(ordinary, suspect, timing) else continue
+    var line = "{call} {timing.name} because the severed end", lines = List<Text>()
+    for thing in things {
+      line.add(", {ordinary.label(thing)}")
+      lines.push(if thing == anchor_of(suspect) { "{line}." } else { "{line}, and so on." })
+    }
+
+    return lines
+  }
+
+  panic("the ordinary game can't clear them")
+}
+
+test "on hard, the hints grow into a line that clears each person whom the ordinary game could" (
+  seed: Int,
+  places: [Place; 6],
+  haul_count: u8,
+) {
+  dragged = places[..haul_count % 7]
+  ordinary = Reader.after(seed, dragged)
+  var reader = Reader.after(seed, dragged, is_hard: true)
+  for suspect in all_suspects.filter(suspect => not ordinary.suspects().has(suspect)) {
+    name = ordinary.people[suspect].name
+    expect reader.say("hint").contains("There's enough on deck to let {name} sleep.")
+    lines = calls_to_try(ordinary, suspect)
+    whole = lines[lines.size - 1]
+    for line in lines + [whole] {
+      expect reader.say("hint") == "The mate leans on the rail. \"Try {line}\""
+    }
+
+    expect reader.say(whole).starts_with("\"{name}, this is the repair ship.")
+  }
+
+  expect not reader.say("hint").contains("enough on deck")
 }

@@ -24,8 +24,8 @@ pub fn quoted(text: Str, start: Str, end: Str) -> Text {
 }
 
 // Reads the opening, and then drags each place for as long as the tide allows.
-pub fn Reader.after(seed: Int, places: [Place]) -> Reader {
-  session = Session.new(seed)
+pub fn Reader.after(seed: Int, places: [Place], is_hard: Bool = false) -> Reader {
+  session = Session.new(seed, is_hard)
   opening = one_line(session.opening().lines)
   heading = islanders.filter_map(
     person => opening.find_bytes("{person.name.upper_ascii()}, the {person.trade}")

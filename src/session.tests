@@ -250,6 +250,8 @@ type Move =
   | call(Suspect, Alibi)
   | ring(Suspect)
   | reason(Alibi)
+  | call_because(Suspect, Alibi, List<Thing>)
+  | because(List<Thing>)
   | ask(Suspect)
   | accuse(Suspect)
   | word(Word)
@@ -263,6 +265,10 @@ fn Session.line_for(self, move: Move) -> Text {
     :call(suspect, alibi) => "radio {@cast.name(suspect)} {alibi.name}"
     :ring(suspect) => "radio {@cast.name(suspect)}"
     :reason(alibi) => alibi.name
+    :call_because(suspect, alibi, things) =>
+      "{@line_for(:call(suspect, alibi))} {@line_for(:because(things))}"
+    :because(things) =>
+      "because end, {things.map(thing => "{@cast.label(thing)}, ").join("")}anchor"
     :ask(suspect) => "ask {@cast.name(suspect)}"
     :accuse(suspect) => "name {@cast.name(suspect)}"
     :word(word) => word.name
@@ -306,7 +312,8 @@ test "a game reads the same on any night that has shown the same, whoever did it
   seed: Int,
   moves: List<Move>,
 ) {
-  var session = Session.new(seed)
+  is_hard = each(false, true)
+  var session = Session.new(seed, is_hard)
   played = transcript(edit session, moves)
   for suspect in all_suspects {
     night = twin_of(session.game.night, session.game.notebook.dragged, suspect) else {
@@ -314,7 +321,7 @@ test "a game reads the same on any night that has shown the same, whoever did it
       continue
     }
 
-    var twin = Session { seed, cast: session.cast, game: Game.new(night) }
+    var twin = Session { seed, is_hard, cast: session.cast, game: Game.new(night) }
     expect transcript(edit twin, moves) == played
   }
 }
@@ -329,7 +336,7 @@ test "however the game went, the ending has the culprit's message and the true s
   moves: List<Move>,
   pick: Suspect,
 ) {
-  var session = Session.new(seed)
+  var session = Session.new(seed, is_hard: each(false, true))
   for move in moves {
     if move is not :accuse(_) { _ = session.reply(session.line_for(move)) }
   }
