@@ -6,7 +6,7 @@ import ./night { Night, Suspect, all_suspects, suspect_count }
 import ./notebook { Alibi, Notebook, holds }
 import ./places { Place }
 import ./puzzle { max_hauls, night_for }
-import ./reasons { Gap, Step, Working, steps_of }
+import ./reasons { Gap, Step, Working, steps_of, working_gives_a_timing }
 
 pub type Game {
   pub readonly night: Night,
@@ -81,12 +81,31 @@ pub fn Game.radio(edit self, suspect: Suspect, alibi: Alibi) -> Call {
 
 // A call in the hard game. It's judged on the player's own steps, whatever else could be proved.
 pub fn Game.show_working(edit self, working: Working) -> Verdict {
+  claim (result is :cleared(_))
+    == (not (old @cleared).has(working.suspect) and working.is_shown(@night, @notebook.dragged))
+  claim if result is :cleared(_) {
+    working.suspect != @night.culprit and @notebook.timing(working.suspect) == working.timing
+  }
+
+  claim @cleared
+    == if result is :cleared(_) { old @cleared + [working.suspect] } else { old @cleared }
+  claim @hasty_calls == old @hasty_calls + if result is :unproved(_) { 1 } else { 0 }
+  claim match result {
+    :cleared(steps) => steps_of(@notebook, working) returns found and found == steps
+    :unproved(gap) => steps_of(@notebook, working) fails found and found == gap
+    :already_cleared => true
+  }
+
+  claim (result == :already_cleared) == (old @cleared).has(working.suspect)
+  claim @night == old @night and identical(@notebook, old @notebook)
+
   if @cleared.has(working.suspect) { return :already_cleared }
   steps = steps_of(@notebook, working) catch gap {
     @hasty_calls += 1
     return :unproved(gap)
   }
 
+  proof working_gives_a_timing(@notebook, @night, working)
   @cleared.push(working.suspect)
   :cleared(steps)
 }

@@ -1,6 +1,10 @@
 // Puts an anchor's timing into steps that can be read out, from the severed end to the anchor.
-import ./night { Suspect, Thing, anchor_of }
-import ./notebook { Entry, Notebook, Source, Timing }
+part reasons_proofs
+
+import ./evidence { is_seen_before }
+import ./night { Night, Suspect, Thing, anchor_of, suspect_count }
+import ./notebook { Entry, Notebook, Source, Timing, is_listing }
+import ./places { Place }
 
 // For a `late` timing the source shows that `to` fell after `from`, and for `early`, before.
 pub data Step { from: Thing, to: Thing, source: Source }
@@ -9,22 +13,63 @@ pub data Step { from: Thing, to: Thing, source: Source }
 pub data Working { suspect: Suspect, timing: Timing, things: List<Thing> }
   where things.first() == :cable and things.last() == anchor_of(suspect)
 
+// One account or one hauled tangle has `to` falling after `from` for `late`, or before for `early`.
+pub spec fn is_step_shown(
+  night: Night,
+  dragged: [Place],
+  timing: Timing,
+  from: Thing,
+  to: Thing,
+) -> Bool {
+  match timing {
+    :early => is_seen_before(night, dragged, to, from)
+    :late => is_seen_before(night, dragged, from, to)
+  }
+}
+
+pub spec fn Working.is_shown(self, night: Night, dragged: [Place]) -> Bool {
+  every at in 1..@things.size {
+    is_step_shown(night, dragged, @timing, @things[at - 1], @things[at])
+  }
+}
+
 // A step that no single account or tangle shows.
 pub data Gap { from: Thing, to: Thing }
 
-// Finds a source for each of the player's steps, or fails at the first that has none. A notebook
-// has the accounts and then the hauls in their order, so the first entry is the one to cite.
+// Finds a source for each of the player's steps, or fails at the first that has none.
 pub fn steps_of(notebook: Notebook, working: Working) -> List<Step> {
+  claim every night: Night {
+    if notebook.is_record_of(night) { succeeds == working.is_shown(night, notebook.dragged) }
+  }
+
+  claim if succeeds {
+    result.size == working.things.size - 1 and every at in 0..result.size {
+      result[at].from == working.things[at] and result[at].to == working.things[at + 1]
+    }
+  }
+
   var steps = List<Step>()
   for at in 1..working.things.size {
     from = working.things[at - 1]
     to = working.things[at]
-    entry = notebook.entries.first_where(entry => beyond(entry, from, working.timing).has(to))
-      else fail Gap { from, to }
-    steps.push(Step { from, to, source: entry.source })
+    source = source_of(notebook, working.timing, from, to) else fail Gap { from, to }
+    steps.push(Step { from, to, source })
   }
 
   steps
+}
+
+// A notebook has the accounts and then the hauls in their order, so the first is the one to cite.
+fn source_of(notebook: Notebook, timing: Timing, from: Thing, to: Thing) -> Source? {
+  claim every night: Night {
+    if notebook.is_record_of(night) {
+      (result is not none) == is_step_shown(night, notebook.dragged, timing, from, to)
+    }
+  } by {
+    entries_show_the_steps(notebook, night, timing, from, to)
+  }
+
+  notebook.entries.first_where(entry => beyond(entry, from, timing).has(to))?.source
 }
 
 // Returns as few steps as will do, or none if the notebook doesn't give this timing.

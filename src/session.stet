@@ -7,7 +7,7 @@ import ./chart { tell_chart, tell_losses }
 import ./commands { Command, Question, Slip }
 import ./deck { tell_haul, tide_report }
 import ./ending { tell_ending }
-import ./evidence { is_on_course, look_alike }
+import ./evidence { is_on_course, is_seen_with_an_end, look_alike }
 import ./game { Game }
 import ./mate { advice, call_to_try, next_to_clear }
 import ./night { Suspect, all_suspects, suspect_count }
@@ -74,8 +74,30 @@ spec fn is_fair_cost(command: Command, before: Game, after: Game) -> Bool {
   }
 }
 
+// On hard, someone is cleared by a working whose every step is shown, or by an end that's been seen
+// with their anchor, and in no other way.
+spec fn is_earned(command: Command, question: Question?, before: Game, after: Game) -> Bool {
+  dragged = before.notebook.dragged
+  earned: Suspect? = match command {
+    :working(working) if working.is_shown(before.night, dragged) => working.suspect
+    :radio(suspect, some(:end)) if is_seen_with_an_end(before.night, dragged, suspect) => suspect
+    :reason(:end)
+      if question is :early_or_late(suspect)
+        and is_seen_with_an_end(before.night, dragged, suspect) => suspect
+    else => none
+  }
+
+  if earned is some(suspect) and not before.cleared.has(suspect) {
+    after.cleared == before.cleared + [suspect]
+  } else {
+    after.cleared == before.cleared
+  }
+}
+
 fn Session.carry_out(edit self, command: Command) -> Page {
   claim is_fair_cost(command, old @game, @game)
+  claim if old @is_hard { is_earned(command, old @question, old @game, @game) }
+  claim @is_hard == old @is_hard
 
   var page = Page.new()
   if command == :nothing { return page }

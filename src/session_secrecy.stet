@@ -28,6 +28,15 @@ pub fn command_keeps_the_secret(
     }
   }
 
+  // The search is too long unless it takes these commands one at a time.
+  spec are_alike = look_alike(a.game.night, b.game.night, a.game.notebook.dragged)
+  spec is_same = identical(first, second) and a.differs_only_in_night(b)
+  prove if are_alike and command is :drag(_) { is_same }
+  prove if are_alike and command is :radio(_, _) { is_same }
+  prove if are_alike and command is :reason(_) { is_same }
+  prove if are_alike and command is :working(_) { is_same }
+  prove if are_alike and command is :hint { is_same }
+
   proof_only(
     not look_alike(a.game.night, b.game.night, a.game.notebook.dragged)
       or (command is :name(_) | :yes and a.is_over and b.is_over)
