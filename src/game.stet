@@ -2,11 +2,11 @@
 import ./alibis { timing_is_proof, solved_is_decided }
 import ./evidence { is_decided, is_on_course, is_ruled_out_by_order, is_seen_with_an_end }
 import ./leads { leads }
-import ./night { Night, Suspect, all_suspects, suspect_count }
+import ./night { Night, Suspect, Thing, all_suspects, anchor_of, suspect_count }
 import ./notebook { Alibi, Notebook, holds }
 import ./places { Place }
 import ./puzzle { max_hauls, night_for }
-import ./reasons { Gap, Step, Working, steps_of, working_gives_a_timing }
+import ./reasons { Gap, Step, Working, route_is_shown, steps_of, steps_to, working_gives_a_timing }
 
 pub type Game {
   pub readonly night: Night,
@@ -141,4 +141,22 @@ pub fn following_leads_lets_four_sleep(seed: Int, picks: [Size; 5]) -> Bool {
   }
 
   game.awake() == [game.night.culprit]
+}
+
+// Whoever the ordinary game clears as early or late, the steps that it reads out are a working that
+// clears them on hard. Those are the steps that the mate's hints give. Nothing calls this either.
+pub fn ordinary_steps_clear_on_hard(game: Game, suspect: Suspect, alibi: Alibi) -> Bool {
+  claim result
+
+  var ordinary = copy game, hard = copy game
+  timing = alibi.timing() else return true
+  if ordinary.radio(suspect, alibi) != :cleared { return true }
+
+  steps = steps_to(game.notebook, suspect, timing) else return false
+  var things: List<Thing> = [:cable]
+  things.append(steps.map(step => step.to))
+  if things.last() != anchor_of(suspect) { return false }
+  working = Working { suspect, timing, things }
+  proof route_is_shown(game.notebook, game.night, steps, working)
+  hard.show_working(working) is :cleared(_)
 }

@@ -1,8 +1,8 @@
 // Puts an anchor's timing into steps that can be read out, from the severed end to the anchor.
 part reasons_proofs
 
-import ./evidence { is_seen_before }
-import ./night { Night, Suspect, Thing, anchor_of, suspect_count }
+import ./evidence { Telling, is_seen_before }
+import ./night { Night, Suspect, Thing, anchor_of, suspect_count, thing_at, thing_count }
 import ./notebook { Entry, Notebook, Source, Timing, is_listing }
 import ./places { Place }
 
@@ -74,22 +74,75 @@ fn source_of(notebook: Notebook, timing: Timing, from: Thing, to: Thing) -> Sour
 
 // Returns as few steps as will do, or none if the notebook doesn't give this timing.
 pub fn steps_to(notebook: Notebook, suspect: Suspect, timing: Timing) -> List<Step>? {
-  var reached = Set.of([Thing.cable]), routes = Deque<List<Step>>()
-  routes.push_back([])
-  while routes.pop_front() is some(route) {
-    from = route.last()?.to else Thing.cable
-    if from == anchor_of(suspect) { return route }
+  claim if result is some(steps) {
+    is_route(notebook, timing, steps) and end_of(steps) == anchor_of(suspect)
+  }
 
-    for entry in notebook.entries {
-      for to in beyond(entry, from, timing) {
-        if reached.has(to) { continue }
-        reached.add(to)
-        routes.push_back(route + [Step { from, to, source: entry.source }])
+  claim every night: Night {
+    if notebook.is_record_of(night) and notebook.timing(suspect) == timing { result is not none }
+  }
+
+  var routes: List<List<Step>> = [[]], done = 0
+  while done < routes.size {
+    invariant 0 <= done <= routes.size and reaches(routes, :cable)
+    invariant every route in routes { is_route(notebook, timing, route) }
+    invariant every at in 0..done {
+      end_of(routes[at]) != anchor_of(suspect) and every to: Thing {
+        if has_step(notebook, timing, end_of(routes[at]), to) { reaches(routes, to) }
       }
     }
+
+    route = routes[done]
+    if end_of(route) == anchor_of(suspect) { return route }
+    branch_out(edit routes, route, notebook, timing)
+    done += 1
+  }
+
+  prove every night: Night {
+    if notebook.is_record_of(night) { notebook.timing(suspect) != timing }
+  } by {
+    no_way_out(notebook, night, timing, routes, suspect)
   }
 
   none
+}
+
+// Adds a route to each new thing that's one step further than this route goes.
+fn branch_out(
+  edit routes: List<List<Step>>,
+  route: List<Step>,
+  notebook: Notebook,
+  timing: Timing,
+) {
+  proved require is_route(notebook, timing, route)
+  claim is_growth(notebook, timing, old routes, routes)
+  claim every to: Thing {
+    if has_step(notebook, timing, end_of(route), to) { reaches(routes, to) }
+  }
+
+  from = end_of(route)
+  for done, entry in notebook.entries {
+    invariant is_growth(notebook, timing, old routes, routes)
+    invariant every earlier in notebook.entries[..done] {
+      every to in beyond(earlier, from, timing) { reaches(routes, to) }
+    }
+
+    spec before = routes
+    for at, to in beyond(entry, from, timing) {
+      invariant is_growth(notebook, timing, before, routes)
+      invariant every thing in beyond(entry, from, timing)[..at] { reaches(routes, thing) }
+
+      if not reaches(routes, to) {
+        routes.push(route + [Step { from, to, source: entry.source }])
+      }
+    }
+  }
+}
+
+fn end_of(route: [Step]) -> Thing { route.last()?.to else Thing.cable }
+
+fn reaches(routes: [List<Step>], thing: Thing) -> Bool {
+  routes.any(route => end_of(route) == thing)
 }
 
 // The things that an entry puts further from the cut than this one.

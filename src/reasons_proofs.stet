@@ -1,5 +1,5 @@
-// Why the steps that the notebook's entries show are just those that the evidence does. None of
-// this is built into the program.
+// Why a working is accepted just when the evidence shows its steps, and why every timing has one.
+// None of this is built into the program.
 part of reasons
 
 spec fn has_step(notebook: Notebook, timing: Timing, from: Thing, to: Thing) -> Bool {
@@ -75,4 +75,107 @@ proof fn chain_is_known(notebook: Notebook, night: Night, working: Working, end:
   )
 
   if end > 1 { chain_is_known(notebook, night, working, end - 1) }
+}
+
+// Each step starts where the last one ended, and some entry shows it.
+pub spec fn is_route(notebook: Notebook, timing: Timing, steps: [Step]) -> Bool {
+  every at in 0..steps.size {
+    has_step(notebook, timing, if at == 0 { Thing.cable } else { steps[at - 1].to }, steps[at].to)
+  }
+}
+
+pub proof fn route_is_shown(notebook: Notebook, night: Night, steps: [Step], working: Working) {
+  require notebook.is_record_of(night), is_route(notebook, working.timing, steps)
+  require working.things.size == steps.size + 1
+  require every at in 0..steps.size { working.things[at + 1] == steps[at].to }
+
+  claim working.is_shown(night, notebook.dragged)
+
+  prove every at in 1..working.things.size {
+    is_step_shown(
+      night,
+      notebook.dragged,
+      working.timing,
+      working.things[at - 1],
+      working.things[at],
+    )
+  } by {
+    entries_show_the_steps(
+      notebook,
+      night,
+      working.timing,
+      working.things[at - 1],
+      working.things[at],
+    )
+  }
+}
+
+// Routes have been added, and none has been changed.
+spec fn is_growth(
+  notebook: Notebook,
+  timing: Timing,
+  before: [List<Step>],
+  after: [List<Step>],
+) -> Bool {
+  before.size <= after.size
+    and (every at in 0..before.size { identical(after[at], before[at]) })
+    and (every at in before.size..after.size { is_route(notebook, timing, after[at]) })
+    and every thing: Thing {
+      if reaches(before, thing) { reaches(after, thing) }
+    }
+}
+
+// If no step leads out of what's been reached from the end, the rest could all have fallen on the
+// other side of the cut.
+proof fn no_way_out(
+  notebook: Notebook,
+  night: Night,
+  timing: Timing,
+  routes: [List<Step>],
+  suspect: Suspect,
+) {
+  require notebook.is_record_of(night),
+    reaches(routes, :cable),
+    not reaches(routes, anchor_of(suspect))
+  require every from: Thing {
+    every to: Thing {
+      if reaches(routes, from) and has_step(notebook, timing, from, to) { reaches(routes, to) }
+    }
+  }
+
+  claim notebook.timing(suspect) != timing
+
+  prove every from: Thing {
+    every to: Thing {
+      has_step(notebook, timing, from, to)
+        == is_step_shown(night, notebook.dragged, timing, from, to)
+    }
+  } by {
+    entries_show_the_steps(notebook, night, timing, from, to)
+  }
+
+  telling = Telling {
+    minutes: range_list(0, thing_count).map(index => moved(night, timing, routes, thing_at(index))),
+  }
+
+  prove every thing: Thing { telling.minute(thing) == moved(night, timing, routes, thing) }
+
+  prove every a: Thing {
+    every b: Thing {
+      if is_seen_before(night, notebook.dragged, a, b) {
+        if timing == :late {
+          has_step(notebook, timing, a, b)
+        } else {
+          has_step(notebook, timing, b, a)
+        }
+      }
+    }
+  }
+
+  prove telling.fits_evidence(night, notebook.dragged)
+}
+
+spec fn moved(night: Night, timing: Timing, routes: [List<Step>], thing: Thing) -> Int {
+  if reaches(routes, thing) { return night.minute(thing) }
+  night.minute(thing) + if timing == :early { 1 << 64 } else { -(1 << 64) }
 }
