@@ -7,6 +7,7 @@ that will let four of them sleep. It's a game of deduction for the terminal, pla
     stet build
     tmp/main              # a new night
     tmp/main --seed 42    # the same night every time
+    tmp/main --hard       # you have to show your working
 
 ## How to play
 Whatever lies on top fell later. So what's under a severed end fell before the cut, and what's over
@@ -34,6 +35,24 @@ A place that you haven't dragged is a *lead* if you know that a severed end lies
 things that you know to lie there would clear someone who can't be cleared yet, should the right one
 be on top. Follow leads, in any order, and five hauls are enough.
 
+## The hard game
+With `--hard`, a seed has its usual night, but `early` and `late` clear nobody until you give the
+proof. List the things that lead from a severed end to the anchor, or back, with commas between:
+
+    radio bea late
+    because end, kite string, anchor
+    radio nuala late because your anchor, bea's kite, the end
+
+From the end, each thing has to fall after the one before it for `late`, or before it for `early`, and
+a single account or hauled tangle has to show each step. If one isn't shown, it's a hasty call that
+names that step. The reason `end` needs no working.
+
+A thing goes by any words of its name on the chart, cut to three letters if you like, and its owner by
+name or trade. "Your" is whoever you've called, and so is an anchor with no owner. No word in the list
+is spare, but an entry that's unclear costs nothing, and you can use `chart`, `ask`, `hint` and `help`
+before you answer. In a call, only the words before `because` give the person and the reason, or deny
+it. Ask the mate again about someone who can be cleared, and she spells out one more step each time.
+
 ## What's proved, checked and tested
 The proofs are about the game's rules, and stop short of the words that it reads and prints.
 src/evidence.stet defines what you've been shown, what that proves and what a lead is.
@@ -47,9 +66,13 @@ src/evidence.stet defines what you've been shown, what that proves and what a le
 - Some call clears a person exactly when the evidence rules them out: when there's no night on which
   they did it that would have shown you the same. Here a night is any history in which the culprit's
   anchor falls at the cut and lies with neither end, whether or not a seed gives it.
-- `end` is accepted exactly when you've been shown their anchor and a severed end at one place. A true
-  `early` or `late` is accepted exactly when no order of events that fits the accounts and your hauls
-  has their anchor fall at the cut.
+- `end` is accepted exactly when you've been shown their anchor and a severed end at one place. In the
+  ordinary game, a true `early` or `late` is accepted exactly when no order of events that fits the
+  accounts and your hauls has their anchor fall at the cut.
+- On hard, a working clears someone who's awake exactly when one account or one hauled tangle shows
+  each of its steps, and nothing else but `end` clears anyone. No working clears the person who did it.
+- Whoever the ordinary game could clear as early or late, the steps that it would read out are a
+  working that clears them on hard. That the mate's hints spell out those steps is only tested.
 - The leads that the game works with are exactly those defined above.
 - On any night that's offered, there's always a lead to follow until the evidence leaves only the
   culprit. Whichever you pick, that takes at most five hauls, and the other four can then be cleared.
@@ -77,6 +100,11 @@ of following its leads. What's proved is that a night which passes is fair, and 
 - That a line is read as the command that was meant, that ordinary words or a second place never
   spend a haul, that a line with "not" or the like gives no reason, and that the reply to a line that
   isn't understood gives nothing away.
+- That a working is read as the things that were meant, that each step cites the right source, and that
+  a hasty call names the first step that isn't shown. The player who sees only the text checks the
+  replies to generated workings, and that the hints grow into a line that clears each person whom the
+  ordinary game could.
+- That without `--hard`, nobody is asked for a working, and `because` is a word like any other.
 - That the draw favors no culprit by their place in the line, or by their turn among the anchors.
 - That the first message is the culprit's however the game went, and that the printed story is true.
 - That a seed gives the night that it always has. The first hundred are pinned.
