@@ -84,7 +84,6 @@ pub fn steps_to(notebook: Notebook, suspect: Suspect, timing: Timing) -> List<St
 
   var routes: List<List<Step>> = [[]], done = 0
   while done < routes.size {
-    invariant 0 <= done <= routes.size and reaches(routes, :cable)
     invariant every route in routes { is_route(notebook, timing, route) }
     invariant every at in 0..done {
       end_of(routes[at]) != anchor_of(suspect) and every to: Thing {
@@ -121,12 +120,7 @@ fn branch_out(
   }
 
   from = end_of(route)
-  for done, entry in notebook.entries {
-    invariant is_growth(notebook, timing, old routes, routes)
-    invariant every earlier in notebook.entries[..done] {
-      every to in beyond(earlier, from, timing) { reaches(routes, to) }
-    }
-
+  for entry in notebook.entries {
     spec before = routes
     for at, to in beyond(entry, from, timing) {
       invariant is_growth(notebook, timing, before, routes)

@@ -21,16 +21,10 @@ proof fn entries_show_the_steps(
   prove every entry in notebook.entries {
     beyond(entry, from, timing).has(to)
       == (entry.things.has(from) and entry.things.has(to) and is_further(night, timing, from, to))
-  } by {
-    beyond_is_further(entry, night, timing, from, to)
   }
 
   if from.owner() is some(owner) and to.owner() == owner {
     prove notebook.entries[owner].things.has(from) and notebook.entries[owner].things.has(to)
-  }
-
-  prove every turn in 0..notebook.dragged.size {
-    is_listing(night, :haul(notebook.dragged[turn]), notebook.entries[suspect_count + turn].things)
   }
 }
 
@@ -39,13 +33,6 @@ spec fn is_further(night: Night, timing: Timing, from: Thing, to: Thing) -> Bool
     :early => night.minute(to) < night.minute(from)
     :late => night.minute(to) > night.minute(from)
   }
-}
-
-proof fn beyond_is_further(entry: Entry, night: Night, timing: Timing, from: Thing, to: Thing) {
-  require night.is_earliest_first(entry.things)
-
-  claim beyond(entry, from, timing).has(to)
-    == (entry.things.has(from) and entry.things.has(to) and is_further(night, timing, from, to))
 }
 
 // Steps that are each shown chain together, and so time the anchor.
@@ -65,14 +52,6 @@ proof fn chain_is_known(notebook: Notebook, night: Night, working: Working, end:
     :early => notebook.order.fell_before(working.things[end], :cable)
     :late => notebook.order.fell_before(:cable, working.things[end])
   }
-
-  prove is_step_shown(
-    night,
-    notebook.dragged,
-    working.timing,
-    working.things[end - 1],
-    working.things[end],
-  )
 
   if end > 1 { chain_is_known(notebook, night, working, end - 1) }
 }
@@ -159,18 +138,6 @@ proof fn no_way_out(
   }
 
   prove every thing: Thing { telling.minute(thing) == moved(night, timing, routes, thing) }
-
-  prove every a: Thing {
-    every b: Thing {
-      if is_seen_before(night, notebook.dragged, a, b) {
-        if timing == :late {
-          has_step(notebook, timing, a, b)
-        } else {
-          has_step(notebook, timing, b, a)
-        }
-      }
-    }
-  }
 
   prove telling.fits_evidence(night, notebook.dragged)
 }

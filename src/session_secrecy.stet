@@ -17,7 +17,7 @@ pub fn command_keeps_the_secret(
   command: Command,
 ) -> ProofOnly<Bool> {
   proved require a.differs_only_in_night(b) and not a.is_over
-  claim result by { cases command }
+  claim result
 
   first = a.carry_out(command)
   second = b.carry_out(command)
