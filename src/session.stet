@@ -46,6 +46,9 @@ pub fn Session.opening(self) -> Page uses nothing {
 pub fn Session.reply(edit self, line: Str) -> Page uses nothing {
   claim if (old self).parse(line) fails _ { identical(self, old self) }
   claim if (old self).parse(line) returns command { is_fair_cost(command, old @game, @game) }
+  claim if old @is_hard and (old self).parse(line) returns command {
+    is_earned(command, old @question, old @game, @game)
+  }
 
   var page = Page.new()
   command = @parse(line) catch slip {
