@@ -2,8 +2,8 @@
 part reasons_proofs
 
 import ./evidence { Telling, is_seen_before }
-import ./night { Night, Suspect, Thing, anchor_of, suspect_count, thing_at, thing_count }
-import ./notebook { Entry, Notebook, Source, Timing, is_listing }
+import ./night { Night, Suspect, Thing, anchor_of, thing_at, thing_count }
+import ./notebook { Entry, Notebook, Source, Timing }
 import ./places { Place }
 
 // For a `late` timing the source shows that `to` fell after `from`, and for `early`, before.
