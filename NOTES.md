@@ -1,9 +1,10 @@
 # Notes
 
 ## Open questions
-- Should `crab` alone, in a working, be Tam's crab pot? It's a word of that name, but it's also
-  "crabber" cut short, which fits all three of his things. For now it fits several, so it's a slip
-  that costs nothing. `pot` and `crab pot` both work.
+- Should `follow` give a place that the chart doesn't have the thing at yet? The ticket asks for "each
+  place where the thing lies" and "both ends", but a far end is a secret until a haul shows it (rules
+  8 and 11). So for now `follow end` gives only the meter's place until either end is hauled, and a
+  long thing likewise has one row.
 
 ## Rules that must always hold
 1. Nobody lies: what the islanders say, every tangle and the story at the end all agree with one
@@ -23,6 +24,8 @@
 9. On hard, early or late clears someone exactly when one account or one hauled tangle shows each step
    that I gave. If the ordinary game could clear someone, the hints end in a line that does.
 10. Without `--hard`, nothing of the hard game shows, and `because` is a word like any other.
+11. Following a thing never disagrees with the chart.
+12. Following things never changes my hauls, who's asleep, or the mate's log.
 
 ## Other rules
 - An anchor falls together with its rope, and both severed ends fall at the moment that the
@@ -47,17 +50,22 @@
   "not", "never", "isn't" or "wasn't". The question then still stands.
 - A haul, a yes and quitting can't be taken back, so they're refused if the line has a spare word,
   apart from "please", "now" and a few that go with a place, such as "at the".
+- `follow` takes one entry of a working, in both games. So a spare comma is ignored, but a spare word,
+  even "please", is a slip, and so are two entries, as in `follow crab, anchor`.
 
 ## Other rules of the hard game
 - It plays the seed's usual night. The title says "hard", and the last line gives `--hard` with the seed.
 - An `early` or `late` for someone awake is asked for its working, provable or not, and isn't a hasty
-  call. That question waits through `chart`, `ask`, `hint` and `help`, and other commands drop it. A
-  `because` that has no such question to answer is a command, so it drops any other question.
+  call. That question waits through `chart`, `follow`, `ask`, `hint` and `help`, and other commands drop
+  it. A `because` that has no such question to answer is a command, so it drops any other question.
 - In a call or an answer to the mate, only the words before the first `because` give the person and
   the reason, or deny it. The working is ignored if they give `end`, no reason, or someone who's asleep.
 - Each word of an entry has to fit the thing: a word of its name on the chart, its owner's trade, or
   "your" for the listener. Words come in any order, and can be cut to three letters. Case, marks, "the",
   "'s" and its apostrophe don't matter. An anchor with no owner is the listener's.
+- When several things fit an entry, but only one does with no word cut short, it's that one. An owner's
+  name or trade is whole with or without its "'s". So `crab` and `tam crab` are Tam's crab pot, `crab
+  anchor` is his anchor, and `cra` is a slip.
 - A spare comma makes no entry, so `because` with nothing after it is a list that doesn't reach the anchor.
 - The first entry that fits no thing or several is a slip, and is counted as it was typed. Failing that,
   so is a list that doesn't run from the end to their anchor, or back. Any question still stands.
