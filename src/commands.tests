@@ -198,7 +198,27 @@ test "an entry that fits no thing, or several, is a slip" {
   expect thing_called(
     each("fog", "po", "pots", "your pot", "morag's pot", "oskar's anchor", "end anchor", "not pot")
   ) fails :which_thing(2)
-  expect thing_called(each("bea", "your", "the", "crab")) fails :which_thing(2)
+  expect thing_called(each("bea", "your", "the", "cra", "crabber", "crab cra")) fails :which_thing(
+    2
+  )
+}
+
+test "of several things that fit, it's the only one that does with no word cut short" {
+  expect thing_called(
+    each(
+      "crab",
+      "the crab",
+      "tam crab",
+      "Tam's crab",
+      "tams crab",
+      "crabber crab",
+      "crabber's crab",
+    )
+  ) == :gear(3, :keepsake)
+  expect thing_called(each("crab anchor", "crab rop")) == anchor_of(3)
+  expect thing_called("crab line") == :gear(3, :line)
+  expect working_in("end, your crab, anchor", sample_cast(), 3, :late).things[1]
+    == :gear(3, :keepsake)
 }
 
 test "the first unclear entry is counted as it was typed, and comes before wrong ends" {

@@ -87,6 +87,11 @@ test "a working with a gap is a hasty call, and ends the question" {
   expect say(edit session, "yes").contains("0 of 4 cleared, 1 haul, 1 hasty call,")
 }
 
+test "crab is Tam's crab pot, and crab anchor is his anchor" {
+  expect last_reply(0, ["drag kettle", "radio tam late because end, crab, crab anchor"])
+    == slow_down("Tam", "Tam's crab pot falling after the severed end")
+}
+
 test "an end needs no working" {
   expect last_reply(42, ["drag mussel", "radio oskar end"]).contains("It wasn't you.")
   expect last_reply(42, ["radio oskar end"]).starts_with("\"With a severed end?\" says Oskar.")
