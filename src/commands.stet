@@ -1,7 +1,7 @@
 // Reads what the player types. It forgives case, punctuation and spare words, but never picks
 // between two things that a line might mean. A haul or an ending can't be taken back, so for those
 // it has to understand every word.
-part commands_hard
+part commands_hard, commands_things
 
 import unicode
 import ./cast { Cast }
