@@ -8,11 +8,29 @@ import ./places { Place }
 
 pub fn tell_chart(edit page: Page, cast: Cast, notebook: Notebook, cleared: [Suspect]) {
   page.say("What's known to lie where:")
-  for place in Place.all {
-    page.item("  {place.number()} {place.title}".pad_end(19), contents(cast, notebook, place))
-  }
+  for place in Place.all { tell_place_row(edit page, cast, notebook, place) }
 
   tell_losses(edit page, cast, notebook, cleared)
+}
+
+// Picks out the chart's rows that have one thing in them.
+pub fn tell_following(
+  edit page: Page,
+  cast: Cast,
+  notebook: Notebook,
+  cleared: [Suspect],
+  thing: Thing,
+) {
+  page.say("You follow {cast.label(thing)}:")
+  for place in notebook.places_of(thing) { tell_place_row(edit page, cast, notebook, place) }
+
+  owner = thing.owner() else return
+  page.say("What {cast.name(owner)} lost, earliest first:")
+  tell_losses_row(edit page, cast, notebook, cleared, owner)
+}
+
+fn tell_place_row(edit page: Page, cast: Cast, notebook: Notebook, place: Place) {
+  page.item("  {place.number()} {place.title}".pad_end(19), contents(cast, notebook, place))
 }
 
 fn contents(cast: Cast, notebook: Notebook, place: Place) -> Text {
@@ -27,11 +45,19 @@ fn contents(cast: Cast, notebook: Notebook, place: Place) -> Text {
 
 pub fn tell_losses(edit page: Page, cast: Cast, notebook: Notebook, cleared: [Suspect]) {
   page.say("What they lost, earliest first:")
-  for suspect in all_suspects {
-    losses = notebook.account(suspect).map(thing => short_name(cast, thing)).join(", then ")
-    state = if cleared.has(suspect) { " (asleep: {why_asleep(notebook, suspect)})" } else { "" }
-    page.item("  {cast.name(suspect)}".pad_end(9), losses + state)
-  }
+  for suspect in all_suspects { tell_losses_row(edit page, cast, notebook, cleared, suspect) }
+}
+
+fn tell_losses_row(
+  edit page: Page,
+  cast: Cast,
+  notebook: Notebook,
+  cleared: [Suspect],
+  suspect: Suspect,
+) {
+  losses = notebook.account(suspect).map(thing => short_name(cast, thing)).join(", then ")
+  state = if cleared.has(suspect) { " (asleep: {why_asleep(notebook, suspect)})" } else { "" }
+  page.item("  {cast.name(suspect)}".pad_end(9), losses + state)
 }
 
 // A timing says more than an end does, so it's shown whichever reason the call gave.

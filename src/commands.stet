@@ -21,6 +21,7 @@ pub type Command =
   | no
   | ask(Suspect)
   | chart
+  | follow(Thing)
   | hint
   | help
   | quit
@@ -29,7 +30,13 @@ pub type Command =
 // A question that the next command may answer.
 pub type Question = early_or_late(Suspect) | how_do_you_know(Suspect, Timing) | name_anyway(Suspect)
 
-pub type Slip = unknown_verb | which_place | which_person | which_thing(Int) | wrong_ends(Suspect)
+pub type Slip =
+  | unknown_verb
+  | which_place
+  | which_person
+  | which_thing(Int)
+  | wrong_ends(Suspect)
+  | follow_what
 
 const call_verbs: List<Str> = ["radio", "clear", "call", "r"]
 const answer_verbs: List<Str> = ["too", "early", "late", "end"]
@@ -47,6 +54,7 @@ pub fn parse(line: Str, cast: Cast) -> Command {
     "no" | "n" => :no
     "ask" => :ask(person_in(rest, cast))
     "chart" | "notes" | "look" | "c" => :chart
+    "follow" => :follow(thing_to_follow(after_verb(line), cast))
     "hint" | "mate" => :hint
     "help" | "?" => :help
     "quit" | "exit" | "q" if is_only_polite(rest) => :quit
@@ -59,6 +67,13 @@ const punctuation = ascii_set(".,;:!\"")
 fn words_of(text: Str) -> List<Text> {
   plain = text.lower_ascii().replace("'", "").replace("’", "")
   plain.words().map(word => Text(word.trim_chars(punctuation))).filter(word => not word.is_empty())
+}
+
+// The rest of a line, with the commas and apostrophes that its words would lose.
+fn after_verb(line: Str) -> Text {
+  typed = line.words().list()
+  at = typed.find_where(word => not words_of(word).is_empty()) else panic("the line has a verb")
+  typed[at + 1..].join(" ")
 }
 
 // These can't change what a line means.

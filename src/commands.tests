@@ -261,6 +261,42 @@ test "every thing goes by its name on the chart, whole or cut short" (
 
     for entry in entries {
       expect working_in("end, {entry}, anchor", cast, listener, :late).things[1] == thing
+      if entry.starts_with("your ") {
+        expect parse("follow {entry}", cast) fails :follow_what
+      } else {
+        expect parse("follow {entry}", cast) == :follow(thing)
+      }
     }
   }
+}
+
+test "a thing to follow is named as in a working" {
+  expect parsed(
+    each("follow crab", "follow tam's crab", "  FOLLOW\tThe Crabber’s POT!", "\" Follow, pot, \"")
+  ) == :follow(:gear(3, :keepsake))
+  expect parsed(each("follow crab anchor", "follow cra's rop")) == :follow(anchor_of(3))
+  expect parsed(each("follow end", "follow the severed end")) == :follow(:cable)
+}
+
+test "following no thing, or several, is a slip" {
+  name = each(
+    "",
+    ",",
+    "the",
+    "fog",
+    "lights",
+    "bea",
+    "cra",
+    "crabber",
+    "pot please",
+    "pot, tin",
+    "crab, anchor",
+  )
+  expect parsed("follow {name}") fails :follow_what
+}
+
+test "nobody is listening when a thing is followed" {
+  expect parsed(
+    "follow {each("anchor", "rope", "your anchor", "your pot", "your")}"
+  ) fails :follow_what
 }

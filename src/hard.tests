@@ -53,13 +53,21 @@ test "the question waits while I look things up, and through a slip" {
     .contains("It wasn't you.")
 }
 
+test "the question waits while I follow things, but whoever asked it isn't listening" {
+  var session = hard_game(42, ["drag herring", "drag kettle", "radio nuala late"])
+  expect say(edit session, "follow nuala's anchor").starts_with("You follow Nuala's anchor rope:")
+  expect say(edit session, each("follow your anchor", "follow anchor", "follow kite because"))
+    .starts_with("Follow what?")
+  expect say(edit session, "because end, kite, anchor").contains("It wasn't you.")
+}
+
 test "any other command drops the question" {
   line = each("drag 1", "drag mussel", "radio oskar", "radio oskar end", "late", "name bea", "no")
   expect last_reply(42, ["drag mussel", "radio bea late", line, "because end, anchor"]) == unasked
 }
 
 test "the mate's questions still don't wait" {
-  expect last_reply(42, ["radio bea", each("chart", "because end, anchor"), "late"])
+  expect last_reply(42, ["radio bea", each("chart", "follow end", "because end, anchor"), "late"])
     == "Who was? Type radio NAME late."
 }
 

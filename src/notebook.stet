@@ -214,6 +214,11 @@ pub fn Notebook.things_at(self, place: Place) -> List<Thing> {
   })
 }
 
+// Where a thing is known to lie, lowest-numbered first.
+pub fn Notebook.places_of(self, thing: Thing) -> List<Place> {
+  Place.all.filter(place => @things_at(place).has(thing))
+}
+
 pub fn Notebook.timing(self, suspect: Suspect) -> Timing? {
   if @order.fell_before(anchor_of(suspect), :cable) { return :early }
   if @order.fell_before(:cable, anchor_of(suspect)) { return :late }

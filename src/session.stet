@@ -3,7 +3,7 @@ part session_secrecy
 
 import ./arrival { tell_arrival, tell_confession }
 import ./cast { Cast }
-import ./chart { tell_chart, tell_losses }
+import ./chart { tell_chart, tell_following, tell_losses }
 import ./commands { Command, Question, Slip }
 import ./deck { tell_haul, tide_report }
 import ./ending { tell_ending }
@@ -126,6 +126,7 @@ fn Session.carry_out(edit self, command: Command) -> Page {
       tell_chart(edit page, @cast, @game.notebook, @game.cleared)
       page.say(tide_report(@game.hauls_left()))
     }
+    :follow(thing) => tell_following(edit page, @cast, @game.notebook, @game.cleared, thing)
     :hint => page.say("The mate leans on the rail. \"{@next_hint()}\"")
     :help => tell_help(edit page, @is_hard)
     :quit => @leave(edit page)
@@ -137,7 +138,7 @@ fn Session.carry_out(edit self, command: Command) -> Page {
 
 // The player may look things up before giving a working. Otherwise a command drops the question.
 fn leaves_waiting(command: Command, question: Question?) -> Bool {
-  question is :how_do_you_know(_, _) and command is :chart | :ask(_) | :hint | :help
+  question is :how_do_you_know(_, _) and command is :chart | :follow(_) | :ask(_) | :hint | :help
 }
 
 fn Session.drag(edit self, edit page: Page, place: Place) {
@@ -240,6 +241,7 @@ fn explain(slip: Slip, cast: Cast) -> Text {
     :which_thing(number) =>
       "The mate covers the handset. \"I can't tell which thing is number {number} in that list.\""
     :wrong_ends(suspect) => "The mate covers the handset. \"Go from the end to {cast.name(suspect)}'s anchor, or the other way.\""
+    :follow_what => "Follow what? Type follow and one thing from the chart."
   }
 }
 
@@ -250,6 +252,7 @@ table Help | usage: Str              | meaning: Str {
   because  | "because THING, THING"  | "give your working, from a severed end to their anchor"
   last     | "name NAME"             | "name the last, and make the splice"
   chart    | "chart"                 | "see all that you know so far"
+  follow   | "follow THING"          | "see where one thing lies, and what's with it"
   ask      | "ask NAME"              | "hear a confession again"
   hint     | "hint"                  | "ask the mate what she'd do"
   quit     | "help, quit"            | "show this list, or leave"

@@ -67,6 +67,62 @@ test "the chart and the confessions can be had again for nothing" {
   expect last_reply(["drag 4", "ask tam", "chart"]).ends_with("There's time for 4 more hauls.")
 }
 
+test "following a thing gives its rows of the chart, and its owner's losses" {
+  var session = Session.new(42, is_hard: each(false, true))
+  _ = session.reply("drag herring")
+  expect session.reply("follow lights").text() == """
+
+    You follow Oskar's string of lights:
+      3 Herring Hole   HAULED: Bea's kite string over Oskar's string of lights
+                       over the severed end
+      8 Seal Skerry    Morag's anchor rope, Oskar's string of lights
+
+    What Oskar lost, earliest first:
+      Oskar  string of lights, then ANCHOR, then music stand
+    """
+  expect session.reply("follow end").text() == """
+
+    You follow the severed end:
+      3 Herring Hole   HAULED: Bea's kite string over Oskar's string of lights
+                       over the severed end
+      5 Mussel Bank    Morag's bunting, the severed end
+    """
+}
+
+test "following a thing doesn't give a far end that no haul has shown" {
+  var session = Session.new(42)
+  expect session.play(["follow end"])
+    == "You follow the severed end: 5 Mussel Bank Morag's bunting, the severed end"
+  expect not session.play(["follow lights"]).contains("Seal Skerry")
+}
+
+test "a sleeper's thing can be followed, and after the tide has turned" {
+  var session = Session.new(42)
+  _ = session.play(["drag 1", "drag 2", "drag 3", "drag 4", "drag 5", "radio bea late"])
+  expect session.play(["follow handbell"])
+    == "You follow Bea's handbell: 7 Puffin Stack Yusuf's anchor rope, Bea's handbell, Nuala's anchor rope What Bea lost, earliest first: Bea kite string, then handbell, then ANCHOR (asleep: too late)"
+}
+
+test "following a thing drops the mate's question, unless it's a slip" {
+  var session = Session.new(42)
+  _ = session.play(["drag mussel", "radio bea"])
+  for name in ["", "string", "anchor", "your anchor", "bea", "crab", "bunting, handbell"] {
+    expect session.play(["follow {name}"])
+      == "Follow what? Type follow and one thing from the chart."
+  }
+
+  expect session.play(["late"]).contains("It wasn't you.")
+  expect session.play(["radio oskar", "follow oskar rope", "late"])
+    == "Who was? Type radio NAME late."
+  _ = session.play(["name yusuf", "follow end", "yes"])
+  expect not session.is_over
+}
+
+test "the help has a row for following, under the chart's" {
+  expect last_reply(["help"])
+    .contains("know so far follow THING see where one thing lies, and what's with it ask NAME")
+}
+
 test "a call reads out the proof, and is answered with relief" {
   reply = last_reply(["drag kettle", "radio ewan late"])
   expect reply.contains(
