@@ -99,7 +99,7 @@ test "every confession that's printed agrees with the story at the end" (seed: I
 }
 
 type Typed = command(Verb, Int, Text) | working(Int, Text, Text) | anything(Text)
-type Verb = drag | radio | early | late | end | ask | chart | hint | help | accuse | yes
+type Verb = drag | radio | early | late | end | ask | chart | follow | hint | help | accuse | yes
 
 test "nothing that's typed breaks the game or overflows a line" (seed: Int, typed: List<Typed>) {
   var session = Session.new(seed, is_hard: each(false, true))

@@ -308,11 +308,12 @@ type Move =
   | reason(Alibi)
   | call_because(Suspect, Alibi, List<Thing>)
   | because(List<Thing>)
+  | follow(Thing)
   | ask(Suspect)
   | accuse(Suspect)
   | word(Word)
 
-type Word = chart | hint | help | no | fog | drag | radio
+type Word = chart | hint | help | no | fog | drag | radio | follow
 
 // No move ends the game, unless it names the only one who's awake.
 fn Session.line_for(self, move: Move) -> Text {
@@ -325,6 +326,7 @@ fn Session.line_for(self, move: Move) -> Text {
       "{@line_for(:call(suspect, alibi))} {@line_for(:because(things))}"
     :because(things) =>
       "because end, {things.map(thing => "{@cast.label(thing)}, ").join("")}anchor"
+    :follow(thing) => "follow {@cast.label(thing)}"
     :ask(suspect) => "ask {@cast.name(suspect)}"
     :accuse(suspect) => "name {@cast.name(suspect)}"
     :word(word) => word.name
@@ -380,6 +382,26 @@ test "a game reads the same on any night that has shown the same, whoever did it
     var twin = Session { seed, is_hard, cast: session.cast, game: Game.new(night) }
     expect transcript(edit twin, moves) == played
   }
+}
+
+test "a game goes on after following a thing just as it does after the chart, down to the log" (
+  seed: Int,
+  turns: List<(Move, Thing?)>,
+) {
+  var session = Session.new(seed, is_hard: each(false, true))
+  var other = copy session
+  for (move, followed) in turns {
+    line = session.line_for(move)
+    expect session.play([line]) == other.play([line])
+    if session.is_over { return }
+    thing = followed else continue
+    _ = session.reply(session.line_for(:follow(thing)))
+    _ = other.reply("chart")
+  }
+
+  naming = session.line_for(:accuse(session.game.night.culprit))
+  expect session.play([naming]) == other.play([naming])
+  if not session.is_over { expect session.play(["yes"]) == other.play(["yes"]) }
 }
 
 test "after one haul, three people could have done it without a word being different" {

@@ -45,6 +45,11 @@ expect_text 'That was --seed 42 --hard.'
   "$PROGRAM" --seed 42 --hard > out
 expect_text 'No single tangle or account has the severed end'
 
+# So is a very long name of a thing to follow.
+{ printf 'follow '; yes 'string' | head -n 300000 | tr '\n' ' '; echo lights; } |
+  "$PROGRAM" --seed 42 > out
+expect_text "You follow Oskar's string of lights:"
+
 # The search for a fair night ends, for many seeds and for the largest.
 for seed in $(seq 0 500) -9223372036854775808 9223372036854775807; do
   "$PROGRAM" --seed "$seed" < /dev/null > out
