@@ -216,6 +216,25 @@ pub fn Notebook.things_at(self, place: Place) -> List<Thing> {
 
 // Where a thing is known to lie, lowest-numbered first.
 pub fn Notebook.places_of(self, thing: Thing) -> List<Place> {
+  claim every night: Night {
+    if @is_record_of(night) {
+      every place: Place {
+        result.has(place) == is_seen_at(night, @dragged, thing, place)
+      }
+    }
+  }
+
+  // The chart's row for a hauled place is written from its tangle.
+  claim every night: Night {
+    if @is_record_of(night) {
+      every place: Place {
+        if @tangle(place) is some(things) { result.has(place) == things.has(thing) }
+      }
+    }
+  }
+
+  claim every at in 1..result.size { result[at - 1].number() < result[at].number() }
+
   Place.all.filter(place => @things_at(place).has(thing))
 }
 

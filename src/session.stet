@@ -50,6 +50,10 @@ pub fn Session.reply(edit self, line: Str) -> Page uses nothing {
     is_earned(command, old @question, old @game, @game)
   }
 
+  claim if (old self).parse(line) returns command and command is :chart | :follow(_) {
+    is_only_a_look(old self, self)
+  }
+
   var page = Page.new()
   command = @parse(line) catch slip {
     page.say(explain(slip, @cast))
@@ -97,9 +101,18 @@ spec fn is_earned(command: Command, question: Question?, before: Game, after: Ga
   }
 }
 
+// Nothing changes, except that a question is dropped unless it asks for a working.
+spec fn is_only_a_look(before: Session, after: Session) -> Bool {
+  identical(after, Session { ..before, question: after.question }) and match before.question {
+    :how_do_you_know(_, _) => after.question == before.question
+    else => after.question is none
+  }
+}
+
 fn Session.carry_out(edit self, command: Command) -> Page {
   claim is_fair_cost(command, old @game, @game)
   claim if old @is_hard { is_earned(command, old @question, old @game, @game) }
+  claim if command is :chart | :follow(_) { is_only_a_look(old self, self) }
   claim @is_hard == old @is_hard
 
   var page = Page.new()
