@@ -22,6 +22,7 @@ so it's enough that the chart has the two at one place, whether or not you've dr
 | `radio bea late` | clear someone as too `early` or too `late` |
 | `radio oskar end` | clear someone whose anchor lies with a severed end |
 | `chart` | see all that you know so far |
+| `follow lights` | see where one thing lies, and what's with it |
 | `ask oskar` | hear a confession again |
 | `hint` | ask the mate, who knows only what you do |
 | `name yusuf` | name the last, make the splice and hear the whole story |
@@ -30,6 +31,12 @@ so it's enough that the chart has the two at one place, whether or not you've dr
 A line with "not", "never", "isn't" or "wasn't" in it, with or without the apostrophe, gives no
 reason, so the mate asks for one. Any other spare word in a call or a naming is ignored, even if it
 changes what you meant: `radio bea hardly late` says late, and `name not yusuf` names Yusuf.
+
+`follow` picks out the chart's rows for one thing, and its owner's losses. It costs nothing, and like
+the chart, it only has a far end once a haul has shown it. A thing goes by any words of its name on
+the chart, cut to three letters if you like, and its owner by name or trade, as in `follow end` or
+`follow the baker's anchor`. If several things fit, but only one does with no word cut short, it's
+that one, so `crab` is the crabber's crab pot.
 
 A place that you haven't dragged is a *lead* if you know that a severed end lies there, or if two
 things that you know to lie there would clear someone who can't be cleared yet, should the right one
@@ -47,11 +54,11 @@ From the end, each thing has to fall after the one before it for `late`, or befo
 a single account or hauled tangle has to show each step. If one isn't shown, it's a hasty call that
 names that step. The reason `end` needs no working.
 
-A thing goes by any words of its name on the chart, cut to three letters if you like, and its owner by
-name or trade. "Your" is whoever you've called, and so is an anchor with no owner. No word in the list
-is spare, but an entry that's unclear costs nothing, and you can use `chart`, `ask`, `hint` and `help`
-before you answer. In a call, only the words before `because` give the person and the reason, or deny
-it. Ask the mate again about someone who can be cleared, and she spells out one more step each time.
+Things are named as they are for `follow`, but here "your" is whoever you've called, and so is an anchor
+with no owner. No word in the list is spare, but an entry that's unclear costs nothing, and you can use
+`chart`, `follow`, `ask`, `hint` and `help` before you answer. In a call, only the words before
+`because` give the person and the reason, or deny it. Ask the mate again about someone who can be
+cleared, and she spells out one more step each time.
 
 ## What's proved, checked and tested
 The proofs are about the game's rules, and stop short of the words that it reads and prints.
@@ -78,6 +85,11 @@ src/evidence.stet defines what you've been shown, what that proves and what a le
   culprit. Whichever you pick, that takes at most five hauls, and the other four can then be cleared.
 - You get five hauls. Dragging a new place spends one, and no other command does. A line that isn't
   understood changes nothing.
+- The places that `follow` picks are exactly those where you've been told or shown that the thing lies,
+  in order of number. A hauled place is among them just when its tangle has the thing. That the rows
+  which it prints are the chart's is only tested.
+- Following a thing changes nothing, including your hauls, who's asleep and the mate's log, except
+  that it drops the same waiting questions as `chart` does.
 - Until you name someone, the opening and the reply to each command are the same, word for word, on
   any two nights with the same islanders that have shown you the same. So the wording can't give away
   the culprit or a tangle that you haven't hauled. The seed is no secret, and anyone can replay it to
@@ -95,6 +107,7 @@ of following its leads. What's proved is that a night which passes is fair, and 
   takes notes, and reasons with a slow model of their own. Their confessions, meter, tangles and far
   ends have to match the night. The chart, each sentence of a radio proof and each hint have to match
   their notes, and every order of following the leads that they see has to win.
+- That `follow` takes the thing that was meant, and prints just the chart's rows for it, to the letter.
 - That doing as the mate says lets four sleep, that she offers no hope of clearing someone who's
   asleep, and that she calls the naming a guess just when more than one person could have done it.
 - That a line is read as the command that was meant, that ordinary words or a second place never
