@@ -61,39 +61,52 @@ with no owner. No word in the list is spare, but an entry that's unclear costs n
 cleared, and she spells out one more step each time.
 
 ## What's proved, checked and tested
-The proofs are about the game's rules, and stop short of the words that it reads and prints.
-src/evidence.stet defines what you've been shown, what that proves and what a lead is.
+The proofs are about the game's rules. That a line is read as you meant it, and that the printed reply
+says what the rules decided, is only tested. src/evidence.stet defines what you've been shown, what
+that proves and what a lead is.
 
 **Proved,** for every night and every way of playing:
-- Each account and each tangle has just the things that belong in it, in the order that they fell
-  in the night's one history. The list that the closing story is told from has everything, in order.
-- The game's notes have every account and every hauled tangle, and assume nothing else. They have a
-  thing's far end exactly when a haul has shown it.
-- The person who did it can never be cleared, and a reason is accepted only when it's true.
-- Some call clears a person exactly when the evidence rules them out: when there's no night on which
-  they did it that would have shown you the same. Here a night is any history in which the culprit's
-  anchor falls at the cut and lies with neither end, whether or not a seed gives it.
-- `end` is accepted exactly when you've been shown their anchor and a severed end at one place. In the
-  ordinary game, a true `early` or `late` is accepted exactly when no order of events that fits the
-  accounts and your hauls has their anchor fall at the cut.
-- On hard, a working clears someone who's awake exactly when one account or one hauled tangle shows
-  each of its steps, and nothing else but `end` clears anyone. No working clears the person who did it.
-- Whoever the ordinary game could clear as early or late, the steps that it would read out are a
-  working that clears them on hard. That the mate's hints spell out those steps is only tested.
-- The leads that the game works with are exactly those defined above.
-- On any night that's offered, there's always a lead to follow until the evidence leaves only the
-  culprit. Whichever you pick, that takes at most five hauls, and the other four can then be cleared.
+
+*The evidence*
+- Each islander's account and each tangle has just the things that belong in it, in the order that they
+  fell. The closing story is told from the same history, which has everything, in order.
+- The game's notes, which the chart and the mate work from, have every account and every hauled tangle,
+  and assume nothing else. They have a thing's far end exactly when a haul has shown it.
+- Until you name someone, the wording can't give away the culprit or a tangle that you haven't hauled.
+  If two nights have the same islanders and have shown you the same, then the opening and the reply to
+  each command are the same, word for word, apart from the seed. The seed is no secret, and anyone can
+  replay it to see the ending.
+
+*Calls to someone who's awake*
+- No reason or working clears the person who did it, and a reason is accepted only when it's true.
+- Someone can be cleared exactly when the evidence rules them out: no night on which they did it would
+  have shown you the same. That counts every night on which the culprit's anchor falls at the cut and
+  lies with neither end, whether or not a seed gives it.
+- `end` is accepted exactly when you've been shown their anchor and a severed end at one place.
+- In the ordinary game, a true `early` or `late` is accepted exactly when the order of things in the
+  accounts and your hauls shows that their anchor can't have fallen at the cut.
+- On hard, a working is accepted exactly when each of its steps is shown by one account or one hauled
+  tangle. Only a working or `end` clears anyone.
+- If the ordinary game could clear someone as early or late, the steps that it would read out clear
+  them on hard. That the mate's hints spell out those steps is only tested.
+
+On hard, it's also proved that a call is judged for the person and the reason that were read from your
+line. In the ordinary game, that's only tested.
+
+*Hauls and leads*
 - You get five hauls. Dragging a new place spends one, and no other command does. A line that isn't
-  understood changes nothing.
-- The places that `follow` picks are exactly those where you've been told or shown that the thing lies,
-  in order of number. A hauled place is among them just when its tangle has the thing. That the rows
-  which it prints are the chart's is only tested.
-- Following a thing changes nothing, including your hauls, who's asleep and the mate's log, except
-  that it drops the same waiting questions as `chart` does.
-- Until you name someone, the opening and the reply to each command are the same, word for word, on
-  any two nights with the same islanders that have shown you the same. So the wording can't give away
-  the culprit or a tangle that you haven't hauled. The seed is no secret, and anyone can replay it to
-  see the ending.
+  read as any command changes nothing.
+- The leads that the game works with are exactly those defined above.
+- On any night that's offered, if you drag only leads, there's always another until the evidence leaves
+  only the culprit. Whichever you pick, that takes at most five hauls, and the other four can then be
+  cleared.
+
+*Following a thing*
+- The places that are found for a thing are exactly those where you've been told or shown that it lies,
+  in the chart's order. A hauled place is among them just when its tangle has the thing. That `follow`
+  prints the chart's rows for those places is only tested.
+- `follow` leaves your hauls, who's asleep and the mate's log as they were. Like `chart`, all that it
+  changes is to drop a waiting question, unless that question asks for a working.
 
 The compiler also makes sure that a game uses no clock and no chance but its seed.
 
@@ -112,7 +125,7 @@ of following its leads. What's proved is that a night which passes is fair, and 
   asleep, and that she calls the naming a guess just when more than one person could have done it.
 - That a line is read as the command that was meant, that ordinary words or a second place never
   spend a haul, that a line with "not" or the like gives no reason, and that the reply to a line that
-  isn't understood gives nothing away.
+  isn't understood gives nothing away. REVIEWS.md has some lines that are known to be misread.
 - That a working is read as the things that were meant, that each step cites the right source, and that
   a hasty call names the first step that isn't shown. The player who sees only the text checks the
   replies to generated workings, and that the hints grow into a line that clears each person whom the
