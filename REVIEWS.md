@@ -60,3 +60,61 @@ These follow README.md or NOTES.md, but could hurt a player. All but the second 
   and its answer.
 - The given cases. All 19 in ticket.jsonl and turns.jsonl match. The 14 in examples.jsonl differ only
   by the new row of help for `follow`.
+
+## 2027-01-06, a second look, at d92b7e6
+I looked where the review above didn't, and found one minor bug. Its two bugs are still there.
+
+### Bug
+**3. "Wasn't" and "isn't" are overlooked if the apostrophe is neither `'` nor `’` (minor).** Many people
+type `´` or a backtick for one. With `--seed 42`:
+
+    drag 5
+    radio bea wasn´t late
+    radio oskar isn´t early
+
+- Right answer: the mate asks "too early, or too late?" each time, at no cost, as she does for `wasn't`
+  and `wasnt`. README.md says that such a line gives no reason, with or without the apostrophe.
+- What it did: the opposite of what was typed. It told Bea that she was too late, and Oskar that he was
+  too early, which the closing log counted as a hasty call.
+
+A backtick, `‘` and `ʼ` do the same. So does the answer `late, wasn´t she`, which NOTES.md has do nothing.
+
+### For the owner to decide
+These can be read as following README.md and NOTES.md, but could hurt a player. A hasty call costs the
+log's best remark.
+- **On hard, a retyped working goes to the older question.** With seed 42, type `drag 3`,
+  `radio bea early`, and then correct it with a typo, `radio bea late because end, kyte, anchor`. The
+  mate queries number 2. Retyping `because end, kite, anchor` is then judged as *early*, and is a hasty
+  call. If the mistyped call was to someone else, the retyped working still goes to Bea. A slip does
+  leave the question standing, but nothing says so, and rule 5 has a typing slip cost nothing.
+- **A reason that isn't recognized turns into `end`.** With seed 42, after `drag 3`, both
+  `radio bea later than the end` and `radio bea ltae, over the end` get "With a severed end?", and are
+  hasty calls. `radio bea late, over the end` clears her.
+- **A timing that follows from who's left doesn't count.** With seed 1598, drag 4, 3 and 7. Only Yusuf
+  can have done it, and Herring Hole has his anchor over Oskar's, so Oskar was provably too early. But
+  `radio oskar early` is a hasty call. After `radio oskar end`, the chart marks him "with an end", which
+  NOTES.md has last only "until the evidence shows" which he was. Such a timing came up in 16 of 3,000
+  games in which I dragged as the mate said.
+- **The mate can offer a hope that the chart already rules out.** With seed 4200, drag 1 and 6, clear
+  Yusuf, Tam and Priya, and type `hint`. She hopes to find Morag's anchor under Tam's, so that Bea was too
+  early. That would clear Morag too, and leave nobody. It came up in 84 of the 3,000 games, all still won.
+- **On hard, saying the reason again loses the question.** With seed 42, after `drag 3` and
+  `radio bea late`, the answer `late because end, kite, anchor` gets "Who was?", and so does `because`
+  after that. The same line is accepted as an answer to the mate.
+- **An entry that's only marks is dropped without a word.** After `drag 3` on that night,
+  `radio bea late because end, ???, anchor` is a hasty call, where any other unclear entry is a free slip.
+
+### What I tried
+- The mate's hints and the radio's proofs in the ordinary game, on seeds 1000 to 6999, against a model of
+  my own that reads only the chart. Half of the games wasted hauls. Each statement in 12,000 hopes and
+  40,000 proofs was true, and she called the naming a guess only when it was one.
+- Every word of a thing's name and every pair of them, cut to each length, through `follow` in all 56
+  casts, and each cut of a name or trade through `ask`. All 259,000 lines were read as NOTES.md says.
+- Older builds, on 2,000 seeds. The nights are those of the first release (52b0d8e). Random play prints
+  what it did before `--hard` (e74da40), and on hard before `follow` (e3ebe1d), but for the row of help.
+- Whether the opening gives the culprit away, on 40,000 seeds. Each name, place in the line, turn of the
+  anchor in an account, and size of its row on the chart was guilty 18% to 21% of the time. The slowest
+  of those games took 0.11 seconds.
+- A real terminal and a live pipe: lines in pieces, Ctrl-D at a question and in mid-line, arrow keys,
+  suspending, signals, a hang-up, non-blocking input, CRLF, a byte order mark, a folder as input, full
+  output, and odd or repeated options. Nothing hung or gave a wrong answer.
