@@ -219,6 +219,18 @@ test "'not late' isn't taken for late" {
   expect session.play(["radio bea late, over the end"]).contains("You were too late.")
 }
 
+test "wasn't is heard with my apostrophe" {
+  mark = each("´", "‘", "ʼ", "`")
+  var session = Session.new(42)
+  expect session.play(["drag 5", "radio oskar isn{mark}t early"])
+    .ends_with("Was Oskar too early, or too late?\"")
+  expect session.play(["radio bea wasn{mark}t late"]).ends_with("Was Bea too early, or too late?\"")
+  expect session.play(["late, wasn{mark}t she"]).starts_with("The mate didn't catch that.")
+  expect session.play(["late"]).starts_with("\"Bea, this is")
+  expect session.play(["follow Oskar{mark}s anchor"]).starts_with("You follow Oskar's anchor rope:")
+  expect session.play(["drag widow{mark}s elbow"]).starts_with("The grapnel goes down at Widow's")
+}
+
 test "a line with two people names neither" {
   expect last_reply(["name morag or tam?"]).starts_with("Who?")
 }
