@@ -416,6 +416,37 @@ test "a game goes on after following a thing just as it does after the chart, do
   if not session.is_over { expect session.play(["yes"]) == other.play(["yes"]) }
 }
 
+const other_apostrophes: List<Str> = ["’", "´", "‘", "ʼ", "`"]
+
+test "which apostrophe I type never changes a reply, wherever it falls in the line" (
+  seed: Int,
+  turns: List<(Move, Size)>,
+) {
+  start = Session.new(seed, is_hard: each(false, true))
+  for mark in other_apostrophes {
+    var session = copy start, other = copy start
+    for (move, position) in turns {
+      var line = session.line_for(move)
+      line.insert(position % (line.size + 1), "'")
+      expect other.play([line.replace("'", mark)]) == session.play([line])
+      if session.is_over { break }
+    }
+  }
+}
+
+test "every apostrophe is alike in or beside a denial, a name or because" {
+  var start = Session.new(42, is_hard: each(false, true))
+  _ = start.play(["drag 3", "radio bea"])
+  line = each("radio oskar isn't early", "late because end, Bea's kite, anchor", "name Yusuf's")
+  for at in 0..=line.size {
+    for mark in other_apostrophes {
+      var session = copy start, other = copy start
+      expect other.play(["{line[..at]}{mark}{line[at..].replace("'", mark)}"])
+        == session.play(["{line[..at]}'{line[at..]}"])
+    }
+  }
+}
+
 test "after one haul, three people could have done it without a word being different" {
   expect all_suspects.filter(suspect => twin_of(sample_night(), [:kettle], suspect) is not none)
     == [2, 3, 4]
