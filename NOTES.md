@@ -26,6 +26,7 @@
 10. Without `--hard`, nothing of the hard game shows, and `because` is a word like any other.
 11. Following a thing never disagrees with the chart.
 12. Following things never changes my hauls, who's asleep, or the mate's log.
+13. Which apostrophe I type never changes the reply.
 
 ## Other rules
 - An anchor falls together with its rope, and both severed ends fall at the moment that the

@@ -30,7 +30,8 @@ so it's enough that the chart has the two at one place, whether or not you've dr
 
 A line with "not", "never", "isn't" or "wasn't" in it, with or without the apostrophe, gives no
 reason, so the mate asks for one. Any other spare word in a call or a naming is ignored, even if it
-changes what you meant: `radio bea hardly late` says late, and `name not yusuf` names Yusuf.
+changes what you meant: `radio bea hardly late` says late, and `name not yusuf` names Yusuf. In every
+command, ’, ´, ‘, ʼ and the backtick count as an apostrophe does.
 
 `follow` picks out the chart's rows for one thing, and its owner's losses. It costs nothing, and like
 the chart, it only has a far end once a haul has shown it. A thing goes by any words of its name on

@@ -41,7 +41,8 @@ pub type Slip =
 const call_verbs: List<Str> = ["radio", "clear", "call", "r"]
 const answer_verbs: List<Str> = ["too", "early", "late", "end"]
 
-pub fn parse(line: Str, cast: Cast) -> Command {
+pub fn parse(typed: Str, cast: Cast) -> Command {
+  line = with_plain_apostrophes(typed)
   words = words_of(line)
   verb = words.first() else return :nothing
   rest = words[1..]
@@ -62,10 +63,20 @@ pub fn parse(line: Str, cast: Cast) -> Command {
   }
 }
 
+// This comes before any other reading of a line, so the rest only has to know one apostrophe.
+fn with_plain_apostrophes(text: Str) -> Text {
+  var plain = ""
+  for c in text.chars {
+    plain.push_char(if c is '’' | '´' | '‘' | 'ʼ' | '`' { '\'' } else { c })
+  }
+
+  plain
+}
+
 const punctuation = ascii_set(".,;:!\"")
 
 fn words_of(text: Str) -> List<Text> {
-  plain = text.lower_ascii().replace("'", "").replace("’", "")
+  plain = text.lower_ascii().replace("'", "")
   plain.words().map(word => Text(word.trim_chars(punctuation))).filter(word => not word.is_empty())
 }
 

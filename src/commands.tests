@@ -168,7 +168,9 @@ test "a word that only contains a denial is forgiven like any other" {
 }
 
 // Bea is listening.
-fn things_listed(list: Str) -> List<Thing> { working_in(list, sample_cast(), 4, :late).things }
+fn things_listed(list: Str) -> List<Thing> {
+  working_in(with_plain_apostrophes(list), sample_cast(), 4, :late).things
+}
 
 fn thing_called(entry: Str) -> Thing { things_listed("end, {entry}, anchor")[1] }
 

@@ -2,7 +2,8 @@
 part of commands
 
 // A working is read here, where nothing can be changed, so that a slip in it costs nothing.
-pub fn parse_hard(line: Str, cast: Cast, question: Question?, asleep: [Suspect]) -> Command {
+pub fn parse_hard(typed: Str, cast: Cast, question: Question?, asleep: [Suspect]) -> Command {
+  line = with_plain_apostrophes(typed)
   (start, list) = cut_at_because(line) else return parse(line, cast)
   opening = words_of(start)
   verb = opening.first() else {

@@ -10,7 +10,7 @@ fn thing_to_follow(text: Str, cast: Cast) -> Thing {
 }
 
 fn entry_words(entry: Str) -> List<Text> {
-  typed = entry.lower_ascii().replace("’", "'")
+  typed = entry.lower_ascii()
   plain = typed.words().map(word => Text(word.trim_chars(punctuation).trim_suffix("'s")))
   bare_words(words_of(plain.join(" ")))
 }
