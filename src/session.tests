@@ -235,6 +235,31 @@ test "a line with two people names neither" {
   expect last_reply(["name morag or tam?"]).starts_with("Who?")
 }
 
+test "Oskar's anchor is a word about Oskar" {
+  var session = Session.new(312)
+  expect session.play(["drag seal", "radio Oskar's anchor was late, it lies over the crab pot"])
+    .starts_with("Who?")
+  expect session.play(["radio Oskar late, over Tam's pot"]).starts_with("Who?")
+  expect session.play(["radio Oskar's anchor was late"]).starts_with("\"Oskar, this is")
+  expect session.play(["radio the docs anchor was early"]).starts_with("\"Priya, this is")
+}
+
+test "a name with 's counts in a call, an answer and a naming" {
+  var session = Session.new(42)
+  expect session.play(["drag 5", "radio Bea's anchor was late, tell Oskar"]).starts_with("Who?")
+  expect session.play(["radio yusuf", "late, Bea's anchor I mean"])
+    .starts_with("The mate didn't catch that.")
+  expect session.play(["name Yusuf's anchor, not Bea"]).starts_with("Who?")
+  expect session.play(["name Yusuf's anchor"]).ends_with("Name Yusuf anyway?\" (yes or no)")
+  expect session.play(["no", "radio bea, she's late"]).starts_with("\"Bea, this is")
+}
+
+test "an owner who's cut short needs no apostrophe" {
+  var session = Session.new(42)
+  expect session.play(["follow {each("mech's", "mechs", "(mech's)")} hose"])
+    .starts_with("You follow Yusuf's fuel hose:")
+}
+
 test "a call without proof gives nothing away" {
   expect last_reply(["radio priya late"]).replace("Priya", "Morag")
     == last_reply(["radio morag late"])
