@@ -73,6 +73,7 @@ test "a second place stops a haul, whatever is stuck to its name" (
   expect not cannot_be_taken_back("drag {each(both, both.reversed()).join(" ")}")
 }
 
+expect parsed("drag gulls") fails :which_place
 expect parsed(" \t") == :nothing
 expect parsed("dance") fails :unknown_verb
 
@@ -129,6 +130,67 @@ test "two people are never taken for one, whatever marks are around a name" (
 
   // The mate may have asked this about anyone.
   expect parsed("too late {other}") fails _
+}
+
+const name_endings: List<Str> = ["", "s", "'s", "'S"]
+
+// Their name and their trade, whole and cut to each length.
+fn ways_to_name(cast: Cast, suspect: Suspect) -> List<Text> {
+  var ways = List<Text>()
+  for title in [cast.name(suspect), cast.member(suspect).trade] {
+    for size in 3..=title.size { ways.push(title[..size]) }
+  }
+
+  ways
+}
+
+test "every word for a person counts in every command, whatever its ending and marks" (
+  seed: Int,
+  suspect: Suspect,
+  marks: (Mark, Mark),
+) {
+  cast = Cast.for_seed(seed)
+  ending = each(name_endings)
+  for way in ways_to_name(cast, suspect) {
+    word = marked(way + ending, marks)
+    expect parse("ask {word}", cast) == :ask(suspect)
+    expect parse("name {word}", cast) == :name(suspect)
+    expect parse("radio {word}", cast) == :radio(suspect, none)
+    if way == "she" {
+      expect parse("radio {word} anchor was late", cast) fails :which_person
+      expect parse("too late {word}", cast) == :reason(:late)
+    } else {
+      expect parse("radio {word} anchor was late", cast) == :radio(suspect, :late)
+      expect parse("too late {word}", cast) fails :unknown_verb
+    }
+
+    for thing in all_things.filter(thing => thing.owner() == suspect) {
+      entry = "{word.replace(",", "")} {cast.noun(thing)}"  // A comma would end the entry.
+      expect parse("follow {entry}", cast) == :follow(thing)
+      expect working_in("end, {entry}, anchor", cast, 0, :late).things[1] == thing
+    }
+  }
+}
+
+test "a call, an answer or a naming never goes to one person when its line names another" (
+  seed: Int,
+  first: Suspect,
+  second: Suspect,
+  marks: (Mark, Mark),
+) {
+  if first == second { return }
+  cast = Cast.for_seed(seed)
+  name = cast.name(first)
+  ending = each(name_endings + ["'d", "'ll"])
+  for way in ways_to_name(cast, second).filter(way => way != "she") {
+    other = marked(way + ending, marks)
+    for line in ["radio {name} late {other}", "radio {other} late {name}", "name {other} {name}"] {
+      expect parse(line, cast) fails :which_person
+      expect parse_hard("{line} because end, anchor", cast, none, []) fails :which_person
+    }
+
+    expect parse("late {other}", cast) fails :unknown_verb
+  }
 }
 
 test "two reasons are never taken for one, whatever marks are around them" (marks: (Mark, Mark)) {
@@ -221,6 +283,11 @@ test "of several things that fit, it's the only one that does with no word cut s
   expect thing_called("crab line") == :gear(3, :line)
   expect working_in("end, your crab, anchor", sample_cast(), 3, :late).things[1]
     == :gear(3, :keepsake)
+}
+
+test "marks around a word with 's don't change which thing it is" (marks: (Mark, Mark)) {
+  word = marked(each("crab's", "'crab's'", "pot's"), marks)
+  expect thing_called(word) == :gear(3, :keepsake)
 }
 
 test "the first unclear entry is counted as it was typed, and comes before wrong ends" {
