@@ -27,6 +27,8 @@
 11. Following a thing never disagrees with the chart.
 12. Following things never changes my hauls, who's asleep, or the mate's log.
 13. Which apostrophe I type never changes the reply.
+14. A call or a naming never goes to one person when its line names another, with or without "'s",
+    outside a working.
 
 ## Other rules
 - An anchor falls together with its rope, and both severed ends fall at the moment that the
@@ -49,6 +51,8 @@
   only taken for names when they stand alone, or in a working. A line that could mean two places or two
   people does nothing, and nor does an answer to "too early, or too late?" that has a name in it, or
   "not", "never", "isn't" or "wasn't". The question then still stands.
+- A name that an apostrophe joins to anything but "s", as in "Oskar'll", picks nobody, but still stops
+  the line from going to someone else. A place takes no extra "s", and a thing's own words take only "'s".
 - A haul, a yes and quitting can't be taken back, so they're refused if the line has a spare word,
   apart from "please", "now" and a few that go with a place, such as "at the".
 - `follow` takes one entry of a working, in both games. So a spare comma is ignored, but a spare word,
@@ -66,7 +70,7 @@
   "'s" and its apostrophe don't matter. An anchor with no owner is the listener's.
 - When several things fit an entry, but only one does with no word cut short, it's that one. An owner's
   name or trade is whole with or without its "'s". So `crab` and `tam crab` are Tam's crab pot, `crab
-  anchor` is his anchor, and `cra` is a slip.
+  anchor` is his anchor, and `cra` and `crabs` are slips.
 - A spare comma makes no entry, so `because` with nothing after it is a list that doesn't reach the anchor.
 - The first entry that fits no thing or several is a slip, and is counted as it was typed. Failing that,
   so is a list that doesn't run from the end to their anchor, or back. Any question still stands.

@@ -28,6 +28,12 @@ so it's enough that the chart has the two at one place, whether or not you've dr
 | `name yusuf` | name the last, make the splice and hear the whole story |
 | `help`, `quit` | list the commands, or leave |
 
+People go by name or trade, whole or cut to as few as three letters, with or without "'s" or "s", and
+whatever marks are around it. So `radio Oskar's anchor was late` calls Oskar. "She" and "she's" are the
+shepherd only when they stand alone, but "crab" in a call is always the crabber. A call or a naming
+with two people in it gets "Who?" and costs nothing, even if one only owns something, as in
+`radio Oskar late, over Tam's pot` or `radio Oskar late, over the crab pot`.
+
 A line with "not", "never", "isn't" or "wasn't" in it, with or without the apostrophe, gives no
 reason, so the mate asks for one. Any other spare word in a call or a naming is ignored, even if it
 changes what you meant: `radio bea hardly late` says late, and `name not yusuf` names Yusuf. In every

@@ -48,12 +48,12 @@ pub fn parse(typed: Str, cast: Cast) -> Command {
   rest = words[1..]
   match verb {
     "drag" | "haul" | "d" => :drag(place_in(rest))
-    _ if call_verbs.has(verb) => :radio(person_in(rest, cast), alibi_in(rest))
-    _ if answer_verbs.has(verb) => :reason(reason_in(words, cast))
-    "name" | "accuse" => :name(person_in(rest, cast))
+    _ if call_verbs.has(verb) => :radio(person_in(rest, line, cast), alibi_in(rest))
+    _ if answer_verbs.has(verb) => :reason(reason_in(words, line, cast))
+    "name" | "accuse" => :name(person_in(rest, line, cast))
     "yes" | "y" if is_only_polite(rest) => :yes
     "no" | "n" => :no
-    "ask" => :ask(person_in(rest, cast))
+    "ask" => :ask(person_in(rest, line, cast))
     "chart" | "notes" | "look" | "c" => :chart
     "follow" => :follow(thing_to_follow(after_verb(line), cast))
     "hint" | "mate" => :hint
@@ -136,19 +136,32 @@ fn without_marks(text: Str) -> Text {
   spaced
 }
 
-fn mentions(words: [Text], title: Str) -> Bool {
-  words.any(word => is_short_for(word, title, is_alone: words.size == 1))
+// Their name or trade, whole or cut short. It may have an "s", which is all that's left of "'s".
+fn is_word_for(word: Str, cast: Cast, suspect: Suspect, is_alone: Bool) -> Bool {
+  [cast.name(suspect), cast.member(suspect).trade].any(
+    title => is_short_for(word, title, is_alone)
+      or (word.strip_suffix("s") is some(stem) and is_short_for(stem, title, is_alone))
+  )
 }
 
 fn people_in(words: [Text], cast: Cast) -> List<Suspect> {
   bare = bare_words(words)
   all_suspects.filter(
-    suspect => mentions(bare, cast.name(suspect)) or mentions(bare, cast.member(suspect).trade)
+    suspect => bare.any(word => is_word_for(word, cast, suspect, is_alone: bare.size == 1))
   )
 }
 
-fn person_in(words: [Text], cast: Cast) -> Suspect {
+// "Oskar'll" isn't a word for Oskar, but it's enough to stop a line from going to someone else.
+fn people_in_contractions(line: Str, cast: Cast) -> List<Suspect> {
+  pieces = words_of(without_marks(line.words().filter(word => word.has('\'')).join(" ")))
+  all_suspects.filter(
+    suspect => pieces.any(piece => is_word_for(piece, cast, suspect, is_alone: false))
+  )
+}
+
+fn person_in(words: [Text], line: Str, cast: Cast) -> Suspect {
   [suspect] = people_in(words, cast) else fail Slip.which_person
+  if people_in_contractions(line, cast).any(other => other != suspect) { fail Slip.which_person }
   suspect
 }
 
@@ -167,7 +180,8 @@ fn alibi_in(words: [Text]) -> Alibi? {
 }
 
 // This answers the mate's question about one person, so it mustn't bring in another.
-fn reason_in(words: [Text], cast: Cast) -> Alibi {
-  if not people_in(words, cast).is_empty() { fail Slip.unknown_verb }
+fn reason_in(words: [Text], line: Str, cast: Cast) -> Alibi {
+  people = people_in(words, cast) + people_in_contractions(line, cast)
+  if not people.is_empty() { fail Slip.unknown_verb }
   alibi_in(words) else fail Slip.unknown_verb
 }

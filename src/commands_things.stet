@@ -9,23 +9,35 @@ fn thing_to_follow(text: Str, cast: Cast) -> Thing {
   thing_in(words, names, listener: none) else fail Slip.follow_what
 }
 
+// An "'s" is dropped, whatever marks are around its word.
 fn entry_words(entry: Str) -> List<Text> {
-  typed = entry.lower_ascii()
-  plain = typed.words().map(word => Text(word.trim_chars(punctuation).trim_suffix("'s")))
-  bare_words(words_of(plain.join(" ")))
+  spaced = entry.lower_ascii().split('\'').map(piece => without_marks(piece)).join("'")
+  words_of(spaced.words().map(word => Text(without_possessive(word))).join(" "))
 }
 
+fn without_possessive(word: Str) -> Str {
+  var unquoted = word
+  while unquoted.strip_suffix("'") is some(shorter) { unquoted = shorter }
+  unquoted.trim_suffix("'s")
+}
+
+// `owner` has the name and the trade, which `words` has too.
+data ThingName { words: List<Text>, owner: List<Text> = [] }
+
 // The words that a thing goes by. Its owner may have an "s", for those who type no apostrophes.
-fn words_for(thing: Thing, cast: Cast, listener: Suspect?) -> List<Text> {
-  owner = thing.owner() else return words_of(cast.noun(thing))
+fn words_for(thing: Thing, cast: Cast, listener: Suspect?) -> ThingName {
+  owner = thing.owner() else return ThingName { words: words_of(cast.noun(thing)) }
   your = if owner == listener { "your" } else { "" }
   name = cast.name(owner)
   trade = cast.member(owner).trade
-  words_of("{your} {name} {name}s {trade} {trade}s {cast.noun(thing)}")
+  ThingName {
+    words: words_of("{your} {name} {name}s {trade} {trade}s {cast.noun(thing)}"),
+    owner: words_of("{name} {trade}"),
+  }
 }
 
 // `names` has the words for each thing, by its index.
-fn thing_in(words: [Text], names: [List<Text>], listener: Suspect?) -> Thing? {
+fn thing_in(words: [Text], names: [ThingName], listener: Suspect?) -> Thing? {
   fitting = all_things.filter(thing => words.all(word => fits(word, names[thing.index()])))
   if fitting is [thing] { return thing }
 
@@ -36,8 +48,14 @@ fn thing_in(words: [Text], names: [List<Text>], listener: Suspect?) -> Thing? {
   if uncut is [thing] { thing } else { none }
 }
 
-fn fits(word: Str, name: [Text]) -> Bool {
-  word == "the" or name.any(full => full == word or (word.size >= 3 and full.starts_with(word)))
+fn fits(word: Str, name: ThingName) -> Bool {
+  fits_whole(word, name)
+    or is_cut_from(word, name.words)
+    or (word.strip_suffix("s") is some(stem) and is_cut_from(stem, name.owner))
 }
 
-fn fits_whole(word: Str, name: [Text]) -> Bool { word == "the" or name.has(word) }
+fn fits_whole(word: Str, name: ThingName) -> Bool { word == "the" or name.words.has(word) }
+
+fn is_cut_from(word: Str, words: [Text]) -> Bool {
+  word.size >= 3 and words.any(full => full.starts_with(word))
+}
