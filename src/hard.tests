@@ -128,6 +128,14 @@ test "only the words before because give the person and the reason" {
   expect last_reply(42, ["late because end, anchor"]) == "Who was? Type radio NAME late."
 }
 
+test "a with after because doesn't make end a reason" {
+  var session = hard_game(42, ["drag 5"])
+  expect say(edit session, "radio bea over the end because it lies with it")
+    .ends_with("Was Bea too early, or too late?\"")
+  expect say(edit session, "end").starts_with("\"Bea, this is")
+  expect say(edit session, "radio the fiddler, end, I think").starts_with("\"Oskar, this is")
+}
+
 test "a working is ignored for an end, and for someone who's asleep" {
   var session = hard_game(42, ["drag mussel", "radio oskar"])
   expect say(edit session, each("radio oskar end because bunting", "end because not bea, late"))

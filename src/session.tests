@@ -219,6 +219,20 @@ test "'not late' isn't taken for late" {
   expect session.play(["radio bea late, over the end"]).contains("You were too late.")
 }
 
+test "a reason that isn't understood is asked for, though its line has an end" {
+  var session = Session.new(42)
+  _ = session.play(["drag 3"])
+  for line in ["radio bea ltae, over the end", "radio bea later than the end"] {
+    expect session.play([line]).ends_with("Was Bea too early, or too late?\"")
+  }
+
+  expect session.play(["late"]).starts_with("\"Bea, this is")
+  expect session.play(["radio oskar after the end"]).ends_with("too early, or too late?\"")
+  expect session.play(["drag 5", "radio oskar, your anchor lies with a severed end"])
+    .contains("lies with a severed end at Mussel Bank")
+  expect session.game.hasty_calls == 0
+}
+
 test "wasn't is heard with my apostrophe" {
   mark = each("´", "‘", "ʼ", "`")
   var session = Session.new(42)
