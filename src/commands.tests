@@ -225,6 +225,44 @@ test "a denial anywhere in a line leaves it no reason, whatever marks are around
   expect parsed("too {rest}") fails :unknown_verb
 }
 
+const reason_words: List<Str> = [
+  "end", "with", "tam", "crab's", "the", "ltae", "early", "late", "not",
+]
+
+// The reason that README.md says these words give, with the verb among them.
+fn reason_meant(words: [Str]) -> Alibi? {
+  if words.has("not") or (words.has("early") and words.has("late")) { return none }
+  if words.has("early") { return :early }
+  if words.has("late") { return :late }
+  line = words.join(" ")
+  is_after_the_person = line.contains("tam end") or line.contains("crab's end")
+  if words[0] == "end" or is_after_the_person or (words.has("with") and words.has("end")) {
+    :end
+  } else {
+    none
+  }
+}
+
+test "every short call and answer gives just the reason that its words mean" {
+  cast = sample_cast()
+  verb = each("radio", "end", "too", "late")
+  gaps = [" ", ", ", " - ", "/"]
+  count = reason_words.size
+  for number in 0..count.pow(4) {
+    rest = List.filled_by(4, at => reason_words[number / count.pow(at) % count])
+    line = "{verb} {rest.join(gaps[number % gaps.size])}"
+    reason = reason_meant([verb] + rest)
+    has_person = rest.has("tam") or rest.has("crab's")
+    if verb == "radio" and has_person {
+      expect parse(line, cast) == :radio(3, reason)
+    } else if verb != "radio" and not has_person and reason is some(alibi) {
+      expect parse(line, cast) == :reason(alibi)
+    } else {
+      expect parse(line, cast) fails _
+    }
+  }
+}
+
 test "a word that only contains a denial is forgiven like any other" {
   expect parsed("radio tam late, {each("note", "knot", "nevertheless")}") == :radio(3, :late)
 }
