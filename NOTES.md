@@ -39,8 +39,8 @@
   gives nothing away. Such calls and hints cost nothing, but are counted in the mate's closing log.
 - A call that says `end` gives the lower-numbered place if there are two. The list of losses marks
   that sleeper "with an end" until the evidence shows whether they were too early or too late.
-- "End" is a reason only in a line that has neither "early" nor "late". It also answers the mate's
-  "too early, or too late?".
+- An answer to the mate whose "end" isn't a reason, such as `too near the end`, isn't caught, and her
+  question still stands.
 - The mate's hint first names anyone who can be cleared, for any reason. Otherwise she gives the
   lowest-numbered lead, and never a hope of clearing someone who's asleep. Once the tide has turned,
   she calls the naming a guess only if more than one person could have done it.

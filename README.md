@@ -34,6 +34,11 @@ shepherd only when they stand alone, but "crab" in a call is always the crabber.
 with two people in it gets "Who?" and costs nothing, even if one only owns something, as in
 `radio Oskar late, over Tam's pot` or `radio Oskar late, over the crab pot`.
 
+"End" is a reason only if it begins an answer to the mate's "too early, or too late?", or comes straight
+after a word for the person, or the line has "with", as in `radio oskar, your anchor lies with an end`.
+Even then, "early", "late" and a denial outrank it. So after `radio bea later than the end`, the mate
+asks for the reason.
+
 A line with "not", "never", "isn't" or "wasn't" in it, with or without the apostrophe, gives no
 reason, so the mate asks for one. Any other spare word in a call or a naming is ignored, even if it
 changes what you meant: `radio bea hardly late` says late, and `name not yusuf` names Yusuf. In every

@@ -48,7 +48,7 @@ pub fn parse(typed: Str, cast: Cast) -> Command {
   rest = words[1..]
   match verb {
     "drag" | "haul" | "d" => :drag(place_in(rest))
-    _ if call_verbs.has(verb) => :radio(person_in(rest, line, cast), alibi_in(rest))
+    _ if call_verbs.has(verb) => call_in(rest, line, cast)
     _ if answer_verbs.has(verb) => :reason(reason_in(words, line, cast))
     "name" | "accuse" => :name(person_in(rest, line, cast))
     "yes" | "y" if is_only_polite(rest) => :yes
@@ -168,20 +168,36 @@ fn person_in(words: [Text], line: Str, cast: Cast) -> Suspect {
 // A line's words have lost their apostrophes.
 const denials: List<Str> = ["isnt", "never", "not", "wasnt"]
 
-fn alibi_in(words: [Text]) -> Alibi? {
-  bare = bare_words(words)
+// "Late, over the end" is how a player would put a timing, so "end" is mostly a spare word, even if
+// the timing is mistyped. It counts only in a line that has "with", or where a reason goes.
+fn alibi_in(bare: [Text], is_end_in_place: Bool) -> Alibi? {
   if bare.any(word => denials.has(word)) { return none }
-
-  // "Late, over the end" is how a player would put a timing, so there "end" is a spare word.
   match Alibi.all.filter(alibi => bare.has(alibi.name)) {
+    [:end] if not is_end_in_place and not bare.has("with") => none
     [alibi] | [alibi, :end] => alibi
     else => none
   }
+}
+
+fn call_in(words: [Text], line: Str, cast: Cast) -> Command {
+  suspect = person_in(words, line, cast)
+  bare = bare_words(words)
+  :radio(suspect, alibi_in(bare, is_end_in_place: has_end_after(bare, cast, suspect)))
+}
+
+fn has_end_after(bare: [Text], cast: Cast, suspect: Suspect) -> Bool {
+  for at in 1..bare.size {
+    if bare[at] == "end" and is_word_for(bare[at - 1], cast, suspect, is_alone: false) {
+      return true
+    }
+  }
+
+  false
 }
 
 // This answers the mate's question about one person, so it mustn't bring in another.
 fn reason_in(words: [Text], line: Str, cast: Cast) -> Alibi {
   people = people_in(words, cast) + people_in_contractions(line, cast)
   if not people.is_empty() { fail Slip.unknown_verb }
-  alibi_in(words) else fail Slip.unknown_verb
+  alibi_in(bare_words(words), is_end_in_place: words[0] == "end") else fail Slip.unknown_verb
 }
