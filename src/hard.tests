@@ -155,6 +155,26 @@ test "a slip in a working on the reason's line leaves any question standing" {
   expect hard_game(42, ["name bea", slip, "yes"]).is_over
 }
 
+test "a retyped working goes to the call that it slipped in" {
+  var session = hard_game(42, ["drag 3", "radio bea early"])
+  expect say(edit session, "radio bea late because end, kyte, anchor") == unclear(2)
+  expect say(edit session, "because end, kite, anchor").starts_with("\"Bea, this is")
+
+  _ = session.reply("radio yusuf late")
+  expect say(edit session, "radio oskar late because lights, anchor").contains("to Oskar's anchor")
+  expect say(edit session, "because end, fids lights, anchor").starts_with("\"Oskar, this is")
+
+  _ = session.reply("drag kettle")
+  expect say(edit session, "radio nuala late because end, string, anchor") == unclear(2)
+  _ = session.reply("follow kite")
+  expect say(edit session, "because END, Bea's kit, nua anc").starts_with("\"Nuala, this is")
+
+  for line in ["drag seal", "radio morag"] { _ = session.reply(line) }
+  expect say(edit session, "late because end, lihgts, anchor") == unclear(2)
+  expect say(edit session, "because end, lights, anchor").starts_with("\"Morag, this is")
+  expect say(edit session, "name yusuf").contains("4 of 4 cleared, 3 hauls, 0 hasty calls")
+}
+
 test "because is a spare word in other commands, and so is a word that only contains it" {
   expect last_reply(42, ["name because yusuf"]).ends_with("Name Yusuf anyway?\" (yes or no)")
   expect last_reply(42, ["drag 5 because"]).starts_with("Drag where?")
