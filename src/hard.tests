@@ -1,4 +1,5 @@
 // The hard game, as its player sees it.
+import ./notebook { Timing }
 import ./player { between, one_line }
 import ./session { Session }
 
@@ -173,6 +174,67 @@ test "a retyped working goes to the call that it slipped in" {
   expect say(edit session, "late because end, lihgts, anchor") == unclear(2)
   expect say(edit session, "because end, lights, anchor").starts_with("\"Morag, this is")
   expect say(edit session, "name yusuf").contains("4 of 4 cleared, 3 hauls, 0 hasty calls")
+}
+
+type Listener = bea | oskar | yusuf
+
+// After a haul at Herring Hole, the kite shows that Bea was late, and the lights that Oskar was.
+table Given | text: Str                     | is_slip: Bool {
+  kite      | "because end, kite, anchor"   | false
+  lights    | "because end, lights, anchor" | false
+  mistyped  | "because end, kyte, anchor"   | true
+  cut_short | "because end, kite"           | true
+}
+
+type Turn =
+  | call(Listener, Timing, Given?)
+  | answer_the_mate(Listener, Timing, Given?)
+  | retype(Given)
+  | look
+
+// The careful player gives each working once, without a slip, on a line with its person and reason.
+test "a working is judged for the last person and reason that I gave, and a slip costs nothing" (
+  turns: List<Turn>,
+) {
+  var session = hard_game(42, ["drag herring"]), careful = copy session
+  var waiting: (Listener, Timing)? = none
+  for turn in turns {
+    var start = "", given: Given? = none
+    match turn {
+      :call(who, timing, working) | :answer_the_mate(who, timing, working) => {
+        if say(edit careful, "radio {who.name}").ends_with("fast asleep.") { continue }
+        start = "radio {who.name} {timing.name}"
+        if turn is :answer_the_mate(_, _, _) {
+          _ = session.reply("radio {who.name}")
+          start = timing.name
+        }
+
+        waiting = (who, timing)
+        given = working
+      }
+      :retype(working) => given = working
+      :look => {
+        expect say(edit session, "chart") == say(edit careful, "chart")
+        continue
+      }
+    }
+
+    list = given?.text else ""
+    reply = say(edit session, "{start} {list}")
+    (who, timing) = waiting else {
+      expect reply == unasked
+      continue
+    }
+
+    if given is some(working) and working.is_slip {
+      expect reply.starts_with("The mate covers the handset.")
+    } else {
+      expect reply == say(edit careful, "radio {who.name} {timing.name} {list}")
+      if given is not none { waiting = none }
+    }
+  }
+
+  for line in ["name yusuf", "yes"] { expect say(edit session, line) == say(edit careful, line) }
 }
 
 test "because is a spare word in other commands, and so is a word that only contains it" {
