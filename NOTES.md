@@ -29,6 +29,7 @@
 13. Which apostrophe I type never changes the reply.
 14. A call or a naming never goes to one person when its line names another, with or without "'s",
     outside a working.
+15. A working is judged for the last person and reason that I gave, and a slip in it costs me nothing.
 
 ## Other rules
 - An anchor falls together with its rope, and both severed ends fall at the moment that the
@@ -73,7 +74,8 @@
   anchor` is his anchor, and `cra` and `crabs` are slips.
 - A spare comma makes no entry, so `because` with nothing after it is a list that doesn't reach the anchor.
 - The first entry that fits no thing or several is a slip, and is counted as it was typed. Failing that,
-  so is a list that doesn't run from the end to their anchor, or back. Any question still stands.
+  so is a list that doesn't run from the end to their anchor, or back. Either way, that
+  person then waits for a working, in place of any older question, even "Name Bea anyway?".
 - A working that's accepted is read out step by step from the end, even if fewer would do. Each step
   cites an account if one shows it, and otherwise the place that was dragged first.
 - A working with a step that isn't shown is a hasty call, which names the first such step from the end,

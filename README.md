@@ -68,9 +68,11 @@ names that step. The reason `end` needs no working.
 
 Things are named as they are for `follow`, but here "your" is whoever you've called, and so is an anchor
 with no owner. No word in the list is spare, but an entry that's unclear costs nothing, and you can use
-`chart`, `follow`, `ask`, `hint` and `help` before you answer. In a call, only the words before
-`because` give the person and the reason, or deny it. Ask the mate again about someone who can be
-cleared, and she spells out one more step each time.
+`chart`, `follow`, `ask`, `hint` and `help` before you answer. After a slip in a working, retype just
+the `because` part, and it goes to the person and the reason that you last gave. In a call or an answer,
+only the words before `because` give the person and the reason, or deny it.
+
+Ask the mate again about someone who can be cleared, and she spells out one more step each time.
 
 ## What's proved, checked and tested
 The proofs are about the game's rules. That a line is read as you meant it, and that the printed reply

@@ -15,6 +15,7 @@ pub type Command =
   | radio(Suspect, Alibi?)
   | reason(Alibi)
   | working(Working)
+  | slip_in_working(Suspect, Timing, Slip)
   | unasked_working
   | name(Suspect)
   | yes

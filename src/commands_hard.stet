@@ -8,14 +8,14 @@ pub fn parse_hard(typed: Str, cast: Cast, question: Question?, asleep: [Suspect]
   opening = words_of(start)
   verb = opening.first() else {
     :how_do_you_know(suspect, timing) = question else return :unasked_working
-    return :working(working_in(list, cast, suspect, timing))
+    return working_or_slip(list, cast, suspect, timing)
   }
 
   if not call_verbs.has(verb) and not answer_verbs.has(verb) { return parse(line, cast) }
   command = parse(start, cast)
   (suspect, timing) = timing_given(command, question) else return command
   if asleep.has(suspect) { return command }
-  :working(working_in(list, cast, suspect, timing))
+  working_or_slip(list, cast, suspect, timing)
 }
 
 // Who a call or an answer to the mate says was too early or too late.
@@ -30,6 +30,15 @@ fn timing_given(command: Command, question: Question?) -> (Suspect, Timing)? {
 fn cut_at_because(line: Str) -> (Str, Str)? {
   at = try " {without_marks(line).lower_ascii()} ".find_bytes(" because ")
   (line[..at], line[at + "because".size..])
+}
+
+// The person and the reason were understood, so they still count if the list isn't.
+fn working_or_slip(list: Str, cast: Cast, suspect: Suspect, timing: Timing) -> Command {
+  working = working_in(list, cast, suspect, timing) catch slip {
+    return :slip_in_working(suspect, timing, slip)
+  }
+
+  :working(working)
 }
 
 fn working_in(list: Str, cast: Cast, suspect: Suspect, timing: Timing) -> Working {

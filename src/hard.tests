@@ -147,13 +147,30 @@ test "a working is ignored for an end, and for someone who's asleep" {
   ) == "Oskar is in the clear, and fast asleep."
 }
 
-test "a slip in a working on the reason's line leaves any question standing" {
+test "a slip in a working on the reason's line takes the place of any question" {
   slip = each("radio morag late because end, bea, anchor", "radio morag late because end")
   expect last_reply(42, ["drag mussel", "radio bea late", slip, "because end, anchor"])
+    == slow_down("Morag", "Morag's anchor rope falling after the severed end")
+  expect last_reply(42, ["radio bea", slip, "because end, anchor"]).contains("says Morag.")
+  expect not hard_game(42, ["name bea", slip, "yes"]).is_over
+}
+
+test "any other slip leaves any question standing, though its line has a working" {
+  slip = each("radio morg late because end", "radio morag or oskar late because end, anchor")
+  expect last_reply(42, ["drag mussel", "radio bea late", slip, "because end, anchor"])
     .starts_with("\"Bea, this is")
-  expect last_reply(42, ["radio bea", slip, "late because fog", "late"])
-    .starts_with("\"Too late?\"")
+  expect last_reply(42, ["radio bea", slip, "late"]).starts_with("\"Too late?\" says Bea.")
   expect hard_game(42, ["name bea", slip, "yes"]).is_over
+}
+
+test "a working for whoever waited before the slip doesn't reach them" {
+  expect last_reply(42, [
+    "drag herring",
+    "drag kettle",
+    "radio nuala late",
+    "radio morag late because end, bea, anchor",
+    "because END, Bea's kit, nua anc",
+  ]).contains("Go from the end to Morag's anchor")
 }
 
 test "a retyped working goes to the call that it slipped in" {

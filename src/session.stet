@@ -127,6 +127,10 @@ fn Session.carry_out(edit self, command: Command) -> Page {
       else => page.say("Who was? Type radio NAME {alibi.name}.")
     }
     :working(working) => @show_working(edit page, working)
+    :slip_in_working(suspect, timing, slip) => {
+      page.say(explain(slip, @cast))
+      @question = :how_do_you_know(suspect, timing)
+    }
     :unasked_working => page.say("Who was? Type radio NAME early or late first.")
     :name(suspect) => @name(edit page, suspect)
     :yes => match question {
