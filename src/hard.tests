@@ -193,6 +193,32 @@ test "a retyped working goes to the call that it slipped in" {
   expect say(edit session, "name yusuf").contains("4 of 4 cleared, 3 hauls, 0 hasty calls")
 }
 
+const not_caught = "The mate didn't catch that. Type help for the commands."
+
+test "I don't lose the question while answering it" {
+  var session = hard_game(42, ["drag 3"])
+  question = say(edit session, "radio bea late")
+  for line in ["end, kite, anchor", "End, Bea's kite, anchor"] {
+    expect say(edit session, line) == question
+  }
+
+  expect say(edit session, "because end, kite, anchor").starts_with("\"Bea, this is")
+  _ = session.reply("radio oskar late")
+  expect say(edit session, "late because end, lights, anchor").starts_with("\"Oskar, this is")
+
+  for line in ["drag kettle", "drag seal", "radio nuala early"] { _ = session.reply(line) }
+  expect say(edit session, "too late").starts_with("\"Too late?\" says Nuala.")
+  for line in ["early or late", "early, Yusuf's I mean"] {
+    expect say(edit session, line) == not_caught
+  }
+
+  expect say(edit session, "because end, kite, anchor").starts_with("\"Nuala, this is")
+  _ = session.reply("radio morag early")
+  expect say(edit session, "late because end, lights, anchor").starts_with("\"Morag, this is")
+  expect say(edit session, "late") == "Who was? Type radio NAME late."
+  expect say(edit session, "name yusuf").contains("4 of 4 cleared, 3 hauls, 0 hasty calls")
+}
+
 type Listener = bea | oskar | yusuf
 
 // After a haul at Herring Hole, the kite shows that Bea was late, and the lights that Oskar was.
