@@ -219,6 +219,38 @@ test "I don't lose the question while answering it" {
   expect say(edit session, "name yusuf").contains("4 of 4 cleared, 3 hauls, 0 hasty calls")
 }
 
+test "while someone waits, a line that begins like an answer never loses them" {
+  start = hard_game(42, ["drag herring"])
+  var waiting = copy start
+  question = say(edit waiting, "radio bea {each("early", "late")}")
+  first = each("end", "End,", "end,kite", "early", "late", "too")
+  middles = ["", "early", "late", "end", "with an end", "not", "bea", "Oskar's", "kite, anchor"]
+  for middle in middles {
+    for list in ["", Given.kite.text, Given.mistyped.text] {
+      line = "{first} {middle} {list}"
+      var session = copy waiting, other = copy start
+      reply = say(edit session, line)
+
+      // The other game is left where this one should be.
+      _ = other.reply("radio bea")
+      as_an_answer = say(edit other, line)
+      if first.lower_ascii().starts_with("end") {
+        expect reply == question
+        other = copy waiting
+      } else if as_an_answer == not_caught or as_an_answer.starts_with("\"With a severed end?") {
+        expect reply == not_caught
+        other = copy waiting
+      } else {
+        expect reply == as_an_answer
+      }
+
+      for next in [Given.kite.text, "name yusuf", "yes"] {
+        expect say(edit session, next) == say(edit other, next)
+      }
+    }
+  }
+}
+
 type Listener = bea | oskar | yusuf
 
 // After a haul at Herring Hole, the kite shows that Bea was late, and the lights that Oskar was.
