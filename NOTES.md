@@ -64,6 +64,8 @@
 - An `early` or `late` for someone awake is asked for its working, provable or not, and isn't a hasty
   call. That question waits through `chart`, `follow`, `ask`, `hint` and `help`, and other commands drop
   it. A `because` that has no such question to answer is a command, so it drops any other question.
+- While someone waits for a working, an answer that gives only `end`, such as `too close, with an end`,
+  isn't caught. `end,kite,anchor` begins with "end", though it has no spaces.
 - In a call or an answer to the mate, only the words before the first `because` give the person and
   the reason, or deny it. The working is ignored if they give `end`, no reason, or someone who's asleep.
 - Each word of an entry has to fit the thing: a word of its name on the chart, its owner's trade, or

@@ -72,6 +72,11 @@ with no owner. No word in the list is spare, but an entry that's unclear costs n
 the `because` part, and it goes to the person and the reason that you last gave. In a call or an answer,
 only the words before `because` give the person and the reason, or deny it.
 
+While someone waits for a working, a line that begins with "end" gets their question again, so to give
+that reason, type `radio bea end`. A line that begins with "early", "late" or "too" is read as an answer
+to the mate. If it gives early or late, it's a new call to them, as in `late because end, kite, anchor`.
+Otherwise their question stands.
+
 Ask the mate again about someone who can be cleared, and she spells out one more step each time.
 
 ## What's proved, checked and tested

@@ -4,7 +4,11 @@ part of commands
 // A working is read here, where nothing can be changed, so that a slip in it costs nothing.
 pub fn parse_hard(typed: Str, cast: Cast, question: Question?, asleep: [Suspect]) -> Command {
   line = with_plain_apostrophes(typed)
-  (start, list) = cut_at_because(line) else return parse(line, cast)
+  if question is :how_do_you_know(suspect, timing) and begins_with_end(line) {
+    return :radio(suspect, timing.alibi())  // The same call gets the same question.
+  }
+
+  (start, list) = cut_at_because(line) else return parse_with_question(line, cast, question)
   opening = words_of(start)
   verb = opening.first() else {
     :how_do_you_know(suspect, timing) = question else return :unasked_working
@@ -12,10 +16,24 @@ pub fn parse_hard(typed: Str, cast: Cast, question: Question?, asleep: [Suspect]
   }
 
   if not call_verbs.has(verb) and not answer_verbs.has(verb) { return parse(line, cast) }
-  command = parse(start, cast)
+  command = parse_with_question(start, cast, question)
   (suspect, timing) = timing_given(command, question) else return command
   if asleep.has(suspect) { return command }
   working_or_slip(list, cast, suspect, timing)
+}
+
+// This is likely a working with no "because", so there may be no space after its commas.
+fn begins_with_end(line: Str) -> Bool { bare_words(words_of(line).first_items(1)).first() == "end" }
+
+// While someone waits for a working, an answer is a call to them, and has to give early or late.
+fn parse_with_question(line: Str, cast: Cast, question: Question?) -> Command {
+  command = parse(line, cast)
+  :how_do_you_know(suspect, _) = question else return command
+  match command {
+    :reason(:end) => fail Slip.unknown_verb
+    :reason(alibi) => :radio(suspect, alibi)
+    else => command
+  }
 }
 
 // Who a call or an answer to the mate says was too early or too late.

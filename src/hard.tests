@@ -63,7 +63,7 @@ test "the question waits while I follow things, but whoever asked it isn't liste
 }
 
 test "any other command drops the question" {
-  line = each("drag 1", "drag mussel", "radio oskar", "radio oskar end", "late", "name bea", "no")
+  line = each("drag 1", "drag mussel", "radio oskar", "radio oskar end", "name bea", "no")
   expect last_reply(42, ["drag mussel", "radio bea late", line, "because end, anchor"]) == unasked
 }
 

@@ -43,6 +43,13 @@ pub fn Alibi.timing(self) -> Timing? {
   }
 }
 
+pub fn Timing.alibi(self) -> Alibi {
+  match self {
+    :early => :early
+    :late => :late
+  }
+}
+
 // Where a thing is known to lie. Its far end is found by hauling up the near one, or the reverse.
 pub data Whereabouts { place: Place, far_end: Place? }
 
