@@ -50,6 +50,10 @@ pub fn Session.reply(edit self, line: Str) -> Page uses nothing {
     is_earned(command, old @question, old @game, @game)
   }
 
+  claim if old @is_hard and (old self).parse(line) returns command {
+    waits_at_no_cost(command, old self, self)
+  }
+
   claim if (old self).parse(line) returns command and command is :chart | :follow(_) {
     is_only_a_look(old self, self)
   }
@@ -101,6 +105,19 @@ spec fn is_earned(command: Command, question: Question?, before: Game, after: Ga
   }
 }
 
+// After early or late with no working, or with a slip in it, that person waits for a working for
+// that reason. Nothing else changes.
+spec fn waits_at_no_cost(command: Command, before: Session, after: Session) -> Bool {
+  match command {
+    :slip_in_working(suspect, timing, _) =>
+      identical(after, Session { ..before, question: :how_do_you_know(suspect, timing) })
+    :radio(suspect, some(alibi))
+      if alibi.timing() is some(timing) and not before.game.cleared.has(suspect) =>
+        identical(after, Session { ..before, question: :how_do_you_know(suspect, timing) })
+    else => true
+  }
+}
+
 // Nothing changes, except that a question is dropped unless it asks for a working.
 spec fn is_only_a_look(before: Session, after: Session) -> Bool {
   identical(after, Session { ..before, question: after.question }) and match before.question {
@@ -112,6 +129,7 @@ spec fn is_only_a_look(before: Session, after: Session) -> Bool {
 fn Session.carry_out(edit self, command: Command) -> Page {
   claim is_fair_cost(command, old @game, @game)
   claim if old @is_hard { is_earned(command, old @question, old @game, @game) }
+  claim if old @is_hard { waits_at_no_cost(command, old self, self) }
   claim if command is :chart | :follow(_) { is_only_a_look(old self, self) }
   claim @is_hard == old @is_hard
 
