@@ -50,6 +50,11 @@ expect_text 'No single tangle or account has the severed end'
   "$PROGRAM" --seed 42 > out
 expect_text "You follow Oskar's string of lights:"
 
+# A second person is heard at the end of a very long call.
+{ printf 'radio bea '; yes 'fog´s end' | head -n 300000 | tr '\n' ' '; echo 'Oskar´s'; } |
+  "$PROGRAM" --seed 42 --hard > out
+expect_text 'Who? Put one name'
+
 # The search for a fair night ends, for many seeds and for the largest.
 for seed in $(seq 0 500) -9223372036854775808 9223372036854775807; do
   "$PROGRAM" --seed "$seed" < /dev/null > out
