@@ -1,10 +1,7 @@
 # Notes
 
 ## Open questions
-- Should `follow` give a place that the chart doesn't have the thing at yet? The ticket asks for "each
-  place where the thing lies" and "both ends", but a far end is a secret until a haul shows it (rules
-  8 and 11). So for now `follow end` gives only the meter's place until either end is hauled, and a
-  long thing likewise has one row.
+None.
 
 ## Rules that must always hold
 1. Nobody lies: what the islanders say, every tangle and the story at the end all agree with one
@@ -39,7 +36,7 @@
 - The radio works after the tide has turned. A call that the evidence doesn't back clears nobody and
   gives nothing away. Such calls and hints cost nothing, but are counted in the mate's closing log.
 - A call that says `end` gives the lower-numbered place if there are two. The list of losses marks
-  that sleeper "with an end" until the evidence shows whether they were too early or too late.
+  that sleeper "with an end" until the accounts and hauls chain their anchor to an end.
 - An answer to the mate whose "end" isn't a reason, such as `too near the end`, isn't caught, and her
   question still stands.
 - The mate's hint first names anyone who can be cleared, for any reason. Otherwise she gives the
@@ -48,10 +45,10 @@
 - Anyone who isn't cleared can be named on a guess, so that a game whose hauls were wasted still has
   an end. Naming someone while others are awake has to be confirmed, and ends the game, right or wrong.
 - Quitting, or the end of the input, gives the seed and keeps the answer secret. Nothing is saved.
-- People go by name or trade, and any name can be cut to three letters. "Her", "sea" and "she" are
-  only taken for names when they stand alone, or in a working. A line that could mean two places or two
-  people does nothing, and nor does an answer to "too early, or too late?" that has a name in it, or
-  "not", "never", "isn't" or "wasn't". The question then still stands.
+- Any name can be cut to three letters. "Her", "sea", "she" and "she's" are only taken for names when
+  they stand alone, or in a working. A line that could mean two places or two people does nothing, and
+  nor does an answer to "too early, or too late?" that has a name in it, or "not", "never", "isn't" or
+  "wasn't". The question then still stands.
 - A name that an apostrophe joins to anything but "s", as in "Oskar'll", picks nobody, but still stops
   the line from going to someone else. A place takes no extra "s", and a thing's own words take only "'s".
 - A haul, a yes and quitting can't be taken back, so they're refused if the line has a spare word,

@@ -54,6 +54,11 @@ A place that you haven't dragged is a *lead* if you know that a severed end lies
 things that you know to lie there would clear someone who can't be cleared yet, should the right one
 be on top. Follow leads, in any order, and five hauls are enough.
 
+A timing that follows only from who's left doesn't count. Even if just one person can have done it, their
+anchor doesn't stand in for a severed end, so `early` and `late` still need a chain from an end. Nor does
+the mate reason from who's left when she gives a lead, so she may hope for an order that would leave
+nobody to have done it.
+
 ## The hard game
 With `--hard`, a seed has its usual night, but `early` and `late` clear nobody until you give the
 proof. List the things that lead from a severed end to the anchor, or back, with commas between:
@@ -106,6 +111,9 @@ that proves and what a lead is.
   accounts and your hauls shows that their anchor can't have fallen at the cut.
 - On hard, a working is accepted exactly when each of its steps is shown by one account or one hauled
   tangle. Only a working or `end` clears anyone.
+- On hard, once a line is read as `early` or `late` for someone, with no working or with a slip in it,
+  they wait for a working for that reason, in place of any older question. Nothing else changes, so it
+  costs nothing. That's only tested for a bare answer to the mate's "too early, or too late?".
 - If the ordinary game could clear someone as early or late, the steps that it would read out clear
   them on hard. That the mate's hints spell out those steps is only tested.
 
@@ -144,7 +152,11 @@ of following its leads. What's proved is that a night which passes is fair, and 
   asleep, and that she calls the naming a guess just when more than one person could have done it.
 - That a line is read as the command that was meant, that ordinary words or a second place never
   spend a haul, that a line with "not" or the like gives no reason, and that the reply to a line that
-  isn't understood gives nothing away. REVIEWS.md has some lines that are known to be misread.
+  isn't understood gives nothing away. REVIEWS.md has some lines that may surprise you.
+- That a call, an answer or a naming never goes to one person when it names another outside a working,
+  that "end" is a reason just where this page says, and that every apostrophe gets the same reply.
+- That a working is judged for the last person and reason that you gave, and that a line which begins
+  with "end", "early", "late" or "too" never loses someone who's waiting for one.
 - That a working is read as the things that were meant, that each step cites the right source, and that
   a hasty call names the first step that isn't shown. The player who sees only the text checks the
   replies to generated workings, and that the hints grow into a line that clears each person whom the

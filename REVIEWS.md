@@ -1,5 +1,9 @@
 # Reviews
 
+Each review describes the game as it was then. Bugs 1 to 3 have since been fixed, and so have the points
+about forgetting `because`, a retyped working, a reason that turns into `end`, and saying the reason
+again. The owner has chosen to keep the rest.
+
 ## 2027-01-06, at fc6f713
 I found two bugs, both in reading names, and none in the deduction or in the rows that `follow` prints.
 
