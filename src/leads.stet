@@ -5,9 +5,10 @@ import ./night { Night, Suspect, Thing, anchor_of }
 import ./notebook { Notebook, Timing }
 import ./places { Place }
 
-pub data Lead { place: Place, reason: Reason }
+pub data Lead { place: Place, clue: Clue }
 
-pub type Reason = severed_end | meeting(Meeting)
+// Why a place is worth dragging.
+pub type Clue = severed_end | meeting(Meeting)
 
 // Two things that lie together, and would show this timing if they lie the right way up.
 // For `late`, the marker is known to have fallen after the cut, and the link no later than the
@@ -88,11 +89,11 @@ fn leads_for(notebook: Notebook, suspects: [Suspect]) -> List<Lead> {
     result.any(lead => lead.place == place) == is_lead_for(notebook, suspects, place)
   }
 
-  Place.all.filter_map(place => reason_to_drag(notebook, suspects, place)
-    .map(reason => Lead { place, reason }))
+  Place.all.filter_map(place => clue_at(notebook, suspects, place)
+    .map(clue => Lead { place, clue }))
 }
 
-fn reason_to_drag(notebook: Notebook, suspects: [Suspect], place: Place) -> Reason? {
+fn clue_at(notebook: Notebook, suspects: [Suspect], place: Place) -> Clue? {
   proved require every suspect in suspects { notebook.timing(suspect) is none }
   claim (result is not none) == is_lead_for(notebook, suspects, place)
 

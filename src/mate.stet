@@ -37,8 +37,8 @@ pub fn call_to_try(cast: Cast, notebook: Notebook, suspect: Suspect, step_count:
 }
 
 fn explain(cast: Cast, lead: Lead) -> Text {
-  :meeting(meeting) = lead.reason
-    else return "Whatever lies with a severed end fell either before the cut or after it."
+  :meeting(meeting) =
+    lead.clue else return "Whatever lies with a severed end fell either before the cut or after it."
   (time, side, lost) = match meeting.timing {
     :early => ("before", "underneath", "after")
     :late => ("after", "on top", "before")

@@ -57,8 +57,7 @@ test "the mate offers no hope of clearing someone who's asleep" {
 
 test "the mate says why a lead might show that someone was late" {
   meeting = Meeting { suspect: 2, timing: :late, marker: anchor_of(1), link: :gear(2, :keepsake) }
-  expect explain(sample_cast(), Lead { place: :puffin, reason: :meeting(meeting) })
-      .replace("\n", " ")
+  expect explain(sample_cast(), Lead { place: :puffin, clue: :meeting(meeting) }).replace("\n", " ")
     == "We know that Ewan's anchor rope fell after the cut, and lies with Priya's soup flask, which fell before Priya's anchor rope. If we find Priya's soup flask on top, then Priya was too late."
 }
 
