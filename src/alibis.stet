@@ -9,10 +9,10 @@ import ./order { Order }
 import ./places { Place }
 
 // Some call is backed exactly when the evidence proves the suspect innocent.
-pub proof fn alibi_is_proof(notebook: Notebook, night: Night, suspect: Suspect) {
+pub proof fn clearing_is_proof(notebook: Notebook, night: Night, suspect: Suspect) {
   require notebook.is_record_of(night)
 
-  claim notebook.has_alibi(suspect) == is_proved_innocent(night, notebook.dragged, suspect)
+  claim notebook.can_clear(suspect) == is_proved_innocent(night, notebook.dragged, suspect)
 
   timing_is_proof(notebook, night, suspect)
 }
@@ -49,15 +49,15 @@ pub proof fn solved_is_decided(notebook: Notebook, night: Night) {
   claim notebook.is_solved() == is_decided(night, notebook.dragged)
 
   prove every suspect: Suspect {
-    notebook.has_alibi(suspect) == is_proved_innocent(night, notebook.dragged, suspect)
+    notebook.can_clear(suspect) == is_proved_innocent(night, notebook.dragged, suspect)
   } by {
-    alibi_is_proof(notebook, night, suspect)
+    clearing_is_proof(notebook, night, suspect)
   }
 
-  prove not notebook.has_alibi(night.culprit)
+  prove not notebook.can_clear(night.culprit)
 }
 
-// Finding `under` below `over` would clear someone exactly when they have no alibi yet, and it
+// Finding `under` below `over` would clear someone exactly when they can't be cleared yet, and it
 // would complete a chain.
 pub proof fn chain_would_clear(
   notebook: Notebook,
@@ -69,11 +69,11 @@ pub proof fn chain_would_clear(
   require notebook.is_record_of(night)
 
   claim would_clear(night, notebook.dragged, under, over, suspect)
-    == (not notebook.has_alibi(suspect) and completes_chain(notebook, under, over, suspect))
+    == (not notebook.can_clear(suspect) and completes_chain(notebook, under, over, suspect))
 
   order = notebook.order
   dragged = notebook.dragged
-  alibi_is_proof(notebook, night, suspect)
+  clearing_is_proof(notebook, night, suspect)
   unfold would_clear(night, dragged, under, over, suspect)
   if completes_chain(notebook, under, over, suspect) {
     telling = Telling {
@@ -120,7 +120,7 @@ spec fn is_before_with(order: Order, under: Thing, over: Thing, a: Thing, b: Thi
 pub proof fn untimed_end_is_a_lead(notebook: Notebook, night: Night, suspect: Suspect) {
   require notebook.is_record_of(night),
     notebook.timing(suspect) is none,
-    notebook.has_alibi(suspect)
+    notebook.can_clear(suspect)
 
   claim any place: Place { is_lead(night, notebook.dragged, place) }
 
@@ -140,17 +140,16 @@ pub spec fn is_lead_for(notebook: Notebook, suspects: [Suspect], place: Place) -
     })
 }
 
-pub proof fn lead_is_for_no_alibi(notebook: Notebook, night: Night, place: Place) {
+pub proof fn lead_is_for_those_in_doubt(notebook: Notebook, night: Night, place: Place) {
   require notebook.is_record_of(night)
 
-  claim is_lead(night, notebook.dragged, place)
-    == is_lead_for(notebook, notebook.without_alibi(), place)
+  claim is_lead(night, notebook.dragged, place) == is_lead_for(notebook, notebook.in_doubt(), place)
 
   prove every under: Thing {
     every over: Thing {
       every suspect: Suspect {
         would_clear(night, notebook.dragged, under, over, suspect)
-          == (not notebook.has_alibi(suspect) and completes_chain(notebook, under, over, suspect))
+          == (not notebook.can_clear(suspect) and completes_chain(notebook, under, over, suspect))
       }
     }
   } by {

@@ -1,20 +1,20 @@
-// Why the three reasons miss no kind of proof. Whoever has no alibi did it on some night that has
-// shown the player just the same. None of this is built into the program.
-import ./alibis { alibi_is_proof }
+// Why the three reasons miss no kind of proof. Whoever can't be cleared did it on some night that
+// has shown the player just the same. None of this is built into the program.
+import ./alibis { clearing_is_proof }
 import ./evidence { Telling, is_proved_innocent, is_seen_with_an_end, look_alike, seen_far_end }
 import ./night { Fall, Night, Suspect, Thing, thing_at, thing_count }
 import ./notebook { Notebook }
 import ./places { Place }
 
-pub proof fn alibi_is_certainty(notebook: Notebook, night: Night, suspect: Suspect) {
+pub proof fn clearing_is_certainty(notebook: Notebook, night: Night, suspect: Suspect) {
   require notebook.is_record_of(night)
 
-  claim notebook.has_alibi(suspect) == every other: Night {
+  claim notebook.can_clear(suspect) == every other: Night {
     if look_alike(night, other, notebook.dragged) { other.culprit != suspect }
   }
 
   dragged = notebook.dragged
-  alibi_is_proof(notebook, night, suspect)
+  clearing_is_proof(notebook, night, suspect)
   prove every other: Night {
     if look_alike(night, other, dragged) { not is_proved_innocent(night, dragged, other.culprit) }
   } by {

@@ -1,7 +1,7 @@
 import ./deck { tide_report }
 import ./game { Game }
 import ./night { all_things }
-import ./notebook { Alibi }
+import ./notebook { Reason }
 import ./player { one_line }
 import ./reader { Reader }
 import ./samples { sample_cast, sample_night }
@@ -72,12 +72,12 @@ fn rows_of(text: Str) -> List<Text> {
 test "following any thing gives just the printed chart's rows for it, to the letter" (
   seed: Int,
   places: List<Place>,
-  calls: List<(Suspect, Alibi)>,
+  calls: List<(Suspect, Reason)>,
   is_hard: Bool,
 ) {
   var reader = Reader.after(seed, places, is_hard)
-  for (suspect, alibi) in calls {
-    _ = reader.say("radio {reader.people[suspect].name} {alibi.name}")
+  for (suspect, reason) in calls {
+    _ = reader.say("radio {reader.people[suspect].name} {reason.name}")
   }
 
   chart = reader.session.reply("chart").text()

@@ -6,14 +6,14 @@ part commands_hard, commands_things
 import unicode
 import ./cast { Cast }
 import ./night { Suspect, Thing, all_suspects, all_things, anchor_of }
-import ./notebook { Alibi, Timing }
+import ./notebook { Reason, Timing }
 import ./places { Place }
 import ./reasons { Working }
 
 pub type Command =
   | drag(Place)
-  | radio(Suspect, Alibi?)
-  | reason(Alibi)
+  | radio(Suspect, Reason?)
+  | reason(Reason)
   | working(Working)
   | slip_in_working(Suspect, Timing, Slip)
   | unasked_working
@@ -50,7 +50,7 @@ pub fn parse(typed: Str, cast: Cast) -> Command {
   match verb {
     "drag" | "haul" | "d" => :drag(place_in(rest))
     _ if call_verbs.has(verb) => call_in(rest, line, cast)
-    _ if answer_verbs.has(verb) => :reason(reason_in(words, line, cast))
+    _ if answer_verbs.has(verb) => :reason(answer_in(words, line, cast))
     "name" | "accuse" => :name(person_in(rest, line, cast))
     "yes" | "y" if is_only_polite(rest) => :yes
     "no" | "n" => :no
@@ -171,11 +171,11 @@ const denials: List<Str> = ["isnt", "never", "not", "wasnt"]
 
 // "Late, over the end" is how a player would put a timing, so "end" is mostly a spare word, even if
 // the timing is mistyped. It counts only in a line that has "with", or where a reason goes.
-fn alibi_in(bare: [Text], is_end_in_place: Bool) -> Alibi? {
+fn reason_in(bare: [Text], is_end_in_place: Bool) -> Reason? {
   if bare.any(word => denials.has(word)) { return none }
-  match Alibi.all.filter(alibi => bare.has(alibi.name)) {
+  match Reason.all.filter(reason => bare.has(reason.name)) {
     [:end] if not is_end_in_place and not bare.has("with") => none
-    [alibi] | [alibi, :end] => alibi
+    [reason] | [reason, :end] => reason
     else => none
   }
 }
@@ -183,7 +183,7 @@ fn alibi_in(bare: [Text], is_end_in_place: Bool) -> Alibi? {
 fn call_in(words: [Text], line: Str, cast: Cast) -> Command {
   suspect = person_in(words, line, cast)
   bare = bare_words(words)
-  :radio(suspect, alibi_in(bare, is_end_in_place: has_end_after(bare, cast, suspect)))
+  :radio(suspect, reason_in(bare, is_end_in_place: has_end_after(bare, cast, suspect)))
 }
 
 fn has_end_after(bare: [Text], cast: Cast, suspect: Suspect) -> Bool {
@@ -197,8 +197,8 @@ fn has_end_after(bare: [Text], cast: Cast, suspect: Suspect) -> Bool {
 }
 
 // This answers the mate's question about one person, so it mustn't bring in another.
-fn reason_in(words: [Text], line: Str, cast: Cast) -> Alibi {
+fn answer_in(words: [Text], line: Str, cast: Cast) -> Reason {
   people = people_in(words, cast) + people_in_contractions(line, cast)
   if not people.is_empty() { fail Slip.unknown_verb }
-  alibi_in(bare_words(words), is_end_in_place: words[0] == "end") else fail Slip.unknown_verb
+  reason_in(bare_words(words), is_end_in_place: words[0] == "end") else fail Slip.unknown_verb
 }

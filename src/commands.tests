@@ -230,7 +230,7 @@ const reason_words: List<Str> = [
 ]
 
 // The reason that README.md says these words give, with the verb among them.
-fn reason_meant(words: [Str]) -> Alibi? {
+fn reason_meant(words: [Str]) -> Reason? {
   if words.has("not") or (words.has("early") and words.has("late")) { return none }
   if words.has("early") { return :early }
   if words.has("late") { return :late }
@@ -251,12 +251,12 @@ test "every short call and answer gives just the reason that its words mean" {
   for number in 0..count.pow(4) {
     rest = List.filled_by(4, at => reason_words[number / count.pow(at) % count])
     line = "{verb} {rest.join(gaps[number % gaps.size])}"
-    reason = reason_meant([verb] + rest)
+    meant = reason_meant([verb] + rest)
     has_person = rest.has("tam") or rest.has("crab's")
     if verb == "radio" and has_person {
-      expect parse(line, cast) == :radio(3, reason)
-    } else if verb != "radio" and not has_person and reason is some(alibi) {
-      expect parse(line, cast) == :reason(alibi)
+      expect parse(line, cast) == :radio(3, meant)
+    } else if verb != "radio" and not has_person and meant is some(reason) {
+      expect parse(line, cast) == :reason(reason)
     } else {
       expect parse(line, cast) fails _
     }

@@ -5,7 +5,7 @@ part of commands
 pub fn parse_hard(typed: Str, cast: Cast, question: Question?, asleep: [Suspect]) -> Command {
   line = with_plain_apostrophes(typed)
   if question is :how_do_you_know(suspect, timing) and begins_with_end(line) {
-    return :radio(suspect, timing.alibi())  // The same call gets the same question.
+    return :radio(suspect, timing.reason())  // The same call gets the same question.
   }
 
   (start, list) = cut_at_because(line) else return parse_with_question(line, cast, question)
@@ -31,7 +31,7 @@ fn parse_with_question(line: Str, cast: Cast, question: Question?) -> Command {
   :how_do_you_know(suspect, _) = question else return command
   match command {
     :reason(:end) => fail Slip.unknown_verb
-    :reason(alibi) => :radio(suspect, alibi)
+    :reason(reason) => :radio(suspect, reason)
     else => command
   }
 }
@@ -39,8 +39,8 @@ fn parse_with_question(line: Str, cast: Cast, question: Question?) -> Command {
 // Who a call or an answer to the mate says was too early or too late.
 fn timing_given(command: Command, question: Question?) -> (Suspect, Timing)? {
   match command {
-    :radio(suspect, some(alibi)) => (suspect, try alibi.timing())
-    :reason(alibi) if question is :early_or_late(suspect) => (suspect, try alibi.timing())
+    :radio(suspect, some(reason)) => (suspect, try reason.timing())
+    :reason(reason) if question is :early_or_late(suspect) => (suspect, try reason.timing())
     else => none
   }
 }

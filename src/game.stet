@@ -3,7 +3,7 @@ import ./alibis { timing_is_proof, solved_is_decided }
 import ./evidence { is_decided, is_on_course, is_ruled_out_by_order, is_seen_with_an_end }
 import ./leads { leads }
 import ./night { Night, Suspect, Thing, all_suspects, anchor_of, suspect_count }
-import ./notebook { Alibi, Notebook, holds }
+import ./notebook { Reason, Notebook, holds }
 import ./places { Place }
 import ./puzzle { max_hauls, night_for }
 import ./reasons { Gap, Step, Working, route_is_shown, steps_of, steps_to, working_gives_a_timing }
@@ -52,16 +52,16 @@ pub fn Game.drag(edit self, place: Place) -> Drag {
 
 // The player has to say why. A call that the evidence doesn't back gets the same answer whether or
 // not it happens to be true, so the radio can't be used to find things out.
-pub fn Game.radio(edit self, suspect: Suspect, alibi: Alibi) -> Call {
+pub fn Game.radio(edit self, suspect: Suspect, reason: Reason) -> Call {
   claim (result == :cleared)
-    == (not (old @cleared).has(suspect) and @notebook.backs(suspect, alibi))
+    == (not (old @cleared).has(suspect) and @notebook.backs(suspect, reason))
   claim (result == :cleared)
-    == (not (old @cleared).has(suspect) and holds(alibi, suspect, @night) and match alibi {
+    == (not (old @cleared).has(suspect) and holds(reason, suspect, @night) and match reason {
       :early | :late => is_ruled_out_by_order(@night, @notebook.dragged, suspect)
       :end => is_seen_with_an_end(@night, @notebook.dragged, suspect)
     })
 
-  claim if result == :cleared { holds(alibi, suspect, @night) and suspect != @night.culprit }
+  claim if result == :cleared { holds(reason, suspect, @night) and suspect != @night.culprit }
   claim @cleared == if result == :cleared { old @cleared + [suspect] } else { old @cleared }
   claim @hasty_calls == old @hasty_calls + if result == :unproved { 1 } else { 0 }
   claim (result == :already_cleared) == (old @cleared).has(suspect)
@@ -70,7 +70,7 @@ pub fn Game.radio(edit self, suspect: Suspect, alibi: Alibi) -> Call {
 
   proof timing_is_proof(@notebook, @night, suspect)
   if @cleared.has(suspect) { return :already_cleared }
-  if not @notebook.backs(suspect, alibi) {
+  if not @notebook.backs(suspect, reason) {
     @hasty_calls += 1
     return :unproved
   }
@@ -145,12 +145,12 @@ pub fn following_leads_lets_four_sleep(seed: Int, picks: [Size; 5]) -> Bool {
 
 // Whoever the ordinary game clears as early or late, the steps that it reads out are a working that
 // clears them on hard. Those are the steps that the mate's hints give. Nothing calls this either.
-pub fn ordinary_steps_clear_on_hard(game: Game, suspect: Suspect, alibi: Alibi) -> Bool {
+pub fn ordinary_steps_clear_on_hard(game: Game, suspect: Suspect, reason: Reason) -> Bool {
   claim result
 
   var ordinary = copy game, hard = copy game
-  timing = alibi.timing() else return true
-  if ordinary.radio(suspect, alibi) != :cleared { return true }
+  timing = reason.timing() else return true
+  if ordinary.radio(suspect, reason) != :cleared { return true }
 
   steps = steps_to(game.notebook, suspect, timing) else return false
   var things: List<Thing> = [:cable]

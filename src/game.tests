@@ -30,24 +30,24 @@ test "the radio still works after the tide has turned, for all but the culprit" 
   var game = Game.new(sample_night())
   for place in Place.all[..5] { _ = game.drag(place) }
   for suspect in all_suspects {
-    for alibi in Alibi.all { _ = game.radio(suspect, alibi) }
+    for reason in Reason.all { _ = game.radio(suspect, reason) }
   }
 
   expect game.awake() == [2]
 }
 
-test "an anchor that's known to lie with a severed end is an alibi, but has no timing until it's hauled" {
+test "an anchor that's known to lie with a severed end is a reason, but has no timing until it's hauled" {
   var falls = sample_falls
   falls[anchor_of(4).index()].place = falls[Thing.cable.index()].place
   var game = Game.new(Night.from_falls(2, falls) else panic("the night is still coherent"))
-  expect game.radio(4, each(Alibi.early, Alibi.late)) == :unproved
+  expect game.radio(4, each(Reason.early, Reason.late)) == :unproved
   expect leads(game.notebook).map(lead => lead.place) == [:kettle]
 
   var unhauled = copy game
   expect unhauled.radio(4, :end) == :cleared
 
   _ = game.drag(:kettle)
-  expect game.radio(4, each(Alibi.early, Alibi.end)) == :cleared
+  expect game.radio(4, each(Reason.early, Reason.end)) == :cleared
 }
 
 test "a working with a gap is a hasty call, even for someone who could be cleared" {

@@ -1,5 +1,5 @@
 // Where the clues say to drag next. This sees only the notebook, as the player does.
-import ./alibis { completes_chain, is_lead_for, lead_is_for_no_alibi, untimed_end_is_a_lead }
+import ./alibis { completes_chain, is_lead_for, lead_is_for_those_in_doubt, untimed_end_is_a_lead }
 import ./evidence { is_lead }
 import ./night { Night, Suspect, Thing, anchor_of }
 import ./notebook { Notebook, Timing }
@@ -27,15 +27,14 @@ pub fn leads(notebook: Notebook) -> List<Lead> {
   prove every night: Night {
     every place: Place {
       if notebook.is_record_of(night) {
-        is_lead(night, notebook.dragged, place)
-          == is_lead_for(notebook, notebook.without_alibi(), place)
+        is_lead(night, notebook.dragged, place) == is_lead_for(notebook, notebook.in_doubt(), place)
       }
     }
   } by {
-    lead_is_for_no_alibi(notebook, night, place)
+    lead_is_for_those_in_doubt(notebook, night, place)
   }
 
-  leads_for(notebook, notebook.without_alibi())
+  leads_for(notebook, notebook.in_doubt())
 }
 
 // The leads, and also the places that might time an anchor that's known to lie with an end. That
@@ -58,19 +57,18 @@ pub fn timing_leads(notebook: Notebook) -> List<Lead> {
   prove every night: Night {
     every place: Place {
       if notebook.is_record_of(night) {
-        is_lead(night, notebook.dragged, place)
-          == is_lead_for(notebook, notebook.without_alibi(), place)
+        is_lead(night, notebook.dragged, place) == is_lead_for(notebook, notebook.in_doubt(), place)
       }
     }
   } by {
-    lead_is_for_no_alibi(notebook, night, place)
+    lead_is_for_those_in_doubt(notebook, night, place)
   }
 
   prove every night: Night {
     every suspect: Suspect {
       if notebook.is_record_of(night)
           and notebook.timing(suspect) is none
-          and notebook.has_alibi(suspect) {
+          and notebook.can_clear(suspect) {
         any place: Place { is_lead(night, notebook.dragged, place) }
       }
     }

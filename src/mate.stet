@@ -6,7 +6,7 @@ import ./notebook { Notebook }
 import ./reasons { steps_to }
 
 pub fn next_to_clear(notebook: Notebook, awake: [Suspect]) -> Suspect? {
-  awake.first_where(suspect => notebook.has_alibi(suspect))
+  awake.first_where(suspect => notebook.can_clear(suspect))
 }
 
 pub fn advice(cast: Cast, notebook: Notebook, awake: [Suspect], hauls_left: Int) -> Text {
@@ -29,7 +29,7 @@ pub fn call_to_try(cast: Cast, notebook: Notebook, suspect: Suspect, step_count:
   call = "Try radio {cast.name(suspect)}"
   if notebook.backs(suspect, :end) { return "{call} end." }
 
-  timing = notebook.timing(suspect) else panic("an alibi is an end or a timing")
+  timing = notebook.timing(suspect) else panic("a reason is an end or a timing")
   steps = steps_to(notebook, suspect, timing) else panic("every timing has steps")
   things = steps.first_items(step_count).map(step => cast.label(step.to)).join(", ")
   rest = if step_count < steps.size { ", and so on" } else { "" }

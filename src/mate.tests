@@ -137,8 +137,8 @@ fn hints_along(seed: Int, places: [Place]) -> List<Hint> {
     if turn > 0 { reader.drag(places[turn - 1]) }
     hints.push(checked_hint(edit reader, awake))
     for suspect in all_suspects {
-      for alibi in ["early", "late", "end"] {
-        reply = reader.say("radio {reader.people[suspect].name} {alibi}")
+      for reason in ["early", "late", "end"] {
+        reply = reader.say("radio {reader.people[suspect].name} {reason}")
         if reply.contains("It wasn't you.") { awake.retain(other => other != suspect) }
       }
     }

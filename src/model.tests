@@ -1,4 +1,4 @@
-// A slow model that knows nothing of alibis or of the notebook. What's been `seen` is some lists of
+// A slow model that knows nothing of chains or of the notebook. What's been `seen` is some lists of
 // things, each in the order that they fell.
 import ./night { Suspect, Thing, all_suspects, anchor_of }
 

@@ -33,9 +33,9 @@ pub type Timing = early | late
 
 // The reason that a call gives, by the word that the player types. With `end`, the anchor lies with
 // a severed end, and so fell either before the cut or after it.
-pub type Alibi = early | late | end
+pub type Reason = early | late | end
 
-pub fn Alibi.timing(self) -> Timing? {
+pub fn Reason.timing(self) -> Timing? {
   match self {
     :early => :early
     :late => :late
@@ -43,7 +43,7 @@ pub fn Alibi.timing(self) -> Timing? {
   }
 }
 
-pub fn Timing.alibi(self) -> Alibi {
+pub fn Timing.reason(self) -> Reason {
   match self {
     :early => :early
     :late => :late
@@ -265,24 +265,24 @@ pub fn Notebook.place_with_an_end(self, suspect: Suspect) -> Place? {
   })
 }
 
-pub fn Notebook.backs(self, suspect: Suspect, alibi: Alibi) -> Bool {
+pub fn Notebook.backs(self, suspect: Suspect, reason: Reason) -> Bool {
   claim every night: Night {
-    if @is_record_of(night) and result { holds(alibi, suspect, night) }
+    if @is_record_of(night) and result { holds(reason, suspect, night) }
   }
 
-  match alibi {
+  match reason {
     :early => @timing(suspect) == :early
     :late => @timing(suspect) == :late
     :end => @place_with_an_end(suspect) is not none
   }
 }
 
-pub fn Notebook.has_alibi(self, suspect: Suspect) -> Bool {
-  Alibi.all.any(alibi => @backs(suspect, alibi))
+pub fn Notebook.can_clear(self, suspect: Suspect) -> Bool {
+  Reason.all.any(reason => @backs(suspect, reason))
 }
 
-pub spec fn holds(alibi: Alibi, suspect: Suspect, night: Night) -> Bool {
-  match alibi {
+pub spec fn holds(reason: Reason, suspect: Suspect, night: Night) -> Bool {
+  match reason {
     :early => night.minute(anchor_of(suspect)) < night.minute(:cable)
     :late => night.minute(anchor_of(suspect)) > night.minute(:cable)
     :end => any place: Place {
@@ -295,8 +295,8 @@ pub fn Notebook.untimed(self) -> List<Suspect> {
   all_suspects.filter(suspect => @timing(suspect) is none)
 }
 
-pub fn Notebook.without_alibi(self) -> List<Suspect> {
-  all_suspects.filter(suspect => not @has_alibi(suspect))
+pub fn Notebook.in_doubt(self) -> List<Suspect> {
+  all_suspects.filter(suspect => not @can_clear(suspect))
 }
 
-pub fn Notebook.is_solved(self) -> Bool { @without_alibi().size == 1 }
+pub fn Notebook.is_solved(self) -> Bool { @in_doubt().size == 1 }

@@ -30,7 +30,7 @@ pub fn play_by_hints(seed: Int) -> Playthrough {
       place = Place.all.first_where(place => place.title == title) else panic("no such place")
       tangles.push((place, layers_in(session.reply("drag {title}").lines)))
     } else if between(hint, "to let ", " sleep") is some(name) {
-      for alibi in ["early", "late", "end"] { _ = session.reply("radio {name} {alibi}") }
+      for reason in ["early", "late", "end"] { _ = session.reply("radio {name} {reason}") }
     } else {
       name = between(hint, "There's only ", " left") else panic("the mate is stuck: {hint}")
       return Playthrough { opening, tangles, ending: one_line(session.reply("name {name}").lines) }

@@ -12,7 +12,7 @@ test "any seed is solved in time by any choice of leads" (seed: Int, choices: [u
     notebook.record_haul(night, open[Int(choice) % open.size].place)
   }
 
-  expect notebook.without_alibi() == [night.culprit]
+  expect notebook.in_doubt() == [night.culprit]
 }
 
 test "timing all four innocent anchors takes four or five hauls, by any choice of leads" (

@@ -1,7 +1,7 @@
 // What's said over the radio.
 import ./cast { Cast }
 import ./night { Suspect, Thing }
-import ./notebook { Alibi, Notebook, Timing }
+import ./notebook { Reason, Notebook, Timing }
 import ./page { Page, listed }
 import ./reasons { Gap, Step, Working, steps_to }
 
@@ -11,10 +11,10 @@ pub fn tell_clearing(
   notebook: Notebook,
   awake: [Suspect],
   suspect: Suspect,
-  alibi: Alibi,
+  reason: Reason,
 ) {
-  grounds = if alibi.timing() is some(timing) {
-    steps = steps_to(notebook, suspect, timing) else panic("whoever is cleared has an alibi")
+  grounds = if reason.timing() is some(timing) {
+    steps = steps_to(notebook, suspect, timing) else panic("the notebook backs the reason")
     timing_proof(cast, steps, suspect, timing)
   } else {
     end_proof(notebook, suspect)
@@ -42,7 +42,7 @@ fn tell_relief(edit page: Page, cast: Cast, awake: [Suspect], suspect: Suspect, 
 }
 
 fn end_proof(notebook: Notebook, suspect: Suspect) -> Text {
-  place = notebook.place_with_an_end(suspect) else panic("whoever is cleared has an alibi")
+  place = notebook.place_with_an_end(suspect) else panic("the notebook backs the reason")
   "Your anchor rope lies with a severed end at {place.title}, so it fell either before the cut or after it."
 }
 
@@ -75,8 +75,8 @@ fn as_heard(cast: Cast, thing: Thing, listener: Suspect) -> Text {
   if thing.owner() == listener { "your {cast.noun(thing)}" } else { cast.label(thing) }
 }
 
-pub fn tell_hasty_call(edit page: Page, cast: Cast, suspect: Suspect, alibi: Alibi) {
-  echo = match alibi {
+pub fn tell_hasty_call(edit page: Page, cast: Cast, suspect: Suspect, reason: Reason) {
+  echo = match reason {
     :early => "Too early"
     :late => "Too late"
     :end => "With a severed end"

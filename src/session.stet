@@ -11,7 +11,7 @@ import ./evidence { is_on_course, is_seen_with_an_end, look_alike }
 import ./game { Game }
 import ./mate { advice, call_to_try, next_to_clear }
 import ./night { Suspect, all_suspects, suspect_count }
-import ./notebook { Alibi, same_evidence_same_notebook }
+import ./notebook { Reason, same_evidence_same_notebook }
 import ./page { Page, listed }
 import ./places { Place }
 import ./puzzle { night_for }
@@ -111,8 +111,8 @@ spec fn waits_at_no_cost(command: Command, before: Session, after: Session) -> B
   match command {
     :slip_in_working(suspect, timing, _) =>
       identical(after, Session { ..before, question: :how_do_you_know(suspect, timing) })
-    :radio(suspect, some(alibi))
-      if alibi.timing() is some(timing) and not before.game.cleared.has(suspect) =>
+    :radio(suspect, some(reason))
+      if reason.timing() is some(timing) and not before.game.cleared.has(suspect) =>
         identical(after, Session { ..before, question: :how_do_you_know(suspect, timing) })
     else => true
   }
@@ -139,10 +139,10 @@ fn Session.carry_out(edit self, command: Command) -> Page {
   if not leaves_waiting(command, question) { @question = none }
   match command {
     :drag(place) => @drag(edit page, place)
-    :radio(suspect, alibi) => @radio(edit page, suspect, alibi)
-    :reason(alibi) => match question {
-      :early_or_late(suspect) => @radio(edit page, suspect, alibi)
-      else => page.say("Who was? Type radio NAME {alibi.name}.")
+    :radio(suspect, reason) => @radio(edit page, suspect, reason)
+    :reason(reason) => match question {
+      :early_or_late(suspect) => @radio(edit page, suspect, reason)
+      else => page.say("Who was? Type radio NAME {reason.name}.")
     }
     :working(working) => @show_working(edit page, working)
     :slip_in_working(suspect, timing, slip) => {
@@ -189,15 +189,15 @@ fn Session.drag(edit self, edit page: Page, place: Place) {
   page.say(tide_report(@game.hauls_left()))
 }
 
-fn Session.radio(edit self, edit page: Page, suspect: Suspect, reason: Alibi?) {
+fn Session.radio(edit self, edit page: Page, suspect: Suspect, given: Reason?) {
   name = @cast.name(suspect)
-  if @is_hard and not @game.cleared.has(suspect) and reason?.timing() is some(timing) {
+  if @is_hard and not @game.cleared.has(suspect) and given?.timing() is some(timing) {
     ask_for_working(edit page, @cast, suspect, timing)
     @question = :how_do_you_know(suspect, timing)
-  } else if reason is some(alibi) {
-    match @game.radio(suspect, alibi) {
-      :cleared => tell_clearing(edit page, @cast, @game.notebook, @game.awake(), suspect, alibi)
-      :unproved => tell_hasty_call(edit page, @cast, suspect, alibi)
+  } else if given is some(reason) {
+    match @game.radio(suspect, reason) {
+      :cleared => tell_clearing(edit page, @cast, @game.notebook, @game.awake(), suspect, reason)
+      :unproved => tell_hasty_call(edit page, @cast, suspect, reason)
       :already_cleared => tell_asleep(edit page, @cast, suspect)
     }
   } else if @game.cleared.has(suspect) {

@@ -354,10 +354,10 @@ test "the first hundred seeds give the nights and the casts that they always hav
 
 type Move =
   | drag(Place)
-  | call(Suspect, Alibi)
+  | call(Suspect, Reason)
   | ring(Suspect)
-  | reason(Alibi)
-  | call_because(Suspect, Alibi, List<Thing>)
+  | reason(Reason)
+  | call_because(Suspect, Reason, List<Thing>)
   | because(List<Thing>)
   | follow(Thing)
   | ask(Suspect)
@@ -370,11 +370,11 @@ type Word = chart | hint | help | no | fog | drag | radio | follow
 fn Session.line_for(self, move: Move) -> Text {
   match move {
     :drag(place) => "drag {place.title}"
-    :call(suspect, alibi) => "radio {@cast.name(suspect)} {alibi.name}"
+    :call(suspect, reason) => "radio {@cast.name(suspect)} {reason.name}"
     :ring(suspect) => "radio {@cast.name(suspect)}"
-    :reason(alibi) => alibi.name
-    :call_because(suspect, alibi, things) =>
-      "{@line_for(:call(suspect, alibi))} {@line_for(:because(things))}"
+    :reason(reason) => reason.name
+    :call_because(suspect, reason, things) =>
+      "{@line_for(:call(suspect, reason))} {@line_for(:because(things))}"
     :because(things) =>
       "because end, {things.map(thing => "{@cast.label(thing)}, ").join("")}anchor"
     :follow(thing) => "follow {@cast.label(thing)}"
@@ -538,7 +538,7 @@ fn story_line(cast: Cast, night: Night, thing: Thing) -> Text {
 
 fn Session.try_every_call(edit self) {
   for suspect in all_suspects {
-    for alibi in Alibi.all { _ = @game.radio(suspect, alibi) }
+    for reason in Reason.all { _ = @game.radio(suspect, reason) }
   }
 }
 
