@@ -19,8 +19,12 @@ pub type Game {
   claim @notebook.dragged.size <= max_hauls
 
 pub type Drag = hauled | already_dragged | tide_has_turned
-pub type Call = cleared | already_cleared | unproved
-pub type Verdict = cleared(List<Step>) | already_cleared | unproved(Gap)
+
+// On a call that gives just a reason. The hard game judges `end` this way too.
+pub type OrdinaryVerdict = cleared | already_cleared | unproved
+
+// On a call with a working. It has the steps to read out, or the first that wasn't shown.
+pub type HardVerdict = cleared(List<Step>) | already_cleared | unproved(Gap)
 
 pub fn Game.new(take night: Night) -> Game {
   claim result.hauls_left() == 5 and result.cleared.is_empty()
@@ -52,7 +56,7 @@ pub fn Game.drag(edit self, place: Place) -> Drag {
 
 // The player has to say why. A call that the evidence doesn't back gets the same answer whether or
 // not it happens to be true, so the radio can't be used to find things out.
-pub fn Game.radio(edit self, suspect: Suspect, reason: Reason) -> Call {
+pub fn Game.radio(edit self, suspect: Suspect, reason: Reason) -> OrdinaryVerdict {
   claim (result == :cleared)
     == (not (old @cleared).has(suspect) and @notebook.backs(suspect, reason))
   claim (result == :cleared)
@@ -80,7 +84,7 @@ pub fn Game.radio(edit self, suspect: Suspect, reason: Reason) -> Call {
 }
 
 // A call in the hard game. It's judged on the player's own steps, whatever else could be proved.
-pub fn Game.show_working(edit self, working: Working) -> Verdict {
+pub fn Game.show_working(edit self, working: Working) -> HardVerdict {
   claim (result is :cleared(_))
     == (not (old @cleared).has(working.suspect) and working.is_shown(@night, @notebook.dragged))
   claim if result is :cleared(_) {
