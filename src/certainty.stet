@@ -1,6 +1,6 @@
 // Why the three reasons miss no kind of proof. Whoever can't be cleared did it on some night that
 // has shown the player just the same. None of this is built into the program.
-import ./alibis { clearing_is_proof }
+import ./chains { clearing_is_proof }
 import ./evidence { Telling, is_proved_innocent, is_seen_with_an_end, look_alike, seen_far_end }
 import ./night { Fall, Night, Suspect, Thing, thing_at, thing_count }
 import ./notebook { Notebook }

@@ -8,7 +8,7 @@ import ./cast { Cast }
 import ./night { Suspect, Thing, all_suspects, all_things, anchor_of }
 import ./notebook { Reason, Timing }
 import ./places { Place }
-import ./reasons { Working }
+import ./workings { Working }
 
 pub type Command =
   | drag(Place)

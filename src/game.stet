@@ -1,12 +1,12 @@
 // The rules of play: what a haul costs, and who may be told to sleep.
-import ./alibis { timing_is_proof, solved_is_decided }
+import ./chains { timing_is_proof, solved_is_decided }
 import ./evidence { is_decided, is_on_course, is_ruled_out_by_order, is_seen_with_an_end }
 import ./leads { leads }
 import ./night { Night, Suspect, Thing, all_suspects, anchor_of, suspect_count }
 import ./notebook { Reason, Notebook, holds }
 import ./places { Place }
 import ./puzzle { max_hauls, night_for }
-import ./reasons { Gap, Step, Working, route_is_shown, steps_of, steps_to, working_gives_a_timing }
+import ./workings { Gap, Step, Working, route_is_shown, steps_of, steps_to, working_gives_a_timing }
 
 pub type Game {
   pub readonly night: Night,

@@ -1,8 +1,11 @@
 // Where the clues say to drag next. This sees only the notebook, as the player does.
-import ./alibis { completes_chain, is_lead_for, lead_is_for_those_in_doubt, untimed_end_is_a_lead }
-import ./evidence { is_lead }
-import ./night { Night, Suspect, Thing, anchor_of }
+part leads_proofs
+
+import ./chains { clearing_is_proof, sunk }
+import ./evidence { Telling, is_lead, would_clear }
+import ./night { Night, Suspect, Thing, anchor_of, thing_at, thing_count }
 import ./notebook { Notebook, Timing }
+import ./order { Order }
 import ./places { Place }
 
 pub data Lead { place: Place, clue: Clue }

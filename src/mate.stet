@@ -3,7 +3,7 @@ import ./cast { Cast }
 import ./leads { Lead, leads }
 import ./night { Suspect, anchor_of }
 import ./notebook { Notebook }
-import ./reasons { steps_to }
+import ./workings { steps_to }
 
 pub fn next_to_clear(notebook: Notebook, awake: [Suspect]) -> Suspect? {
   awake.first_where(suspect => notebook.can_clear(suspect))

@@ -2,7 +2,7 @@
 // the night, so code that's given only a notebook can't peek at the answer.
 part notebook_secrecy
 
-import ./alibis { order_is_proof }
+import ./chains { order_is_proof }
 import ./evidence {
   look_alike, Telling, is_seen_at, is_seen_before, is_seen_with_an_end, seen_far_end,
 }

@@ -1,6 +1,6 @@
 // Makes a seed's night: it draws nights at random until one passes the check of fairness.
 import random { Rng }
-import ./alibis { solved_is_decided }
+import ./chains { solved_is_decided }
 import ./evidence { is_on_course }
 import ./leads { timing_leads }
 import ./night {

@@ -3,7 +3,7 @@ import ./cast { Cast }
 import ./night { Suspect, Thing }
 import ./notebook { Reason, Notebook, Timing }
 import ./page { Page, listed }
-import ./reasons { Gap, Step, Working, steps_to }
+import ./workings { Gap, Step, Working, steps_to }
 
 pub fn tell_clearing(
   edit page: Page,

@@ -16,7 +16,7 @@ import ./page { Page, listed }
 import ./places { Place }
 import ./puzzle { night_for }
 import ./radio { ask_for_working, tell_clearing, tell_gap, tell_hasty_call, tell_working }
-import ./reasons { Working }
+import ./workings { Working }
 
 pub type Session {
   seed: Int,

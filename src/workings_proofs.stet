@@ -1,6 +1,6 @@
 // Why a working is accepted just when the evidence shows its steps, and why every timing has one.
 // None of this is built into the program.
-part of reasons
+part of workings
 
 spec fn has_step(notebook: Notebook, timing: Timing, from: Thing, to: Thing) -> Bool {
   any entry in notebook.entries { beyond(entry, from, timing).has(to) }

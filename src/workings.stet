@@ -1,5 +1,5 @@
 // Puts an anchor's timing into steps that can be read out, from the severed end to the anchor.
-part reasons_proofs
+part workings_proofs
 
 import ./evidence { Telling, is_seen_before }
 import ./night { Night, Suspect, Thing, anchor_of, thing_at, thing_count }

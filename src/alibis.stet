@@ -1,199 +1,0 @@
-// Why the notebook's chains find all that the evidence proves. Where there's no chain, these proofs
-// build a telling of the night that shows why. None of this is built into the program.
-import ./evidence {
-  Telling, is_decided, is_lead, is_proved_innocent, is_ruled_out_by_order, would_clear,
-}
-import ./night { Night, Suspect, Thing, anchor_of, thing_at, thing_count }
-import ./notebook { Notebook }
-import ./order { Order }
-import ./places { Place }
-
-// Some call is backed exactly when the evidence proves the suspect innocent.
-pub proof fn clearing_is_proof(notebook: Notebook, night: Night, suspect: Suspect) {
-  require notebook.is_record_of(night)
-
-  claim notebook.can_clear(suspect) == is_proved_innocent(night, notebook.dragged, suspect)
-
-  timing_is_proof(notebook, night, suspect)
-}
-
-// An anchor has a timing exactly when no telling that fits the evidence could blame it.
-pub proof fn timing_is_proof(notebook: Notebook, night: Night, suspect: Suspect) {
-  require notebook.is_record_of(night)
-
-  claim (notebook.timing(suspect) is not none)
-    == is_ruled_out_by_order(night, notebook.dragged, suspect)
-
-  if notebook.timing(suspect) is none {
-    telling = Telling {
-      minutes: range_list(0, thing_count)
-        .map(index => retold(notebook.order, night, suspect, thing_at(index))),
-    }
-
-    prove telling.fits_evidence(night, notebook.dragged)
-    prove telling.blames(suspect)
-  }
-}
-
-// When a thing falls in a telling that blames a suspect who has no timing. Their anchor and the cut
-// are at 0. What's known to come before either is moved far earlier, and the rest far later.
-spec fn retold(order: Order, night: Night, suspect: Suspect, thing: Thing) -> Int {
-  if thing == :cable or thing == anchor_of(suspect) { return 0 }
-  is_earlier = order.fell_before(thing, :cable) or order.fell_before(thing, anchor_of(suspect))
-  night.minute(thing) + if is_earlier { -(1 << 64) } else { 1 << 64 }
-}
-
-pub proof fn solved_is_decided(notebook: Notebook, night: Night) {
-  require notebook.is_record_of(night)
-
-  claim notebook.is_solved() == is_decided(night, notebook.dragged)
-
-  prove every suspect: Suspect {
-    notebook.can_clear(suspect) == is_proved_innocent(night, notebook.dragged, suspect)
-  } by {
-    clearing_is_proof(notebook, night, suspect)
-  }
-
-  prove not notebook.can_clear(night.culprit)
-}
-
-// Finding `under` below `over` would clear someone exactly when they can't be cleared yet, and it
-// would complete a chain.
-pub proof fn chain_would_clear(
-  notebook: Notebook,
-  night: Night,
-  under: Thing,
-  over: Thing,
-  suspect: Suspect,
-) {
-  require notebook.is_record_of(night)
-
-  claim would_clear(night, notebook.dragged, under, over, suspect)
-    == (not notebook.can_clear(suspect) and completes_chain(notebook, under, over, suspect))
-
-  order = notebook.order
-  dragged = notebook.dragged
-  clearing_is_proof(notebook, night, suspect)
-  unfold would_clear(night, dragged, under, over, suspect)
-  if completes_chain(notebook, under, over, suspect) {
-    telling = Telling {
-      minutes: range_list(0, thing_count).map(index => sunk(order, night, under, thing_at(index))),
-    }
-
-    prove every thing: Thing { telling.minute(thing) == sunk(order, night, under, thing) }
-    prove telling.fits_with(night, dragged, under, over)
-  } else if notebook.timing(suspect) is none and not order.is_or_fell_before(over, under) {
-    telling = Telling {
-      minutes: range_list(0, thing_count)
-        .map(index => retold_with(order, night, under, over, suspect, thing_at(index))),
-    }
-
-    prove every thing: Thing {
-      telling.minute(thing) == retold_with(order, night, under, over, suspect, thing)
-    }
-
-    prove telling.fits_with(night, dragged, under, over)
-    prove telling.blames(suspect)
-  }
-}
-
-pub spec fn completes_chain(
-  notebook: Notebook,
-  under: Thing,
-  over: Thing,
-  suspect: Suspect,
-) -> Bool {
-  order = notebook.order
-  notebook.timing(suspect) is none
-    and not order.is_or_fell_before(over, under)
-    and (is_before_with(order, under, over, :cable, anchor_of(suspect))
-      or is_before_with(order, under, over, anchor_of(suspect), :cable))
-}
-
-// Whether `a` would be known to come before `b`, if `under` were found below `over`.
-spec fn is_before_with(order: Order, under: Thing, over: Thing, a: Thing, b: Thing) -> Bool {
-  order.fell_before(a, b)
-    or (order.is_or_fell_before(a, under) and order.is_or_fell_before(over, b))
-}
-
-// Hauling an anchor with an end would have timed it, so that place is still to be dragged.
-pub proof fn untimed_end_is_a_lead(notebook: Notebook, night: Night, suspect: Suspect) {
-  require notebook.is_record_of(night),
-    notebook.timing(suspect) is none,
-    notebook.can_clear(suspect)
-
-  claim any place: Place { is_lead(night, notebook.dragged, place) }
-
-  if notebook.place_with_an_end(suspect) is some(place) {
-    prove is_lead(night, notebook.dragged, place)
-  }
-}
-
-// The place is still to be dragged, and has a severed end or might time one of these suspects.
-pub spec fn is_lead_for(notebook: Notebook, suspects: [Suspect], place: Place) -> Bool {
-  things = notebook.things_at(place)
-  not notebook.dragged.has(place)
-    and (things.has(:cable) or any suspect in suspects {
-      any under in things {
-        any over in things { completes_chain(notebook, under, over, suspect) }
-      }
-    })
-}
-
-pub proof fn lead_is_for_those_in_doubt(notebook: Notebook, night: Night, place: Place) {
-  require notebook.is_record_of(night)
-
-  claim is_lead(night, notebook.dragged, place) == is_lead_for(notebook, notebook.in_doubt(), place)
-
-  prove every under: Thing {
-    every over: Thing {
-      every suspect: Suspect {
-        would_clear(night, notebook.dragged, under, over, suspect)
-          == (not notebook.can_clear(suspect) and completes_chain(notebook, under, over, suspect))
-      }
-    }
-  } by {
-    chain_would_clear(notebook, night, under, over, suspect)
-  }
-}
-
-// The notebook puts one thing before another exactly when every telling that fits does.
-pub proof fn order_is_proof(notebook: Notebook, night: Night, a: Thing, b: Thing) {
-  require notebook.is_record_of(night)
-
-  claim notebook.order.fell_before(a, b) == every telling: Telling {
-    if telling.fits_evidence(night, notebook.dragged) { telling.minute(a) < telling.minute(b) }
-  }
-
-  telling = Telling {
-    minutes: range_list(0, thing_count)
-      .map(index => sunk(notebook.order, night, b, thing_at(index))),
-  }
-
-  prove every thing: Thing {
-    telling.minute(thing) == sunk(notebook.order, night, b, thing)
-  }
-
-  prove telling.fits_evidence(night, notebook.dragged)
-}
-
-// When a thing falls in a telling that moves `under`, and all that's known to precede it, far
-// earlier.
-spec fn sunk(order: Order, night: Night, under: Thing, thing: Thing) -> Int {
-  night.minute(thing) - if order.is_or_fell_before(thing, under) { 1 << 64 } else { 0 }
-}
-
-// This is `retold`, starting from the telling that `sunk` gives.
-spec fn retold_with(
-  order: Order,
-  night: Night,
-  under: Thing,
-  over: Thing,
-  suspect: Suspect,
-  thing: Thing,
-) -> Int {
-  if thing == :cable or thing == anchor_of(suspect) { return 0 }
-  is_earlier = is_before_with(order, under, over, thing, :cable)
-    or is_before_with(order, under, over, thing, anchor_of(suspect))
-  sunk(order, night, under, thing) + if is_earlier { -(1 << 66) } else { 1 << 66 }
-}
