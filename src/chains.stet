@@ -5,6 +5,11 @@ import ./night { Night, Suspect, Thing, anchor_of, thing_at, thing_count }
 import ./notebook { Notebook }
 import ./order { Order }
 
+// A night's minutes are 64-bit Ints, so any two are less than this far apart. A thing that's moved
+// by this much passes all that stayed, and keeps its order among those that moved with it. Numbers
+// in proofs have no limit, so the move can't overflow.
+pub spec fn night_span() -> Int { 1 << 64 }
+
 // Some call is backed exactly when the evidence proves the suspect innocent.
 pub proof fn clearing_is_proof(notebook: Notebook, night: Night, suspect: Suspect) {
   require notebook.is_record_of(night)
@@ -37,7 +42,7 @@ pub proof fn timing_is_proof(notebook: Notebook, night: Night, suspect: Suspect)
 spec fn retold(order: Order, night: Night, suspect: Suspect, thing: Thing) -> Int {
   if thing == :cable or thing == anchor_of(suspect) { return 0 }
   is_earlier = order.fell_before(thing, :cable) or order.fell_before(thing, anchor_of(suspect))
-  night.minute(thing) + if is_earlier { -(1 << 64) } else { 1 << 64 }
+  night.minute(thing) + if is_earlier { -night_span() } else { night_span() }
 }
 
 pub proof fn solved_is_decided(notebook: Notebook, night: Night) {
@@ -77,5 +82,5 @@ pub proof fn order_is_proof(notebook: Notebook, night: Night, a: Thing, b: Thing
 // When a thing falls in a telling that moves `under`, and all that's known to precede it, far
 // earlier.
 pub spec fn sunk(order: Order, night: Night, under: Thing, thing: Thing) -> Int {
-  night.minute(thing) - if order.is_or_fell_before(thing, under) { 1 << 64 } else { 0 }
+  night.minute(thing) - if order.is_or_fell_before(thing, under) { night_span() } else { 0 }
 }

@@ -1,7 +1,7 @@
 // Where the clues say to drag next. This sees only the notebook, as the player does.
 part leads_proofs
 
-import ./chains { clearing_is_proof, sunk }
+import ./chains { clearing_is_proof, night_span, sunk }
 import ./evidence { Telling, is_lead, would_clear }
 import ./night { Night, Suspect, Thing, anchor_of, thing_at, thing_count }
 import ./notebook { Notebook, Timing }

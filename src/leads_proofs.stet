@@ -109,5 +109,8 @@ spec fn retold_with(
   if thing == :cable or thing == anchor_of(suspect) { return 0 }
   is_earlier = is_before_with(order, under, over, thing, :cable)
     or is_before_with(order, under, over, thing, anchor_of(suspect))
-  sunk(order, night, under, thing) + if is_earlier { -(1 << 66) } else { 1 << 66 }
+
+  // Sinking has spread the minutes over two spans, so it takes a move of two to pass them all.
+  shift = 2 * night_span()
+  sunk(order, night, under, thing) + if is_earlier { -shift } else { shift }
 }

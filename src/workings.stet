@@ -1,6 +1,7 @@
 // Puts an anchor's timing into steps that can be read out, from the severed end to the anchor.
 part workings_proofs
 
+import ./chains { night_span }
 import ./evidence { Telling, is_seen_before }
 import ./night { Night, Suspect, Thing, anchor_of, thing_at, thing_count }
 import ./notebook { Entry, Notebook, Source, Timing }

@@ -142,7 +142,9 @@ proof fn no_way_out(
   prove telling.fits_evidence(night, notebook.dragged)
 }
 
+// When a thing falls in a telling that moves all that no route reaches to the other side of the
+// cut.
 spec fn moved(night: Night, timing: Timing, routes: [List<Step>], thing: Thing) -> Int {
   if reaches(routes, thing) { return night.minute(thing) }
-  night.minute(thing) + if timing == :early { 1 << 64 } else { -(1 << 64) }
+  night.minute(thing) + if timing == :early { night_span() } else { -night_span() }
 }
