@@ -4,13 +4,14 @@ part session_rules, session_secrecy
 import ./arrival { tell_arrival, tell_confession }
 import ./cast { Cast }
 import ./chart { tell_chart, tell_following, tell_losses }
-import ./commands { Command, Question, Slip }
+import ./commands { Command, Question }
 import ./deck { tell_haul, tide_report }
 import ./ending { tell_ending }
 import ./evidence { is_on_course, is_seen_with_an_end, look_alike }
 import ./game { Game }
+import ./help { tell_help, tell_slip }
 import ./mate { advice, call_to_try, next_to_clear }
-import ./night { Suspect, all_suspects, suspect_count }
+import ./night { Suspect, suspect_count }
 import ./notebook { Reason, same_evidence_same_notebook }
 import ./page { Page, listed }
 import ./places { Place }
@@ -60,7 +61,7 @@ pub fn Session.reply(edit self, line: Str) -> Page uses nothing {
 
   var page = Page.new()
   command = @parse(line) catch slip {
-    page.say(explain(slip, @cast))
+    tell_slip(edit page, @cast, slip)
     return page
   }
 
@@ -95,7 +96,7 @@ fn Session.carry_out(edit self, command: Command) -> Page {
     }
     :working(working) => @show_working(edit page, working)
     :slip_in_working(suspect, timing, slip) => {
-      page.say(explain(slip, @cast))
+      tell_slip(edit page, @cast, slip)
       @question = :how_do_you_know(suspect, timing)
     }
     :unasked_working => page.say("Who was? Type radio NAME early or late first.")
@@ -212,39 +213,3 @@ fn Session.leave(edit self, edit page: Page) {
 
 // What to type to play this game again.
 fn Session.options(self) -> Text { "--seed {@seed}{if @is_hard { " --hard" } else { "" }}" }
-
-fn explain(slip: Slip, cast: Cast) -> Text {
-  match slip {
-    :unknown_verb => "The mate didn't catch that. Type help for the commands."
-    :which_place => {
-      places = Place.all.map(place => "{place.number()} {place.title}")
-      "Drag where? Type drag and one place, by name or number. There's {listed(places)}."
-    }
-    :which_person =>
-      "Who? Put one name after the command. There's {listed(cast.names(all_suspects))}."
-    :which_thing(number) =>
-      "The mate covers the handset. \"I can't tell which thing is number {number} in that list.\""
-    :wrong_ends(suspect) => "The mate covers the handset. \"Go from the end to {cast.name(suspect)}'s anchor, or the other way.\""
-    :follow_what => "Follow what? Type follow and one thing from the chart."
-  }
-}
-
-table Help | usage: Str              | meaning: Str {
-  drag     | "drag PLACE"            | "haul up what lies there (by name or number)"
-  radio    | "radio NAME early/late" | "clear someone whose anchor you can prove fell before the cut, or after it"
-  end      | "radio NAME end"        | "clear someone whose anchor lies with a severed end"
-  because  | "because THING, THING"  | "give your working, from a severed end to their anchor"
-  last     | "name NAME"             | "name the last, and make the splice"
-  chart    | "chart"                 | "see all that you know so far"
-  follow   | "follow THING"          | "see where one thing lies, and what's with it"
-  ask      | "ask NAME"              | "hear a confession again"
-  hint     | "hint"                  | "ask the mate what she'd do"
-  quit     | "help, quit"            | "show this list, or leave"
-}
-
-fn tell_help(edit page: Page, is_hard: Bool) {
-  page.gap()
-  for help in Help.all {
-    if is_hard or help != :because { page.item("  {help.usage}".pad_end(26), help.meaning) }
-  }
-}

@@ -1,5 +1,5 @@
 import ./model { retell_blaming }
-import ./night { Fall, Gear, Night, Thing, all_things, anchor_of, thing_count }
+import ./night { Fall, Gear, Night, Thing, all_suspects, all_things, anchor_of, thing_count }
 import ./samples { sample_cast, sample_night }
 
 fn sample_session() -> Session {
