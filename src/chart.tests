@@ -2,9 +2,9 @@ import ./deck { tide_report }
 import ./game { Game }
 import ./night { all_things }
 import ./notebook { Reason }
-import ./player { one_line }
 import ./reader { Reader }
 import ./samples { sample_cast, sample_night }
+import ./typing { one_line, say }
 
 test "the chart has the accounts, the hauls and the far ends that they showed, and no more" {
   var game = Game.new(sample_night()), page = Page.new()
@@ -55,7 +55,7 @@ test "the chart repeats what has been printed, and no more" (seed: Int, places: 
     expected.add(" {reader.people[suspect].name} {losses.join(", then ")}")
   }
 
-  expect reader.say("chart") == "{expected} {tide_report(5 - reader.tangles.size)}"
+  expect say(edit reader.session, "chart") == "{expected} {tide_report(5 - reader.tangles.size)}"
 }
 
 // Each row of a printed table, with the lines that it wraps onto.
@@ -77,14 +77,14 @@ test "following any thing gives just the printed chart's rows for it, to the let
 ) {
   var reader = Reader.after(seed, places, is_hard)
   for (suspect, reason) in calls {
-    _ = reader.say("radio {reader.people[suspect].name} {reason.name}")
+    _ = say(edit reader.session, "radio {reader.people[suspect].name} {reason.name}")
   }
 
   chart = reader.session.reply("chart").text()
   tables = chart.split_text("\n\n").map(text => rows_of(text))
   for thing in all_things {
     label = reader.label(thing)
-    rows = tables[0].filter(row => one_line([row]).contains(label))
+    rows = tables[0].filter(row => one_line(row).contains(label))
     expect 1 <= rows.size <= 2
 
     var expected = "\nYou follow {label}:{rows.join("")}"

@@ -1,20 +1,7 @@
 // The hard game, as its player sees it.
 import ./notebook { Timing }
-import ./player { between, one_line }
 import ./session { Session }
-
-fn say(edit session: Session, line: Str) -> Text { one_line(session.reply(line).lines) }
-
-fn hard_game(seed: Int, lines: [Str]) -> Session {
-  var session = Session.new(seed, is_hard: true)
-  for line in lines { _ = session.reply(line) }
-  session
-}
-
-fn last_reply(seed: Int, lines: [Str]) -> Text {
-  var session = hard_game(seed, lines[..lines.size - 1])
-  say(edit session, lines[lines.size - 1])
-}
+import ./typing { hard_game, last_reply, quoted, say }
 
 const unasked = "Who was? Type radio NAME early or late first."
 
@@ -50,7 +37,7 @@ test "a working that's shown clears someone as usual" {
 
 test "the question waits while I look things up, and through a slip" {
   line = each("chart", "ask bea", "hint", "help", "", "fog", "because fog", "because end")
-  expect last_reply(42, ["drag mussel", "radio bea late", line, "because end, anchor"])
+  expect last_reply(hard_game(42), ["drag mussel", "radio bea late", line, "because end, anchor"])
     .contains("It wasn't you.")
 }
 
@@ -64,16 +51,21 @@ test "the question waits while I follow things, but whoever asked it isn't liste
 
 test "any other command drops the question" {
   line = each("drag 1", "drag mussel", "radio oskar", "radio oskar end", "name bea", "no")
-  expect last_reply(42, ["drag mussel", "radio bea late", line, "because end, anchor"]) == unasked
+  expect last_reply(hard_game(42), ["drag mussel", "radio bea late", line, "because end, anchor"])
+    == unasked
 }
 
 test "the mate's questions still don't wait" {
-  expect last_reply(42, ["radio bea", each("chart", "follow end", "because end, anchor"), "late"])
-    == "Who was? Type radio NAME late."
+  expect last_reply(hard_game(42), [
+    "radio bea",
+    each("chart", "follow end", "because end, anchor"),
+    "late",
+  ]) == "Who was? Type radio NAME late."
 }
 
 test "a working that nobody asked for isn't read" {
-  expect last_reply(42, [each("because end, anchor", "because fog", "because")]) == unasked
+  expect last_reply(hard_game(42), [each("because end, anchor", "because fog", "because")])
+    == unasked
 }
 
 test "a slip in a working says what's wrong" {
@@ -97,36 +89,37 @@ test "a working with a gap is a hasty call, and ends the question" {
 }
 
 test "crab is Tam's crab pot, and crab anchor is his anchor" {
-  expect last_reply(0, ["drag kettle", "radio tam late because end, crab, crab anchor"])
+  expect last_reply(hard_game(0), ["drag kettle", "radio tam late because end, crab, crab anchor"])
     == slow_down("Tam", "Tam's crab pot falling after the severed end")
 }
 
 test "an end needs no working" {
-  expect last_reply(42, ["drag mussel", "radio oskar end"]).contains("It wasn't you.")
-  expect last_reply(42, ["radio oskar end"]).starts_with("\"With a severed end?\" says Oskar.")
+  expect last_reply(hard_game(42), ["drag mussel", "radio oskar end"]).contains("It wasn't you.")
+  expect last_reply(hard_game(42), ["radio oskar end"])
+    .starts_with("\"With a severed end?\" says Oskar.")
 }
 
 test "the working can follow the reason, in a call or an answer to the mate" {
   hauls: List<Str> = ["drag herring", "drag seal"]
   list = "end, Oskar's lights, the baker's anchor"
-  expected = last_reply(42, hauls + ["radio morag late", "because {list}"])
+  expected = last_reply(hard_game(42), hauls + ["radio morag late", "because {list}"])
   expect expected.starts_with(
     "\"Morag, this is the repair ship. At Herring Hole, Oskar's string of lights lay over the severed end. At Seal Skerry, your anchor rope lay over Oskar's string of lights. The cable"
   )
 
   reason = each("late because", "too late,BECAUSE", "late — because:")
-  expect last_reply(42, hauls + ["radio morag {reason} {list}"]) == expected
-  expect last_reply(42, hauls + ["radio morag", "{reason} {list}"]) == expected
+  expect last_reply(hard_game(42), hauls + ["radio morag {reason} {list}"]) == expected
+  expect last_reply(hard_game(42), hauls + ["radio morag", "{reason} {list}"]) == expected
 }
 
 test "only the words before because give the person and the reason" {
-  expect last_reply(42, ["radio because bea, late"]).starts_with("Who?")
-  expect last_reply(42, [
+  expect last_reply(hard_game(42), ["radio because bea, late"]).starts_with("Who?")
+  expect last_reply(hard_game(42), [
     "drag mussel",
     each("radio bea because end", "radio bea not late because"),
   ]).ends_with("Was Bea too early, or too late?\"")
-  expect last_reply(42, ["radio bea late because end, not early, anchor"]) == unclear(2)
-  expect last_reply(42, ["late because end, anchor"]) == "Who was? Type radio NAME late."
+  expect last_reply(hard_game(42), ["radio bea late because end, not early, anchor"]) == unclear(2)
+  expect last_reply(hard_game(42), ["late because end, anchor"]) == "Who was? Type radio NAME late."
 }
 
 test "a with after because doesn't make end a reason" {
@@ -149,22 +142,24 @@ test "a working is ignored for an end, and for someone who's asleep" {
 
 test "a slip in a working on the reason's line takes the place of any question" {
   slip = each("radio morag late because end, bea, anchor", "radio morag late because end")
-  expect last_reply(42, ["drag mussel", "radio bea late", slip, "because end, anchor"])
+  expect last_reply(hard_game(42), ["drag mussel", "radio bea late", slip, "because end, anchor"])
     == slow_down("Morag", "Morag's anchor rope falling after the severed end")
-  expect last_reply(42, ["radio bea", slip, "because end, anchor"]).contains("says Morag.")
+  expect last_reply(hard_game(42), ["radio bea", slip, "because end, anchor"])
+    .contains("says Morag.")
   expect not hard_game(42, ["name bea", slip, "yes"]).is_over
 }
 
 test "any other slip leaves any question standing, though its line has a working" {
   slip = each("radio morg late because end", "radio morag or oskar late because end, anchor")
-  expect last_reply(42, ["drag mussel", "radio bea late", slip, "because end, anchor"])
+  expect last_reply(hard_game(42), ["drag mussel", "radio bea late", slip, "because end, anchor"])
     .starts_with("\"Bea, this is")
-  expect last_reply(42, ["radio bea", slip, "late"]).starts_with("\"Too late?\" says Bea.")
+  expect last_reply(hard_game(42), ["radio bea", slip, "late"])
+    .starts_with("\"Too late?\" says Bea.")
   expect hard_game(42, ["name bea", slip, "yes"]).is_over
 }
 
 test "a working for whoever waited before the slip doesn't reach them" {
-  expect last_reply(42, [
+  expect last_reply(hard_game(42), [
     "drag herring",
     "drag kettle",
     "radio nuala late",
@@ -313,31 +308,36 @@ test "a working is judged for the last person and reason that I gave, and a slip
 }
 
 test "because is a spare word in other commands, and so is a word that only contains it" {
-  expect last_reply(42, ["name because yusuf"]).ends_with("Name Yusuf anyway?\" (yes or no)")
-  expect last_reply(42, ["drag 5 because"]).starts_with("Drag where?")
+  expect last_reply(hard_game(42), ["name because yusuf"])
+    .ends_with("Name Yusuf anyway?\" (yes or no)")
+  expect last_reply(hard_game(42), ["drag 5 because"]).starts_with("Drag where?")
   expect not hard_game(42, ["name bea", "yes because", "quit because"]).is_over
-  expect last_reply(42, ["radio bea late becauses"]).starts_with("\"Too late?\"")
+  expect last_reply(hard_game(42), ["radio bea late becauses"]).starts_with("\"Too late?\"")
 }
 
 test "a step that isn't shown gets the same words, true or not" {
   name = each("Nuala", "Yusuf")
-  expect last_reply(42, ["drag herring", "radio {name} late because end, kite, anchor"])
+  expect last_reply(hard_game(42), ["drag herring", "radio {name} late because end, kite, anchor"])
     == slow_down(name, "{name}'s anchor rope falling after Bea's kite string")
-  expect last_reply(42, ["drag herring", "radio bea late because end, anchor"])
+  expect last_reply(hard_game(42), ["drag herring", "radio bea late because end, anchor"])
     == slow_down("Bea", "Bea's anchor rope falling after the severed end")
 }
 
 test "the steps read out are mine, and cite the place that was dragged first" {
   (first, second) = each(("Widow's Elbow", "Herring Hole"), ("Herring Hole", "Widow's Elbow"))
   call = "radio oskar early because end, dog bowl, hose, morag's anchor, anchor"
-  expect last_reply(0, ["drag {first}", "drag {second}", call]).starts_with(
+  expect last_reply(hard_game(0), ["drag {first}", "drag {second}", call]).starts_with(
     "\"Oskar, this is the repair ship. At Widow's Elbow, Nuala's dog bowl lay under the severed end. At Widow's Elbow, Yusuf's fuel hose lay under Nuala's dog bowl. At {first}, Morag's anchor rope lay under Yusuf's fuel hose. At Herring Hole, your anchor rope lay under Morag's anchor rope. Your anchor was down and lost"
   )
 }
 
 // Gull Ledge shows both steps.
 test "a step cites an account before a tangle" {
-  expect last_reply(15, ["drag gull", "drag widow", "radio oskar late because end, lights, anchor"])
+  expect last_reply(hard_game(15), [
+    "drag gull",
+    "drag widow",
+    "radio oskar late because end, lights, anchor",
+  ])
     .starts_with(
       "\"Oskar, this is the repair ship. At Gull Ledge, your string of lights lay over the severed end. You lost the anchor rope after the string of lights. The cable"
     )
@@ -352,9 +352,7 @@ test "the ordinary game doesn't know the word" {
   expect say(edit session, "radio oskar late because end, bea anchor").starts_with("Who?")
 }
 
-fn hint(edit session: Session) -> Text {
-  between(say(edit session, "hint"), "rail. \"", "\"") else panic("the mate said nothing")
-}
+fn hint(edit session: Session) -> Text { quoted(say(edit session, "hint"), "rail. \"", "\"") }
 
 fn first_hint(name: Str) -> Text {
   "There's enough on deck to let {name} sleep. Start from a severed end, and work your way to that anchor."

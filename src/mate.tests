@@ -2,9 +2,9 @@ import ./leads { Meeting }
 import ./model { is_known_before, would_clear }
 import ./night { all_suspects }
 import ./places { Place }
-import ./player { between }
-import ./reader { Reader, place_called, quoted }
+import ./reader { Reader, place_called }
 import ./samples { notebook_after, sample_cast, sample_night }
+import ./typing { between, quoted, say }
 
 fn advice_after(places: [Place], awake: [Suspect]) -> Text {
   notebook = notebook_after(sample_night(), places)
@@ -33,25 +33,27 @@ test "once the tide has turned, the mate gives no lead" {
 
 test "the mate doesn't call it a guess when an anchor that lies with an end leaves only one" {
   var reader = Reader.after(0, [:chapel, :gull, :herring, :kettle, :widow])
-  for name in ["Yusuf", "Oskar", "Morag"] { _ = reader.say("radio {name} early") }
-  expect reader.say("chart").contains("Otter Steps Nuala's anchor rope, the severed end")
+  for name in ["Yusuf", "Oskar", "Morag"] { _ = say(edit reader.session, "radio {name} early") }
+  expect say(edit reader.session, "chart")
+    .contains("Otter Steps Nuala's anchor rope, the severed end")
 
-  expect reader.say("hint").ends_with(
+  expect say(edit reader.session, "hint").ends_with(
     "\"There's enough on deck to let Nuala sleep. Start from a severed end, and work your way to that anchor.\""
   )
 
-  _ = reader.say("radio nuala end")
-  expect reader.say("hint").ends_with("\"There's only Tam left. Go gently.\"")
+  _ = say(edit reader.session, "radio nuala end")
+  expect say(edit reader.session, "hint").ends_with("\"There's only Tam left. Go gently.\"")
 }
 
 test "the mate offers no hope of clearing someone who's asleep" {
   var reader = Reader.after(86, [:herring])
-  _ = reader.say("radio priya late")
-  expect reader.say("hint").contains("There's enough on deck to let Ewan sleep.")
-  expect reader.say("radio ewan end").contains("lies with a severed end at Seal Skerry, so")
+  _ = say(edit reader.session, "radio priya late")
+  expect say(edit reader.session, "hint").contains("There's enough on deck to let Ewan sleep.")
+  expect say(edit reader.session, "radio ewan end")
+    .contains("lies with a severed end at Seal Skerry, so")
 
   // Otter Steps comes first, but could only show that Ewan was too late.
-  expect reader.say("hint")
+  expect say(edit reader.session, "hint")
     == "The mate leans on the rail. \"Whatever lies with a severed end fell either before the cut or after it. I'd drag Seal Skerry.\""
 }
 
@@ -65,7 +67,7 @@ type Hint = call | name | guess | no_lead | severed_end | meeting(is_late: Bool,
 
 // Asks for a hint, checks all that it says against the printed text, and returns what kind it was.
 fn checked_hint(edit reader: Reader, awake: [Suspect]) -> Hint {
-  hint = quoted(reader.say("hint"), "\"", "\"")
+  hint = quoted(say(edit reader.session, "hint"), "\"", "\"")
   provable = awake.filter(suspect => not reader.suspects().has(suspect))
   if between(hint, "enough on deck to let ", " sleep") is some(name) {
     expect provable.has(reader.person_called(name))
@@ -138,7 +140,7 @@ fn hints_along(seed: Int, places: [Place]) -> List<Hint> {
     hints.push(checked_hint(edit reader, awake))
     for suspect in all_suspects {
       for reason in ["early", "late", "end"] {
-        reply = reader.say("radio {reader.people[suspect].name} {reason}")
+        reply = say(edit reader.session, "radio {reader.people[suspect].name} {reason}")
         if reply.contains("It wasn't you.") { awake.retain(other => other != suspect) }
       }
     }

@@ -1,7 +1,8 @@
 import ./model { is_known_before }
 import ./night { all_suspects, all_things, anchor_of }
 import ./places { Place }
-import ./reader { Reader, place_called, quoted }
+import ./reader { Reader, place_called }
+import ./typing { quoted, say }
 
 type Witness = tangle | listener | someone_else
 
@@ -62,7 +63,7 @@ fn call_everyone(seed: Int, places: [Place]) -> List<Link> {
   for suspect in all_suspects {
     for timing in Timing.all {
       var caller = copy reader
-      reply = caller.say("radio {reader.people[suspect].name} {timing.name}")
+      reply = say(edit caller.session, "radio {reader.people[suspect].name} {timing.name}")
       (is_proved, verdict) = match timing {
         :early => (
           is_known_before(reader.seen(), anchor_of(suspect), :cable),
@@ -116,7 +117,7 @@ test "a call that says 'end' succeeds just when the printed text has the two at 
   var reader = Reader.after(seed, places)
   for suspect in all_suspects {
     name = Text(reader.people[suspect].name)
-    reply = reader.say("radio {name} end")
+    reply = say(edit reader.session, "radio {name} end")
     if reader.places_with_an_end(suspect) is [place, ..] {
       expect reply.starts_with(
         "\"{name}, this is the repair ship. Your anchor rope lies with a severed end at {place.title}, so it fell either before the cut or after it. It wasn't you.\" The radio hisses"
@@ -152,8 +153,9 @@ fn checked_working(reader: Reader, working: Working, is_reversed: Bool) -> Bool 
   name = reader.people[suspect].name
   typed = if is_reversed { things.reversed() } else { things }
   var caller = copy reader, proof_text = ""
-  reply = caller.say(
-    "radio {name} {timing.name} because {typed.map(thing => reader.label(thing)).join(", ")}"
+  reply = say(
+    edit caller.session,
+    "radio {name} {timing.name} because {typed.map(thing => reader.label(thing)).join(", ")}",
   )
   for at in 1..things.size {
     link = Link { nearer: things[at - 1], further: things[at], timing, witness: :tangle }
@@ -161,7 +163,7 @@ fn checked_working(reader: Reader, working: Working, is_reversed: Bool) -> Bool 
       time = if timing == :early { "before" } else { "after" }
       expect reply
         == "\"Slow down,\" says {name}. No single tangle or account has {reader.label(link.further)} falling {time} {reader.label(link.nearer)}, so you say that you'll call back."
-      expect not caller.say("chart").contains("(asleep")
+      expect not say(edit caller.session, "chart").contains("(asleep")
       return false
     }
 
@@ -170,7 +172,7 @@ fn checked_working(reader: Reader, working: Working, is_reversed: Bool) -> Bool 
 
   verdict = if timing == :early { "Your anchor was down" } else { "The cable was already cut" }
   expect reply.starts_with("\"{name}, this is the repair ship. {proof_text}{verdict}")
-  expect caller.say("radio {name}") == "{name} is in the clear, and fast asleep."
+  expect say(edit caller.session, "radio {name}") == "{name} is in the clear, and fast asleep."
   expect not reader.suspects().has(suspect)
   true
 }
@@ -231,7 +233,7 @@ test "early and late workings of one to four steps are all accepted" {
 // The things that the ordinary game reads out after the severed end, if this timing clears them.
 fn ordinary_steps(reader: Reader, suspect: Suspect, timing: Timing) -> List<Thing>? {
   var caller = copy reader
-  reply = caller.say("radio {reader.people[suspect].name} {timing.name}")
+  reply = say(edit caller.session, "radio {reader.people[suspect].name} {timing.name}")
   if not reply.contains("It wasn't you.") { return none }
   verdict = if timing == :early { ". Your anchor was down" } else { ". The cable was already" }
   quoted(reply, "repair ship. ", verdict)
@@ -267,15 +269,15 @@ test "on hard, the hints grow into a line that clears each person whom the ordin
   var reader = Reader.after(seed, dragged, is_hard: true)
   for suspect in all_suspects.filter(suspect => not ordinary.suspects().has(suspect)) {
     name = ordinary.people[suspect].name
-    expect reader.say("hint").contains("There's enough on deck to let {name} sleep.")
+    expect say(edit reader.session, "hint").contains("There's enough on deck to let {name} sleep.")
     lines = calls_to_try(ordinary, suspect)
     whole = lines[lines.size - 1]
     for line in lines + [whole] {
-      expect reader.say("hint") == "The mate leans on the rail. \"Try {line}\""
+      expect say(edit reader.session, "hint") == "The mate leans on the rail. \"Try {line}\""
     }
 
-    expect reader.say(whole).starts_with("\"{name}, this is the repair ship.")
+    expect say(edit reader.session, whole).starts_with("\"{name}, this is the repair ship.")
   }
 
-  expect not reader.say("hint").contains("enough on deck")
+  expect not say(edit reader.session, "hint").contains("enough on deck")
 }

@@ -3,8 +3,8 @@ import ./islanders { Islander, islanders }
 import ./model { is_lead, still_suspected }
 import ./night { Gear, Suspect, Thing, all_suspects, all_things, anchor_of }
 import ./places { Place }
-import ./player { between, one_line }
 import ./session { Session }
+import ./typing { between, one_line, quoted, say }
 
 pub data Reader {
   session: Session,
@@ -18,15 +18,10 @@ pub fn place_called(title: Str) -> Place {
   Place.all.first_where(place => place.title == title) else panic("no such place: {title}")
 }
 
-// The text between two others, which have to be there.
-pub fn quoted(text: Str, start: Str, end: Str) -> Text {
-  between(text, start, end) else panic("no '{start}...{end}' in: {text}")
-}
-
 // Reads the opening, and then drags each place for as long as the tide allows.
 pub fn Reader.after(seed: Int, places: [Place], is_hard: Bool = false) -> Reader {
   session = Session.new(seed, is_hard)
-  opening = one_line(session.opening().lines)
+  opening = one_line(session.opening().text())
   heading = islanders.filter_map(
     person => opening.find_bytes("{person.name.upper_ascii()}, the {person.trade}")
       .map(at => (at, person))
@@ -45,9 +40,8 @@ fn Reader.hear(edit self, suspect: Suspect, confession: Str) {
   for turn in ["First", "Later", "Last"] {
     (title, some(loss)) =
       quoted(confession, "- {turn}, at ", ".").cut_text(", I ") else panic("nothing was lost")
-    gear = Gear.all.first_where(
-      gear => one_line([Text(@people[suspect].belonging(gear).loss)]) == loss
-    ) else panic("no such loss: {loss}")
+    gear = Gear.all.first_where(gear => one_line(@people[suspect].belonging(gear).loss) == loss)
+      else panic("no such loss: {loss}")
     account.push(:gear(suspect, gear))
     @sightings.add((:gear(suspect, gear), place_called(title)))
   }
@@ -55,11 +49,12 @@ fn Reader.hear(edit self, suspect: Suspect, confession: Str) {
   @accounts.push(account)
 }
 
-pub fn Reader.say(edit self, line: Str) -> Text { one_line(@session.reply(line).lines) }
-
 pub fn Reader.drag(edit self, place: Place) {
-  haul = between(@say("drag {place.title}"), "Up comes a tangle: On top: ", " What they lost")
-    else return
+  haul = between(
+    say(edit @session, "drag {place.title}"),
+    "Up comes a tangle: On top: ",
+    " What they lost",
+  ) else return
   var tangle = List<Thing>()
   for layer in haul.replace(" Bottom: ", " Below: ").split_text(" Below: ") {
     is_end = layer.starts_with("A SEVERED END")

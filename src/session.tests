@@ -1,21 +1,10 @@
 import ./model { retell_blaming }
 import ./night { Fall, Gear, Night, Thing, all_suspects, all_things, anchor_of, thing_count }
 import ./samples { sample_cast, sample_night }
+import ./typing { last_reply, say, say_all }
 
 fn sample_session() -> Session {
   Session { seed: 1, cast: sample_cast(), game: Game.new(sample_night()) }
-}
-
-// Returns the reply to the last line, as one line.
-fn Session.play(edit self, lines: [Str]) -> Text {
-  var reply = ""
-  for line in lines { reply = @reply(line).text().words().list().join(" ") }
-  reply
-}
-
-fn last_reply(lines: [Str]) -> Text {
-  var session = sample_session()
-  session.play(lines)
 }
 
 test "a haul is told from top to bottom, with where each long thing leads" {
@@ -34,7 +23,7 @@ test "a haul is told from top to bottom, with where each long thing leads" {
 }
 
 test "slips and repeats cost no haul" {
-  expect last_reply(["drag 4", "drga 1", "drag 1 2", "", "help", "drag 4"])
+  expect last_reply(sample_session(), ["drag 4", "drga 1", "drag 1 2", "", "help", "drag 4"])
     == "You've already had up all that there is at Kettle Rock. There's time for 4 more hauls."
 }
 
@@ -48,23 +37,27 @@ test "a line that's only partly understood costs no haul" {
     "drag anywhere but 5",
   )
 
-  expect last_reply([line, "chart"]).ends_with("There's time for 5 more hauls.")
+  expect last_reply(sample_session(), [line, "chart"]).ends_with("There's time for 5 more hauls.")
 }
 
 test "a line that's only partly understood doesn't end the game" {
   var session = sample_session()
-  _ = session.play(["name tam", each("yes, no wait", "yes, name priya", "quit calling her")])
+  _ = say_all(edit session, [
+    "name tam",
+    each("yes, no wait", "yes, name priya", "quit calling her"),
+  ])
   expect not session.is_over
 }
 
 test "a sixth haul shows nothing" {
-  expect last_reply(["drag 1", "drag 2", "drag 3", "drag 4", "drag 5", "drag 6"])
+  expect last_reply(sample_session(), ["drag 1", "drag 2", "drag 3", "drag 4", "drag 5", "drag 6"])
     == "The mate shakes her head. The tide has turned, and the grapnel is stowed. Radio whoever you can clear, and then name the last."
 }
 
 test "the chart and the confessions can be had again for nothing" {
-  expect last_reply(["ask the baker"]).starts_with("MORAG, the baker")
-  expect last_reply(["drag 4", "ask tam", "chart"]).ends_with("There's time for 4 more hauls.")
+  expect last_reply(sample_session(), ["ask the baker"]).starts_with("MORAG, the baker")
+  expect last_reply(sample_session(), ["drag 4", "ask tam", "chart"])
+    .ends_with("There's time for 4 more hauls.")
 }
 
 test "following a thing gives its rows of the chart, and its owner's losses" {
@@ -91,40 +84,40 @@ test "following a thing gives its rows of the chart, and its owner's losses" {
 
 test "following a thing doesn't give a far end that no haul has shown" {
   var session = Session.new(42)
-  expect session.play(["follow end"])
+  expect say(edit session, "follow end")
     == "You follow the severed end: 5 Mussel Bank Morag's bunting, the severed end"
-  expect not session.play(["follow lights"]).contains("Seal Skerry")
+  expect not say(edit session, "follow lights").contains("Seal Skerry")
 }
 
 test "a sleeper's thing can be followed, and after the tide has turned" {
   var session = Session.new(42)
-  _ = session.play(["drag 1", "drag 2", "drag 3", "drag 4", "drag 5", "radio bea late"])
-  expect session.play(["follow handbell"])
+  _ = say_all(edit session, ["drag 1", "drag 2", "drag 3", "drag 4", "drag 5", "radio bea late"])
+  expect say(edit session, "follow handbell")
     == "You follow Bea's handbell: 7 Puffin Stack Yusuf's anchor rope, Bea's handbell, Nuala's anchor rope What Bea lost, earliest first: Bea kite string, then handbell, then ANCHOR (asleep: too late)"
 }
 
 test "following a thing drops the mate's question, unless it's a slip" {
   var session = Session.new(42)
-  _ = session.play(["drag mussel", "radio bea"])
+  _ = say_all(edit session, ["drag mussel", "radio bea"])
   for name in ["", "string", "anchor", "your anchor", "bea", "crab", "bunting, handbell"] {
-    expect session.play(["follow {name}"])
+    expect say(edit session, "follow {name}")
       == "Follow what? Type follow and one thing from the chart."
   }
 
-  expect session.play(["late"]).contains("It wasn't you.")
-  expect session.play(["radio oskar", "follow oskar rope", "late"])
+  expect say(edit session, "late").contains("It wasn't you.")
+  expect say_all(edit session, ["radio oskar", "follow oskar rope", "late"])
     == "Who was? Type radio NAME late."
-  _ = session.play(["name yusuf", "follow end", "yes"])
+  _ = say_all(edit session, ["name yusuf", "follow end", "yes"])
   expect not session.is_over
 }
 
 test "the help has a row for following, under the chart's" {
-  expect last_reply(["help"])
+  expect last_reply(sample_session(), ["help"])
     .contains("know so far follow THING see where one thing lies, and what's with it ask NAME")
 }
 
 test "a call reads out the proof, and is answered with relief" {
-  reply = last_reply(["drag kettle", "radio ewan late"])
+  reply = last_reply(sample_session(), ["drag kettle", "radio ewan late"])
   expect reply.contains(
     "At Kettle Rock, your bicycle bell lay over the severed end. You lost the anchor rope after the bicycle bell."
   )
@@ -133,51 +126,52 @@ test "a call reads out the proof, and is answered with relief" {
 }
 
 test "an early proof can go through an account" {
-  expect last_reply(["drag chapel", "radio tam early"]).contains(
+  expect last_reply(sample_session(), ["drag chapel", "radio tam early"]).contains(
     "At Chapel Point, your float line lay under the severed end. You lost the anchor rope before the float line. Your anchor was down"
   )
 }
 
 test "a proof can run through someone else's gear" {
-  reply = last_reply(["drag chapel", "drag herring", "radio bea early"])
+  reply = last_reply(sample_session(), ["drag chapel", "drag herring", "radio bea early"])
   expect reply.contains("At Chapel Point, Tam's float line lay under the severed end.")
   expect reply.contains("At Herring Hole, your anchor rope lay under Tam's float line.")
 }
 
 test "someone whose anchor lies with an end can be cleared after the tide has turned" {
   var session = Session.new(0)
-  _ = session.play(["drag 1", "drag 2", "drag 3", "drag 4", "drag 9"])
-  _ = session.play(["radio yusuf early", "radio oskar early", "radio morag early"])
-  reply = session.play(["radio nuala end"])
+  _ = say_all(edit session, ["drag 1", "drag 2", "drag 3", "drag 4", "drag 9"])
+  _ = say_all(edit session, ["radio yusuf early", "radio oskar early", "radio morag early"])
+  reply = say(edit session, "radio nuala end")
   expect reply.starts_with(
     "\"Nuala, this is the repair ship. Your anchor rope lies with a severed end at Otter Steps, so it fell either before the cut or after it. It wasn't you.\" The radio hisses for a moment. \"D'you hear that, Fly?"
   )
   expect reply.ends_with("Only one is still burning, and it's time to name the last.")
-  expect session.play(["name tam"]).contains("4 of 4 cleared, 5 hauls, 0 hasty calls")
+  expect say(edit session, "name tam").contains("4 of 4 cleared, 5 hauls, 0 hasty calls")
 }
 
 test "an end clears someone before the first haul, and the chart gives their timing once it's known" {
   var session = Session.new(2)
-  expect session.play(["radio priya early"]).starts_with("\"Too early?\" says Priya.")
-  expect session.play(["radio priya late"]).starts_with("\"Too late?\" says Priya.")
-  expect session.play(["radio priya"]).ends_with("Was Priya too early, or too late?\"")
-  expect session.play(["end"]).contains("lies with a severed end at Kettle Rock, so")
-  expect session.play(["chart"]).contains("then bandage (asleep: with an end) Nuala")
-  expect session.play(["radio priya end"]) == "Priya is in the clear, and fast asleep."
-  expect session.play(["drag kettle"]).contains("then bandage (asleep: too late) Nuala")
+  expect say(edit session, "radio priya early").starts_with("\"Too early?\" says Priya.")
+  expect say(edit session, "radio priya late").starts_with("\"Too late?\" says Priya.")
+  expect say(edit session, "radio priya").ends_with("Was Priya too early, or too late?\"")
+  expect say(edit session, "end").contains("lies with a severed end at Kettle Rock, so")
+  expect say(edit session, "chart").contains("then bandage (asleep: with an end) Nuala")
+  expect say(edit session, "radio priya end") == "Priya is in the clear, and fast asleep."
+  expect say(edit session, "drag kettle").contains("then bandage (asleep: too late) Nuala")
 }
 
 // Tam did it. Nuala's anchor does lie with an end, and Yusuf can be proved too early.
 test "an end that isn't on the chart is a hasty call, true or not" {
   var session = Session.new(0)
   for name in ["Tam", "Nuala", "Morag"] {
-    expect session.play(["radio {name} end"]).starts_with("\"With a severed end?\" says {name}.")
+    expect say(edit session, "radio {name} end").starts_with("\"With a severed end?\" says {name}.")
   }
 
-  expect session.play(["drag herring", "radio morag end"]).contains("end at Widow's Elbow, so")
-  expect session.play(["drag widow"]).contains("then ANCHOR (asleep: too early)")
+  expect say_all(edit session, ["drag herring", "radio morag end"])
+    .contains("end at Widow's Elbow, so")
+  expect say(edit session, "drag widow").contains("then ANCHOR (asleep: too early)")
   for name in ["Yusuf", "Tam"] {
-    expect session.play(["radio {name} end"]).starts_with("\"With a severed end?\" says {name}.")
+    expect say(edit session, "radio {name} end").starts_with("\"With a severed end?\" says {name}.")
   }
 
   expect session.game.hasty_calls == 5
@@ -185,50 +179,55 @@ test "an end that isn't on the chart is a hasty call, true or not" {
 
 test "of two places with an end, the call gives the lower-numbered, hauled or not" {
   var session = Session.new(5)
-  expect session.play(["drag widow", "radio oskar end"]).contains("end at Otter Steps, so")
-  expect session.play(["chart"]).contains("then string of lights (asleep: too early)")
+  expect say_all(edit session, ["drag widow", "radio oskar end"]).contains("end at Otter Steps, so")
+  expect say(edit session, "chart").contains("then string of lights (asleep: too early)")
 }
 
 test "the help has a row for an end, under the other radio row" {
-  expect last_reply(["help"]).contains(
+  expect last_reply(sample_session(), ["help"]).contains(
     "or after it radio NAME end clear someone whose anchor lies with a severed end name NAME"
   )
 }
 
 test "a call without a reason asks for one, and waits through a slip but not a command" {
-  expect last_reply(["drag 4", "radio morag"]).ends_with("Was Morag too early, or too late?\"")
-  expect last_reply(["drag 4", "radio morag", "ltae", "", "late"]).contains("It wasn't you.")
-  expect last_reply(["drag 4", "radio morag", "chart", "late"]).starts_with("Who was?")
+  expect last_reply(sample_session(), ["drag 4", "radio morag"])
+    .ends_with("Was Morag too early, or too late?\"")
+  expect last_reply(sample_session(), ["drag 4", "radio morag", "ltae", "", "late"])
+    .contains("It wasn't you.")
+  expect last_reply(sample_session(), ["drag 4", "radio morag", "chart", "late"])
+    .starts_with("Who was?")
 }
 
 test "a line with two people, or both reasons, makes no call" {
   var session = sample_session()
-  _ = session.play(["radio morag"])
-  _ = session.play([each("radio morag or tam? late", "radio tam early or late?", "too late, tam")])
+  _ = say(edit session, "radio morag")
+  _ = say_all(edit session, [
+    each("radio morag or tam? late", "radio tam early or late?", "too late, tam"),
+  ])
   expect session.game.hasty_calls == 0
 }
 
 test "'not late' isn't taken for late" {
   var session = Session.new(42)
   question = "The mate holds on to the handset. \"Was Bea too early, or too late?\""
-  expect session.play(["drag mussel", "radio bea not late"]) == question
-  expect session.play(["late, not"]) == "The mate didn't catch that. Type help for the commands."
-  expect session.play(["radio bea wasn't late"]) == question
-  expect session.play(["radio bea never end"]) == question
+  expect say_all(edit session, ["drag mussel", "radio bea not late"]) == question
+  expect say(edit session, "late, not") == "The mate didn't catch that. Type help for the commands."
+  expect say(edit session, "radio bea wasn't late") == question
+  expect say(edit session, "radio bea never end") == question
   expect session.game.hasty_calls == 0
-  expect session.play(["radio bea late, over the end"]).contains("You were too late.")
+  expect say(edit session, "radio bea late, over the end").contains("You were too late.")
 }
 
 test "a reason that isn't understood is asked for, though its line has an end" {
   var session = Session.new(42)
-  _ = session.play(["drag 3"])
+  _ = say(edit session, "drag 3")
   for line in ["radio bea ltae, over the end", "radio bea later than the end"] {
-    expect session.play([line]).ends_with("Was Bea too early, or too late?\"")
+    expect say(edit session, line).ends_with("Was Bea too early, or too late?\"")
   }
 
-  expect session.play(["late"]).starts_with("\"Bea, this is")
-  expect session.play(["radio oskar after the end"]).ends_with("too early, or too late?\"")
-  expect session.play(["drag 5", "radio oskar, your anchor lies with a severed end"])
+  expect say(edit session, "late").starts_with("\"Bea, this is")
+  expect say(edit session, "radio oskar after the end").ends_with("too early, or too late?\"")
+  expect say_all(edit session, ["drag 5", "radio oskar, your anchor lies with a severed end"])
     .contains("lies with a severed end at Mussel Bank")
   expect session.game.hasty_calls == 0
 }
@@ -236,53 +235,63 @@ test "a reason that isn't understood is asked for, though its line has an end" {
 test "wasn't is heard with my apostrophe" {
   mark = each("´", "‘", "ʼ", "`")
   var session = Session.new(42)
-  expect session.play(["drag 5", "radio oskar isn{mark}t early"])
+  expect say_all(edit session, ["drag 5", "radio oskar isn{mark}t early"])
     .ends_with("Was Oskar too early, or too late?\"")
-  expect session.play(["radio bea wasn{mark}t late"]).ends_with("Was Bea too early, or too late?\"")
-  expect session.play(["late, wasn{mark}t she"]).starts_with("The mate didn't catch that.")
-  expect session.play(["late"]).starts_with("\"Bea, this is")
-  expect session.play(["follow Oskar{mark}s anchor"]).starts_with("You follow Oskar's anchor rope:")
-  expect session.play(["drag widow{mark}s elbow"]).starts_with("The grapnel goes down at Widow's")
+  expect say(edit session, "radio bea wasn{mark}t late")
+    .ends_with("Was Bea too early, or too late?\"")
+  expect say(edit session, "late, wasn{mark}t she").starts_with("The mate didn't catch that.")
+  expect say(edit session, "late").starts_with("\"Bea, this is")
+  expect say(edit session, "follow Oskar{mark}s anchor")
+    .starts_with("You follow Oskar's anchor rope:")
+  expect say(edit session, "drag widow{mark}s elbow")
+    .starts_with("The grapnel goes down at Widow's")
 }
 
 test "a line with two people names neither" {
-  expect last_reply(["name morag or tam?"]).starts_with("Who?")
+  expect last_reply(sample_session(), ["name morag or tam?"]).starts_with("Who?")
 }
 
 test "Oskar's anchor is a word about Oskar" {
   var session = Session.new(312)
-  expect session.play(["drag seal", "radio Oskar's anchor was late, it lies over the crab pot"])
-    .starts_with("Who?")
-  expect session.play(["radio Oskar late, over Tam's pot"]).starts_with("Who?")
-  expect session.play(["radio Oskar's anchor was late"]).starts_with("\"Oskar, this is")
-  expect session.play(["radio the docs anchor was early"]).starts_with("\"Priya, this is")
+  expect say_all(edit session, [
+    "drag seal",
+    "radio Oskar's anchor was late, it lies over the crab pot",
+  ]).starts_with("Who?")
+  expect say(edit session, "radio Oskar late, over Tam's pot").starts_with("Who?")
+  expect say(edit session, "radio Oskar's anchor was late").starts_with("\"Oskar, this is")
+  expect say(edit session, "radio the docs anchor was early").starts_with("\"Priya, this is")
 }
 
 test "a name with 's counts in a call, an answer and a naming" {
   var session = Session.new(42)
-  expect session.play(["drag 5", "radio Bea's anchor was late, tell Oskar"]).starts_with("Who?")
-  expect session.play(["radio yusuf", "late, Bea's anchor I mean"])
+  expect say_all(edit session, ["drag 5", "radio Bea's anchor was late, tell Oskar"])
+    .starts_with("Who?")
+  expect say_all(edit session, ["radio yusuf", "late, Bea's anchor I mean"])
     .starts_with("The mate didn't catch that.")
-  expect session.play(["name Yusuf's anchor, not Bea"]).starts_with("Who?")
-  expect session.play(["name Yusuf's anchor"]).ends_with("Name Yusuf anyway?\" (yes or no)")
-  expect session.play(["no", "radio bea, she's late"]).starts_with("\"Bea, this is")
+  expect say(edit session, "name Yusuf's anchor, not Bea").starts_with("Who?")
+  expect say(edit session, "name Yusuf's anchor").ends_with("Name Yusuf anyway?\" (yes or no)")
+  expect say_all(edit session, ["no", "radio bea, she's late"]).starts_with("\"Bea, this is")
 }
 
 test "an owner who's cut short needs no apostrophe" {
   var session = Session.new(42)
-  expect session.play(["follow {each("mech's", "mechs", "(mech's)")} hose"])
+  expect say_all(edit session, ["follow {each("mech's", "mechs", "(mech's)")} hose"])
     .starts_with("You follow Yusuf's fuel hose:")
 }
 
 test "a call without proof gives nothing away" {
-  expect last_reply(["radio priya late"]).replace("Priya", "Morag")
-    == last_reply(["radio morag late"])
+  expect last_reply(sample_session(), ["radio priya late"]).replace("Priya", "Morag")
+    == last_reply(sample_session(), ["radio morag late"])
 }
 
 test "someone who's been cleared stays asleep" {
-  expect last_reply(["drag 4", "radio morag late", each("radio morag", "radio morag early")])
-    == "Morag is in the clear, and fast asleep."
-  expect last_reply(["drag 4", "radio morag late", "chart"]).contains("bunting (asleep: too late)")
+  expect last_reply(sample_session(), [
+    "drag 4",
+    "radio morag late",
+    each("radio morag", "radio morag early"),
+  ]) == "Morag is in the clear, and fast asleep."
+  expect last_reply(sample_session(), ["drag 4", "radio morag late", "chart"])
+    .contains("bunting (asleep: too late)")
 }
 
 const clear_four: List<Str> = [
@@ -292,8 +301,8 @@ const clear_four: List<Str> = [
 
 test "naming the last makes the splice, and tells the night" {
   var session = sample_session()
-  expect session.play(clear_four).ends_with("it's time to name the last.")
-  ending = session.play(["name priya"])
+  expect say_all(edit session, clear_four).ends_with("it's time to name the last.")
+  ending = say(edit session, "name priya")
   expect session.is_over
   expect ending.contains(
     "The first message through is for Priya, from Dr Munro: Dr Priya: Patient much improved."
@@ -307,30 +316,33 @@ test "naming the last makes the splice, and tells the night" {
 
 test "naming someone early has to be confirmed" {
   var session = sample_session()
-  expect session.play(["name tam"]).ends_with("Name Tam anyway?\" (yes or no)")
-  _ = session.play([each("no", "chart", "radio tam"), "yes"])
+  expect say(edit session, "name tam").ends_with("Name Tam anyway?\" (yes or no)")
+  _ = say_all(edit session, [each("no", "chart", "radio tam"), "yes"])
   expect not session.is_over
 }
 
 test "a guess is told to be right or wrong" {
-  expect last_reply(["name priya", "yes"]).contains("Right anchor. Some lamps left burning.")
-  expect last_reply(["name tam", "yes"]).contains("Then you knock at Priya's door.")
+  expect last_reply(sample_session(), ["name priya", "yes"])
+    .contains("Right anchor. Some lamps left burning.")
+  expect last_reply(sample_session(), ["name tam", "yes"])
+    .contains("Then you knock at Priya's door.")
 }
 
 test "someone who's been cleared can't be named" {
-  expect last_reply(clear_four + ["name bea"]) == "Bea is in the clear, and fast asleep."
+  expect last_reply(sample_session(), clear_four + ["name bea"])
+    == "Bea is in the clear, and fast asleep."
 }
 
 test "whoever is named, the first message is the culprit's" (seed: Int, named: Suspect) {
   var session = Session.new(seed)
   culprit = session.cast.member(session.game.night.culprit)
-  ending = session.play(["name {session.cast.name(named)}", "yes"])
+  ending = say_all(edit session, ["name {session.cast.name(named)}", "yes"])
   message = culprit.message.replace("\n", " ")
   expect ending.contains("is for {culprit.name}, from {culprit.sender}: {message}")
 }
 
 test "a hint costs no haul, but goes in the log" {
-  expect last_reply(["hint", "hint"] + clear_four + ["name priya"])
+  expect last_reply(sample_session(), ["hint", "hint"] + clear_four + ["name priya"])
     .contains("3 hauls, 0 hasty calls, 2 hints")
 }
 
@@ -443,7 +455,7 @@ test "a game goes on after following a thing just as it does after the chart, do
   var other = copy session
   for (move, followed) in turns {
     line = session.line_for(move)
-    expect session.play([line]) == other.play([line])
+    expect say(edit session, line) == say(edit other, line)
     if session.is_over { return }
     thing = followed else continue
     _ = session.reply(session.line_for(:follow(thing)))
@@ -451,8 +463,8 @@ test "a game goes on after following a thing just as it does after the chart, do
   }
 
   naming = session.line_for(:accuse(session.game.night.culprit))
-  expect session.play([naming]) == other.play([naming])
-  if not session.is_over { expect session.play(["yes"]) == other.play(["yes"]) }
+  expect say(edit session, naming) == say(edit other, naming)
+  if not session.is_over { expect say(edit session, "yes") == say(edit other, "yes") }
 }
 
 const other_apostrophes: List<Str> = ["’", "´", "‘", "ʼ", "`"]
@@ -467,7 +479,7 @@ test "which apostrophe I type never changes a reply, wherever it falls in the li
     for (move, position) in turns {
       var line = session.line_for(move)
       line.insert(position % (line.size + 1), "'")
-      expect other.play([line.replace("'", mark)]) == session.play([line])
+      expect say_all(edit other, [line.replace("'", mark)]) == say(edit session, line)
       if session.is_over { break }
     }
   }
@@ -475,13 +487,13 @@ test "which apostrophe I type never changes a reply, wherever it falls in the li
 
 test "every apostrophe is alike in or beside a denial, a name or because" {
   var start = Session.new(42, is_hard: each(false, true))
-  _ = start.play(["drag 3", "radio bea"])
+  _ = say_all(edit start, ["drag 3", "radio bea"])
   line = each("radio oskar isn't early", "late because end, Bea's kite, anchor", "name Yusuf's")
   for at in 0..=line.size {
     for mark in other_apostrophes {
       var session = copy start, other = copy start
-      expect other.play(["{line[..at]}{mark}{line[at..].replace("'", mark)}"])
-        == session.play(["{line[..at]}'{line[at..]}"])
+      expect say_all(edit other, ["{line[..at]}{mark}{line[at..].replace("'", mark)}"])
+        == say(edit session, "{line[..at]}'{line[at..]}")
     }
   }
 }
@@ -502,8 +514,8 @@ test "however the game went, the ending has the culprit's message and the true s
   }
 
   awake = session.game.awake()
-  var ending = session.play(["name {session.cast.name(awake[pick % awake.size])}"])
-  if awake.size > 1 { ending = session.play(["yes"]) }
+  var ending = say(edit session, "name {session.cast.name(awake[pick % awake.size])}")
+  if awake.size > 1 { ending = say(edit session, "yes") }
 
   night = session.game.night
   culprit = session.cast.member(night.culprit)
@@ -570,7 +582,7 @@ test "after any five hauls, the mate leaves in doubt just those who could have d
     for place in places { _ = session.game.drag(place) }
 
     session.try_every_call()
-    hint = session.play(["hint"])
+    hint = say(edit session, "hint")
     possible = possible_culprits(session.game)
     expect session.game.awake() == possible
     if possible is [last] {
