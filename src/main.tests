@@ -1,8 +1,9 @@
 // These tests run the real main on a simulated machine.
 import server/scenarios { becomes_true, run_command, start_command }
 import ./cast { Cast }
-import ./night { Gear }
-import ./player { play_by_hints }
+import ./night { Gear, Thing }
+import ./reader { Reader }
+import ./typing { one_line }
 
 test "each line is answered as it arrives" with scenarios {
   scenarios.run(main, autostart: false, () => {
@@ -45,21 +46,21 @@ test "a seed that isn't a number is refused" with scenarios {
 }
 
 test "the mate's hints win any seed" (seed: Int) {
-  game = play_by_hints(seed)
-  expect game.ending.starts_with("This one isn't for the radio.")
-  expect game.ending.contains("4 of 4 cleared")
+  var reader = Reader.after(seed, [])
+  ending = reader.play_by_hints()
+  expect ending.starts_with("This one isn't for the radio.")
+  expect ending.contains("4 of 4 cleared")
 }
 
-// One line of the story at the end, with the name that a tangle would give its thing.
-data Told { label: Text, position: Int, sentence: Text }
+// One line of the story at the end.
+data Told { thing: Thing, position: Int, sentence: Text }
 
 fn story_in(ending: Str, cast: Cast) -> List<Told> {
-  var story: List<Told> = [told(ending, "A SEVERED END of the cable", "THAT WAS THE CABLE")]
-  for islander in cast.members {
+  var story: List<Told> = [told(ending, :cable, "THAT WAS THE CABLE")]
+  for suspect, islander in cast.members {
     for gear in Gear.all {
-      belonging = islander.belonging(gear)
-      label = "{islander.name}'s {belonging.name}"
-      story.push(told(ending, label, "{islander.name} {belonging.loss.replace("\n", " ")}"))
+      loss = one_line(islander.belonging(gear).loss)
+      story.push(told(ending, :gear(suspect, gear), "{islander.name} {loss}"))
     }
   }
 
@@ -67,31 +68,34 @@ fn story_in(ending: Str, cast: Cast) -> List<Told> {
 }
 
 // Finds the line that has these words. Each line starts with a time, such as 22:50.
-fn told(ending: Str, label: Str, words: Str) -> Told {
+fn told(ending: Str, thing: Thing, words: Str) -> Told {
   (_, some(story)) = ending.cut_text("WHAT HAPPENED") else panic("no story was told")
   lines = story.split(':').list()
   position = lines.find_where(line => line.contains(words)) else panic("not told: {words}")
-  Told { label, position, sentence: lines[position] }
+  Told { thing, position, sentence: lines[position] }
 }
 
 test "every tangle that's printed agrees with the story at the end" (seed: Int) {
-  game = play_by_hints(seed)
-  story = story_in(game.ending, Cast.for_seed(seed))
-  for (place, layers) in game.tangles {
-    fell_here = story.filter(line => line.sentence.contains(place.title)).map(line => line.label)
-    expect layers == fell_here.reversed()
+  var reader = Reader.after(seed, [])
+  ending = reader.play_by_hints()
+  story = story_in(ending, Cast.for_seed(seed))
+  for place, tangle in reader.tangles {
+    fell_here = story.filter(line => line.sentence.contains(place.title)).map(line => line.thing)
+    expect tangle == fell_here
   }
 }
 
 test "every confession that's printed agrees with the story at the end" (seed: Int) {
-  game = play_by_hints(seed)
+  var reader = Reader.after(seed, [])
+  opening = one_line(reader.session.opening().text())
+  ending = reader.play_by_hints()
   cast = Cast.for_seed(seed)
-  story = story_in(game.ending, cast)
-  for islander in cast.members {
-    for index, line in story.filter(line => line.label.starts_with(islander.name)) {
+  story = story_in(ending, cast)
+  for suspect, islander in cast.members {
+    for index, line in story.filter(line => line.thing.owner() == suspect) {
       (at, some(rest)) = line.sentence.cut_text(", {islander.name} ") else panic("nobody lost it")
       (_, some(place)) = at.cut_text("At ") else panic("it fell nowhere")
-      expect game.opening.contains(
+      expect opening.contains(
         "{["First", "Later", "Last"][index]}, at {place}, I {rest.cut('.').0}."
       )
     }

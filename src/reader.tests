@@ -57,7 +57,7 @@ pub fn Reader.drag(edit self, place: Place) {
   ) else return
   var tangle = List<Thing>()
   for layer in haul.replace(" Bottom: ", " Below: ").split_text(" Below: ") {
-    is_end = layer.starts_with("A SEVERED END")
+    is_end = layer.starts_with("A SEVERED END of the cable,")
     thing = if is_end { Thing.cable } else { @thing_called(layer.cut(',').0) }
     tangle.insert(0, thing)
     @sightings.add((thing, place))
@@ -111,4 +111,22 @@ pub fn Reader.leads(self) -> List<Place> {
   Place.all.filter(
     place => not @tangles.has(place) and is_lead(@seen(), suspects, @things_at(place))
   )
+}
+
+// Does whatever the mate advises, and returns the ending.
+pub fn Reader.play_by_hints(edit self) -> Text {
+  for _ in 0..10 {
+    hint = say(edit @session, "hint")
+    if between(hint, "I'd drag ", ".") is some(title) {
+      place = place_called(title)
+      @drag(place)
+      expect @tangles.has(place)
+    } else if between(hint, "to let ", " sleep") is some(name) {
+      for reason in ["early", "late", "end"] { _ = say(edit @session, "radio {name} {reason}") }
+    } else {
+      return say(edit @session, "name {quoted(hint, "There's only ", " left")}")
+    }
+  }
+
+  panic("five hauls, four calls and a name weren't enough")
 }
