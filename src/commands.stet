@@ -3,11 +3,12 @@
 // it has to understand every word.
 part commands_hard, commands_things
 
-import unicode
 import ./cast { Cast }
+import ./names { Name }
 import ./night { Suspect, Thing, all_suspects, all_things, anchor_of }
 import ./notebook { Reason, Timing }
 import ./places { Place }
+import ./words { Line, Word, cut_at_keyword, has_stray_mark, made_plain, words_of }
 import ./workings { Working }
 
 pub type Command =
@@ -42,153 +43,112 @@ pub type Slip =
 const call_verbs: List<Str> = ["radio", "clear", "call", "r"]
 const answer_verbs: List<Str> = ["too", "early", "late", "end"]
 
-pub fn parse(typed: Str, cast: Cast) -> Command {
-  line = with_plain_apostrophes(typed)
-  words = words_of(line)
-  verb = words.first() else return :nothing
-  rest = words[1..]
-  match verb {
-    "drag" | "haul" | "d" => :drag(place_in(rest))
-    _ if call_verbs.has(verb) => call_in(rest, line, cast)
-    _ if answer_verbs.has(verb) => :reason(answer_in(words, line, cast))
-    "name" | "accuse" => :name(person_in(rest, line, cast))
-    "yes" | "y" if is_only_polite(rest) => :yes
+pub fn parse(typed: Str, cast: Cast) -> Command { command_in(Line(made_plain(typed)), cast) }
+
+fn command_in(line: Line, cast: Cast) -> Command {
+  match line.head {
+    "" => :nothing
+    "drag" | "haul" | "d" => :drag(place_in(line.rest))
+    _ if call_verbs.has(line.head) => call_in(words_of(line.rest), cast)
+    _ if answer_verbs.has(line.head) => :reason(answer_in(line, cast))
+    "name" | "accuse" => :name(person_in(words_of(line.rest), cast))
+    "yes" | "y" if is_only_polite(line.rest) => :yes
     "no" | "n" => :no
-    "ask" => :ask(person_in(rest, line, cast))
+    "ask" => :ask(person_in(words_of(line.rest), cast))
     "chart" | "notes" | "look" | "c" => :chart
-    "follow" => :follow(thing_to_follow(after_verb(line), cast))
+    "follow" => :follow(thing_to_follow(line.rest, cast))
     "hint" | "mate" => :hint
     "help" | "?" => :help
-    "quit" | "exit" | "q" if is_only_polite(rest) => :quit
+    "quit" | "exit" | "q" if is_only_polite(line.rest) => :quit
     else => fail Slip.unknown_verb
   }
-}
-
-// This comes before any other reading of a line, so the rest only has to know one apostrophe.
-fn with_plain_apostrophes(text: Str) -> Text {
-  var plain = ""
-  for c in text.chars {
-    plain.push_char(if c is '’' | '´' | '‘' | 'ʼ' | '`' { '\'' } else { c })
-  }
-
-  plain
-}
-
-const punctuation = ascii_set(".,;:!\"")
-
-fn words_of(text: Str) -> List<Text> {
-  plain = text.lower_ascii().replace("'", "")
-  plain.words().map(word => Text(word.trim_chars(punctuation))).filter(word => not word.is_empty())
-}
-
-// The rest of a line, with the commas and apostrophes that its words would lose.
-fn after_verb(line: Str) -> Text {
-  typed = line.words().list()
-  at = typed.find_where(word => not words_of(word).is_empty()) else panic("the line has a verb")
-  typed[at + 1..].join(" ")
 }
 
 // These can't change what a line means.
 const polite_words: List<Str> = ["now", "please"]
 const words_about_dragging: List<Str> = ["at", "grapnel", "number", "place", "the", "up"]
 
-fn is_only_polite(words: [Text]) -> Bool { words.all(word => polite_words.has(word)) }
-
-// These are also the start of Herring Hole, Seal Skerry and the shepherd.
-const everyday_words: List<Str> = ["her", "sea", "she"]
-
-// A name can be shortened to its first three letters. If that makes an everyday word, it's only a
-// name when it stands alone.
-fn is_short_for(word: Str, title: Str, is_alone: Bool) -> Bool {
-  word.size >= 3
-    and (is_alone or not everyday_words.has(word))
-    and words_of(title).any(full => full.starts_with(word))
+fn is_only_polite(text: Str) -> Bool {
+  words_of(text).all(word => polite_words.has(word.spelling)) and not has_stray_mark(text)
 }
 
-fn place_in(words: [Text]) -> Place {
-  [place] = Place.all.filter(place => spells_out(words, place)) else fail Slip.which_place
+// These are also short for Herring Hole, Seal Skerry and the shepherd, but only if they stand
+// alone.
+const everyday_words: List<Str> = ["her", "sea", "she", "shes"]
+
+fn is_word_for(spelling: Str, name: Name, is_alone: Bool) -> Bool {
+  name.fits(spelling) and (is_alone or not everyday_words.has(spelling))
+}
+
+// The text has to give one place, and say nothing else.
+fn place_in(text: Str) -> Place {
+  if has_stray_mark(text) { fail Slip.which_place }
+  var words = words_of(text)
+  is_alone = words.size == 1
+  words.retain(
+    word => not polite_words.has(word.spelling) and not words_about_dragging.has(word.spelling)
+  )
+  if words.is_empty() { fail Slip.which_place }
+  [place] = Place.all.filter(place => spells_out(words, place, is_alone)) else fail Slip.which_place
   place
 }
 
-// The words give this place, and say nothing else.
-fn spells_out(words: [Text], place: Place) -> Bool {
-  naming = words.filter(word => not polite_words.has(word) and not words_about_dragging.has(word))
-  not naming.is_empty()
-    and naming.all(
-      word => word == "{place.number()}"
-        or is_short_for(word, place.title, is_alone: words.size == 1)
-    )
+const place_names: List<Name> = Place.all.map(place => Name(place.title))
+
+fn spells_out(words: [Word], place: Place, is_alone: Bool) -> Bool {
+  number = "{place.number()}"
+  name = place_names[Int(place)]
+  words.all(word => word.spelling == number or is_word_for(word.spelling, name, is_alone))
 }
 
-// Splits words at any mark that's left in them, so that none can hide a name or a reason.
-fn bare_words(words: [Text]) -> List<Text> { words_of(without_marks(words.join(" "))) }
-
-// Each byte of a mark becomes a space, so the words stay where they were.
-fn without_marks(text: Str) -> Text {
-  var spaced = ""
-  for c in text.chars {
-    if unicode.is_letter(c) or c.is_digit() {
-      spaced.push_char(c)
-    } else {
-      for _ in 0..c.utf8_size() { spaced.push(' ') }
-    }
-  }
-
-  spaced
+fn name_of(cast: Cast, suspect: Suspect) -> Name {
+  Name("{cast.name(suspect)} {cast.member(suspect).trade}", takes_s: true)
 }
 
-// Their name or trade, whole or cut short. It may have an "s", which is all that's left of "'s".
-fn is_word_for(word: Str, cast: Cast, suspect: Suspect, is_alone: Bool) -> Bool {
-  [cast.name(suspect), cast.member(suspect).trade].any(
-    title => is_short_for(word, title, is_alone)
-      or (word.strip_suffix("s") is some(stem) and is_short_for(stem, title, is_alone))
-  )
-}
-
-fn people_in(words: [Text], cast: Cast) -> List<Suspect> {
-  bare = bare_words(words)
-  all_suspects.filter(
-    suspect => bare.any(word => is_word_for(word, cast, suspect, is_alone: bare.size == 1))
-  )
+fn is_named_in(words: [Word], name: Name, is_alone: Bool) -> Bool {
+  words.any(word => is_word_for(word.spelling, name, is_alone))
 }
 
 // "Oskar'll" isn't a word for Oskar, but it's enough to stop a line from going to someone else.
-fn people_in_contractions(line: Str, cast: Cast) -> List<Suspect> {
-  pieces = words_of(without_marks(line.words().filter(word => word.has('\'')).join(" ")))
-  all_suspects.filter(
-    suspect => pieces.any(piece => is_word_for(piece, cast, suspect, is_alone: false))
-  )
+fn is_mentioned_in(words: [Word], name: Name, is_alone: Bool) -> Bool {
+  is_named_in(words, name, is_alone)
+    or words.any(
+      word => word.joined_pieces().any(piece => is_word_for(piece, name, is_alone: false))
+    )
 }
 
-fn person_in(words: [Text], line: Str, cast: Cast) -> Suspect {
-  [suspect] = people_in(words, cast) else fail Slip.which_person
-  if people_in_contractions(line, cast).any(other => other != suspect) { fail Slip.which_person }
+fn person_in(words: [Word], cast: Cast) -> Suspect {
+  is_alone = words.size == 1
+  mentioned =
+    all_suspects.filter(suspect => is_mentioned_in(words, name_of(cast, suspect), is_alone))
+  [suspect] = mentioned else fail Slip.which_person
+  if not is_named_in(words, name_of(cast, suspect), is_alone) { fail Slip.which_person }
   suspect
 }
 
-// A line's words have lost their apostrophes.
+fn says(words: [Word], spelling: Str) -> Bool { words.any(word => word.spelling == spelling) }
+
 const denials: List<Str> = ["isnt", "never", "not", "wasnt"]
 
 // "Late, over the end" is how a player would put a timing, so "end" is mostly a spare word, even if
 // the timing is mistyped. It counts only in a line that has "with", or where a reason goes.
-fn reason_in(bare: [Text], is_end_in_place: Bool) -> Reason? {
-  if bare.any(word => denials.has(word)) { return none }
-  match Reason.all.filter(reason => bare.has(reason.name)) {
-    [:end] if not is_end_in_place and not bare.has("with") => none
+fn reason_in(words: [Word], is_end_in_place: Bool) -> Reason? {
+  if words.any(word => denials.has(word.spelling)) { return none }
+  match Reason.all.filter(reason => says(words, reason.name)) {
+    [:end] if not is_end_in_place and not says(words, "with") => none
     [reason] | [reason, :end] => reason
     else => none
   }
 }
 
-fn call_in(words: [Text], line: Str, cast: Cast) -> Command {
-  suspect = person_in(words, line, cast)
-  bare = bare_words(words)
-  :radio(suspect, reason_in(bare, is_end_in_place: has_end_after(bare, cast, suspect)))
+fn call_in(words: [Word], cast: Cast) -> Command {
+  suspect = person_in(words, cast)
+  :radio(suspect, reason_in(words, is_end_in_place: has_end_after(words, name_of(cast, suspect))))
 }
 
-fn has_end_after(bare: [Text], cast: Cast, suspect: Suspect) -> Bool {
-  for at in 1..bare.size {
-    if bare[at] == "end" and is_word_for(bare[at - 1], cast, suspect, is_alone: false) {
+fn has_end_after(words: [Word], name: Name) -> Bool {
+  for at in 1..words.size {
+    if words[at].spelling == "end" and is_word_for(words[at - 1].spelling, name, is_alone: false) {
       return true
     }
   }
@@ -197,8 +157,11 @@ fn has_end_after(bare: [Text], cast: Cast, suspect: Suspect) -> Bool {
 }
 
 // This answers the mate's question about one person, so it mustn't bring in another.
-fn answer_in(words: [Text], line: Str, cast: Cast) -> Reason {
-  people = people_in(words, cast) + people_in_contractions(line, cast)
-  if not people.is_empty() { fail Slip.unknown_verb }
-  reason_in(bare_words(words), is_end_in_place: words[0] == "end") else fail Slip.unknown_verb
+fn answer_in(line: Line, cast: Cast) -> Reason {
+  words = words_of(line.head) + words_of(line.rest)
+  if all_suspects.any(suspect => is_mentioned_in(words, name_of(cast, suspect), is_alone: false)) {
+    fail Slip.unknown_verb
+  }
+
+  reason_in(words, is_end_in_place: line.head == "end") else fail Slip.unknown_verb
 }

@@ -167,7 +167,7 @@ test "every word for a person counts in every command, whatever its ending and m
     for thing in all_things.filter(thing => thing.owner() == suspect) {
       entry = "{word.replace(",", "")} {cast.noun(thing)}"  // A comma would end the entry.
       expect parse("follow {entry}", cast) == :follow(thing)
-      expect working_in("end, {entry}, anchor", cast, 0, :late).things[1] == thing
+      expect things_listed("end, {entry}, anchor", cast, 0)[1] == thing
     }
   }
 }
@@ -267,9 +267,9 @@ test "a word that only contains a denial is forgiven like any other" {
   expect parsed("radio tam late, {each("note", "knot", "nevertheless")}") == :radio(3, :late)
 }
 
-// Bea is listening.
-fn things_listed(list: Str) -> List<Thing> {
-  working_in(with_plain_apostrophes(list), sample_cast(), 4, :late).things
+// In the sample cast, listener 4 is Bea.
+fn things_listed(list: Str, cast: Cast = sample_cast(), listener: Suspect = 4) -> List<Thing> {
+  working_in(made_plain(list), cast, listener, :late).things
 }
 
 fn thing_called(entry: Str) -> Thing { things_listed("end, {entry}, anchor")[1] }
@@ -319,8 +319,7 @@ test "of several things that fit, it's the only one that does with no word cut s
   ) == :gear(3, :keepsake)
   expect thing_called(each("crab anchor", "crab rop")) == anchor_of(3)
   expect thing_called("crab line") == :gear(3, :line)
-  expect working_in("end, your crab, anchor", sample_cast(), 3, :late).things[1]
-    == :gear(3, :keepsake)
+  expect things_listed("end, your crab, anchor", sample_cast(), 3)[1] == :gear(3, :keepsake)
 }
 
 test "marks around a word with 's don't change which thing it is" (marks: (Mark, Mark)) {
@@ -335,7 +334,12 @@ test "the first unclear entry is counted as it was typed, and comes before wrong
 
 test "a list runs from the end to the listener's anchor, or back" {
   expect things_listed(
-    each("end, pot, tin, anchor", "anchor,tin,pot,end", ", end,, pot, tin, rope,")
+    each(
+      "end, pot, tin, anchor",
+      "anchor,tin,pot,end",
+      ", end,, pot, tin, rope,",
+      "end, 's, pot 's, tin, rope",
+    )
   ) == [:cable, :gear(3, :keepsake), :gear(0, :keepsake), anchor_of(4)]
   expect things_listed(
     each(
@@ -367,7 +371,7 @@ test "every thing goes by its name on the chart, whole or cut short" (
     }
 
     for entry in entries {
-      expect working_in("end, {entry}, anchor", cast, listener, :late).things[1] == thing
+      expect things_listed("end, {entry}, anchor", cast, listener)[1] == thing
       if entry.starts_with("your ") {
         expect parse("follow {entry}", cast) fails :follow_what
       } else {

@@ -3,14 +3,15 @@ part of commands
 
 // A working is read here, where nothing can be changed, so that a slip in it costs nothing.
 pub fn parse_hard(typed: Str, cast: Cast, question: Question?, asleep: [Suspect]) -> Command {
-  line = with_plain_apostrophes(typed)
-  if question is :how_do_you_know(suspect, timing) and begins_with_end(line) {
+  line = made_plain(typed)
+  if question is :how_do_you_know(suspect, timing) and Line(line).begins_with("end") {
     return :radio(suspect, timing.reason())  // The same call gets the same question.
   }
 
-  (start, list) = cut_at_because(line) else return parse_with_question(line, cast, question)
-  opening = words_of(start)
-  verb = opening.first() else {
+  (start, list) =
+    cut_at_keyword(line, "because") else return parse_with_question(line, cast, question)
+  verb = Line(start).head
+  if verb.is_empty() {
     :how_do_you_know(suspect, timing) = question else return :unasked_working
     return working_or_slip(list, cast, suspect, timing)
   }
@@ -21,9 +22,6 @@ pub fn parse_hard(typed: Str, cast: Cast, question: Question?, asleep: [Suspect]
   if asleep.has(suspect) { return command }
   working_or_slip(list, cast, suspect, timing)
 }
-
-// This is likely a working with no "because", so there may be no space after its commas.
-fn begins_with_end(line: Str) -> Bool { bare_words(words_of(line).first_items(1)).first() == "end" }
 
 // While someone waits for a working, an answer is a call to them, and has to give early or late.
 fn parse_with_question(line: Str, cast: Cast, question: Question?) -> Command {
@@ -45,11 +43,6 @@ fn timing_given(command: Command, question: Question?) -> (Suspect, Timing)? {
   }
 }
 
-fn cut_at_because(line: Str) -> (Str, Str)? {
-  at = try " {without_marks(line).lower_ascii()} ".find_bytes(" because ")
-  (line[..at], line[at + "because".size..])
-}
-
 // The person and the reason were understood, so they still count if the list isn't.
 fn working_or_slip(list: Str, cast: Cast, suspect: Suspect, timing: Timing) -> Command {
   working = working_in(list, cast, suspect, timing) catch slip {
@@ -60,12 +53,12 @@ fn working_or_slip(list: Str, cast: Cast, suspect: Suspect, timing: Timing) -> C
 }
 
 fn working_in(list: Str, cast: Cast, suspect: Suspect, timing: Timing) -> Working {
-  names = all_things.map(thing => words_for(thing, cast, suspect))
+  names = thing_names(cast, suspect)
   var things = List<Thing>()
-  for entry in list.split(',') {
-    words = entry_words(entry)
-    if words.is_empty() { continue }
-    things.push(thing_in(words, names, suspect) else fail Slip.which_thing(things.size + 1))
+  for text in list.split(',') {
+    entry = entry_spellings(text)
+    if entry.is_empty() { continue }
+    things.push(thing_in(entry, names, suspect) else fail Slip.which_thing(things.size + 1))
   }
 
   if things.last() == :cable { things.reverse() }
