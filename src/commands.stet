@@ -34,6 +34,8 @@ pub type Question = early_or_late(Suspect) | how_do_you_know(Suspect, Timing) | 
 
 pub type Slip =
   | unknown_verb
+  | unclear_answer  // to "too early, or too late?"
+  | spare_word      // after a yes or a quit
   | which_place
   | which_person
   | which_thing(Int)
@@ -52,14 +54,14 @@ fn command_in(line: Line, cast: Cast) -> Command {
     _ if call_verbs.has(line.head) => call_in(words_of(line.rest), cast)
     _ if answer_verbs.has(line.head) => :reason(answer_in(line, cast))
     "name" | "accuse" => :name(person_in(words_of(line.rest), cast))
-    "yes" | "y" if is_only_polite(line.rest) => :yes
+    "yes" | "y" => if is_only_polite(line.rest) { :yes } else { fail Slip.spare_word }
     "no" | "n" => :no
     "ask" => :ask(person_in(words_of(line.rest), cast))
     "chart" | "notes" | "look" | "c" => :chart
     "follow" => :follow(thing_to_follow(line.rest, cast))
     "hint" | "mate" => :hint
     "help" | "?" => :help
-    "quit" | "exit" | "q" if is_only_polite(line.rest) => :quit
+    "quit" | "exit" | "q" => if is_only_polite(line.rest) { :quit } else { fail Slip.spare_word }
     else => fail Slip.unknown_verb
   }
 }
@@ -160,8 +162,8 @@ fn has_end_after(words: [Word], name: Name) -> Bool {
 fn answer_in(line: Line, cast: Cast) -> Reason {
   words = words_of(line.head) + words_of(line.rest)
   if all_suspects.any(suspect => is_mentioned_in(words, name_of(cast, suspect), is_alone: false)) {
-    fail Slip.unknown_verb
+    fail Slip.unclear_answer
   }
 
-  reason_in(words, is_end_in_place: line.head == "end") else fail Slip.unknown_verb
+  reason_in(words, is_end_in_place: line.head == "end") else fail Slip.unclear_answer
 }

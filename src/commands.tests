@@ -103,9 +103,12 @@ expect parsed("radio tam end late") == :radio(3, :late)
 expect parsed("radio tam early or late, with an end") == :radio(3, none)
 expect parsed("end") == :reason(:end)
 expect parsed("late, over the end") == :reason(:late)
-expect parsed("end, tam") fails :unknown_verb
+expect parsed("end, tam") fails :unclear_answer
 expect parsed("Yes, please!") == :yes
 expect parsed("quit now") == :quit
+expect parsed("yes, no wait") fails :spare_word
+expect parsed("quit now?") fails :spare_word
+expect parsed("quit?") fails :unknown_verb
 
 test "'she' in a sentence isn't the shepherd" {
   cast = Cast { members: copy islanders[3..] }
@@ -161,7 +164,7 @@ test "every word for a person counts in every command, whatever its ending and m
       expect parse("too late {word}", cast) == :reason(:late)
     } else {
       expect parse("radio {word} anchor was late", cast) == :radio(suspect, :late)
-      expect parse("too late {word}", cast) fails :unknown_verb
+      expect parse("too late {word}", cast) fails :unclear_answer
     }
 
     for thing in all_things.filter(thing => thing.owner() == suspect) {
@@ -189,7 +192,7 @@ test "a call, an answer or a naming never goes to one person when its line names
       expect parse_hard("{line} because end, anchor", cast, none, []) fails :which_person
     }
 
-    expect parse("late {other}", cast) fails :unknown_verb
+    expect parse("late {other}", cast) fails :unclear_answer
   }
 }
 
@@ -221,8 +224,13 @@ test "a denial anywhere in a line leaves it no reason, whatever marks are around
   rest = line.join(" ")
   expect parsed("radio tam {rest}") == :radio(3, none)
   expect parsed("radio {rest} tam") == :radio(3, none)
-  expect parsed(rest) fails :unknown_verb
-  expect parsed("too {rest}") fails :unknown_verb
+  if ["too", "early", "late", "end"].any(verb => line[0] == verb) {
+    expect parsed(rest) fails :unclear_answer
+  } else {
+    expect parsed(rest) fails :unknown_verb
+  }
+
+  expect parsed("too {rest}") fails :unclear_answer
 }
 
 const reason_words: List<Str> = [

@@ -3,44 +3,50 @@ part of commands
 
 // A working is read here, where nothing can be changed, so that a slip in it costs nothing.
 pub fn parse_hard(typed: Str, cast: Cast, question: Question?, asleep: [Suspect]) -> Command {
-  line = made_plain(typed)
-  if question is :how_do_you_know(suspect, timing) and Line(line).begins_with("end") {
-    return :radio(suspect, timing.reason())  // The same call gets the same question.
+  text = made_plain(typed)
+  (command, list) = command_and_list(text, cast, question)
+  if list is some(entries)
+      and command is :radio(suspect, some(reason))
+      and reason.timing() is some(timing)
+      and not asleep.has(suspect) {
+    return working_or_slip(entries, cast, suspect, timing)
   }
 
-  (start, list) =
-    cut_at_keyword(line, "because") else return parse_with_question(line, cast, question)
-  verb = Line(start).head
-  if verb.is_empty() {
-    :how_do_you_know(suspect, timing) = question else return :unasked_working
-    return working_or_slip(list, cast, suspect, timing)
-  }
-
-  if not call_verbs.has(verb) and not answer_verbs.has(verb) { return parse(line, cast) }
-  command = parse_with_question(start, cast, question)
-  (suspect, timing) = timing_given(command, question) else return command
-  if asleep.has(suspect) { return command }
-  working_or_slip(list, cast, suspect, timing)
+  command
 }
 
-// While someone waits for a working, an answer is a call to them, and has to give early or late.
-fn parse_with_question(line: Str, cast: Cast, question: Question?) -> Command {
-  command = parse(line, cast)
-  :how_do_you_know(suspect, _) = question else return command
-  match command {
-    :reason(:end) => fail Slip.unknown_verb
-    :reason(reason) => :radio(suspect, reason)
-    else => command
+// This is all that a question changes about reading a line: an answer becomes a call.
+fn command_and_list(text: Str, cast: Cast, question: Question?) -> (Command, Str?) {
+  (line, list) = cut_off_list(text)
+  is_answer = answer_verbs.has(line.head)
+  is_only_a_list = line.head.is_empty() and list is not none
+  match question {
+    // This is likely a working with no "because". The same call gets the same question.
+    :how_do_you_know(suspect, timing) if Line(text).begins_with("end") =>
+      (:radio(suspect, timing.reason()), none)
+    :how_do_you_know(suspect, timing) if is_only_a_list => (:radio(suspect, timing.reason()), list)
+    :how_do_you_know(suspect, _) if is_answer => {
+      reason = answer_in(line, cast)
+      if reason == :end { fail Slip.unclear_answer }
+      (:radio(suspect, reason), list)
+    }
+    :early_or_late(suspect) if is_answer => (:radio(suspect, answer_in(line, cast)), list)
+    _ if is_only_a_list => (:unasked_working, none)
+    else => (command_in(line, cast), list)
   }
 }
 
-// Who a call or an answer to the mate says was too early or too late.
-fn timing_given(command: Command, question: Question?) -> (Suspect, Timing)? {
-  match command {
-    :radio(suspect, some(reason)) => (suspect, try reason.timing())
-    :reason(reason) if question is :early_or_late(suspect) => (suspect, try reason.timing())
-    else => none
+// "Because" starts a list in a call, in an answer or by itself. In other commands it's a spare
+// word.
+fn cut_off_list(text: Str) -> (Line, Str?) {
+  if cut_at_keyword(text, "because") is some((start, list)) {
+    line = Line(start)
+    if line.head.is_empty() or call_verbs.has(line.head) or answer_verbs.has(line.head) {
+      return (line, list)
+    }
   }
+
+  (Line(text), none)
 }
 
 // The person and the reason were understood, so they still count if the list isn't.

@@ -29,7 +29,8 @@ pub fn tell_slip(edit page: Page, cast: Cast, slip: Slip) { page.say(explain(sli
 
 fn explain(slip: Slip, cast: Cast) -> Text {
   match slip {
-    :unknown_verb => "The mate didn't catch that. Type help for the commands."
+    :unknown_verb | :unclear_answer | :spare_word =>
+      "The mate didn't catch that. Type help for the commands."
     :which_place => {
       places = Place.all.map(place => "{place.number()} {place.title}")
       "Drag where? Type drag and one place, by name or number. There's {listed(places)}."
