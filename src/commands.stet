@@ -53,10 +53,10 @@ fn command_in(line: Line, cast: Cast) -> Command {
     "drag" | "haul" | "d" => :drag(place_in(line.rest))
     _ if call_verbs.has(line.head) => call_in(words_of(line.rest), cast)
     _ if answer_verbs.has(line.head) => :reason(answer_in(line, cast))
-    "name" | "accuse" => :name(person_in(words_of(line.rest), cast))
+    "name" | "accuse" => :name(person_in(words_of(line.rest), people_names(cast)))
     "yes" | "y" => if is_only_polite(line.rest) { :yes } else { fail Slip.spare_word }
     "no" | "n" => :no
-    "ask" => :ask(person_in(words_of(line.rest), cast))
+    "ask" => :ask(person_in(words_of(line.rest), people_names(cast)))
     "chart" | "notes" | "look" | "c" => :chart
     "follow" => :follow(thing_to_follow(line.rest, cast))
     "hint" | "mate" => :hint
@@ -103,8 +103,9 @@ fn spells_out(words: [Word], place: Place, is_alone: Bool) -> Bool {
   words.all(word => word.spelling == number or is_word_for(word.spelling, name, is_alone))
 }
 
-fn name_of(cast: Cast, suspect: Suspect) -> Name {
-  Name("{cast.name(suspect)} {cast.member(suspect).trade}", takes_s: true)
+// What each suspect goes by.
+fn people_names(cast: Cast) -> List<Name> {
+  cast.members.map(islander => Name("{islander.name} {islander.trade}", takes_s: true))
 }
 
 fn is_named_in(words: [Word], name: Name, is_alone: Bool) -> Bool {
@@ -119,12 +120,11 @@ fn is_mentioned_in(words: [Word], name: Name, is_alone: Bool) -> Bool {
     )
 }
 
-fn person_in(words: [Word], cast: Cast) -> Suspect {
+fn person_in(words: [Word], people: [Name]) -> Suspect {
   is_alone = words.size == 1
-  mentioned =
-    all_suspects.filter(suspect => is_mentioned_in(words, name_of(cast, suspect), is_alone))
+  mentioned = all_suspects.filter(suspect => is_mentioned_in(words, people[suspect], is_alone))
   [suspect] = mentioned else fail Slip.which_person
-  if not is_named_in(words, name_of(cast, suspect), is_alone) { fail Slip.which_person }
+  if not is_named_in(words, people[suspect], is_alone) { fail Slip.which_person }
   suspect
 }
 
@@ -144,8 +144,9 @@ fn reason_in(words: [Word], is_end_in_place: Bool) -> Reason? {
 }
 
 fn call_in(words: [Word], cast: Cast) -> Command {
-  suspect = person_in(words, cast)
-  :radio(suspect, reason_in(words, is_end_in_place: has_end_after(words, name_of(cast, suspect))))
+  people = people_names(cast)
+  suspect = person_in(words, people)
+  :radio(suspect, reason_in(words, is_end_in_place: has_end_after(words, people[suspect])))
 }
 
 fn has_end_after(words: [Word], name: Name) -> Bool {
@@ -161,7 +162,7 @@ fn has_end_after(words: [Word], name: Name) -> Bool {
 // This answers the mate's question about one person, so it mustn't bring in another.
 fn answer_in(line: Line, cast: Cast) -> Reason {
   words = words_of(line.head) + words_of(line.rest)
-  if all_suspects.any(suspect => is_mentioned_in(words, name_of(cast, suspect), is_alone: false)) {
+  if people_names(cast).any(name => is_mentioned_in(words, name, is_alone: false)) {
     fail Slip.unclear_answer
   }
 

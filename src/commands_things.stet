@@ -17,11 +17,12 @@ data ThingName { noun: Name, owner: Name? }
 
 // What each thing goes by, in the order of `all_things`.
 fn thing_names(cast: Cast, listener: Suspect?) -> List<ThingName> {
+  people = people_names(cast)
   all_things.map(thing => {
     your = if listener is not none and thing.owner() == listener { "your" } else { "" }
     ThingName {
       noun: Name("the {your} {cast.noun(thing)}"),
-      owner: thing.owner().map(owner => name_of(cast, owner)),
+      owner: thing.owner().map(owner => people[owner]),
     }
   })
 }
