@@ -1,7 +1,5 @@
 import ./deck { tide_report }
 import ./game { Game }
-import ./night { all_things }
-import ./notebook { Reason }
 import ./reader { Reader }
 import ./samples { sample_cast, sample_night }
 import ./typing { one_line, say }
@@ -56,42 +54,4 @@ test "the chart repeats what has been printed, and no more" (seed: Int, places: 
   }
 
   expect say(edit reader.session, "chart") == "{expected} {tide_report(5 - reader.tangles.size)}"
-}
-
-// Each row of a printed table, with the lines that it wraps onto.
-fn rows_of(text: Str) -> List<Text> {
-  var rows = List<Text>()
-  for line in text.trim().lines()[1..] {
-    if not line.starts_with("   ") { rows.push("") }
-    rows[rows.size - 1].add("\n{line}")
-  }
-
-  rows
-}
-
-test "following any thing gives just the printed chart's rows for it, to the letter" (
-  seed: Int,
-  places: List<Place>,
-  calls: List<(Suspect, Reason)>,
-  is_hard: Bool,
-) {
-  var reader = Reader.after(seed, places, is_hard)
-  for (suspect, reason) in calls {
-    _ = say(edit reader.session, "radio {reader.people[suspect].name} {reason.name}")
-  }
-
-  chart = reader.session.reply("chart").text()
-  tables = chart.split_text("\n\n").map(text => rows_of(text))
-  for thing in all_things {
-    label = reader.label(thing)
-    rows = tables[0].filter(row => one_line(row).contains(label))
-    expect 1 <= rows.size <= 2
-
-    var expected = "\nYou follow {label}:{rows.join("")}"
-    if thing.owner() is some(owner) {
-      expected.add("\n\nWhat {reader.people[owner].name} lost, earliest first:{tables[1][owner]}")
-    }
-
-    expect reader.session.reply("follow {label}").text() == expected
-  }
 }

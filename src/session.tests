@@ -1,10 +1,20 @@
 import ./model { retell_blaming }
+import ./moves { Move }
 import ./night { Fall, Gear, Night, Thing, all_suspects, all_things, anchor_of, thing_count }
 import ./samples { sample_cast, sample_night }
 import ./typing { last_reply, say, say_all }
 
-fn sample_session() -> Session {
-  Session { seed: 1, cast: sample_cast(), game: Game.new(sample_night()) }
+// A session's fields are private, so the tests of other modules use these.
+pub fn session_with(take game: Game, take cast: Cast, seed: Int, is_hard: Bool = false) -> Session {
+  Session { seed, is_hard, cast, game }
+}
+
+pub fn game_of(session: Session) -> read Game { session.game }
+
+pub fn cast_of(session: Session) -> read Cast { session.cast }
+
+pub fn sample_session() -> Session {
+  session_with(Game.new(sample_night()), sample_cast(), seed: 1)
 }
 
 test "a haul is told from top to bottom, with where each long thing leads" {
@@ -58,57 +68,6 @@ test "the chart and the confessions can be had again for nothing" {
   expect last_reply(sample_session(), ["ask the baker"]).starts_with("MORAG, the baker")
   expect last_reply(sample_session(), ["drag 4", "ask tam", "chart"])
     .ends_with("There's time for 4 more hauls.")
-}
-
-test "following a thing gives its rows of the chart, and its owner's losses" {
-  var session = Session.new(42, is_hard: each(false, true))
-  _ = session.reply("drag herring")
-  expect session.reply("follow lights").text() == """
-
-    You follow Oskar's string of lights:
-      3 Herring Hole   HAULED: Bea's kite string over Oskar's string of lights
-                       over the severed end
-      8 Seal Skerry    Morag's anchor rope, Oskar's string of lights
-
-    What Oskar lost, earliest first:
-      Oskar  string of lights, then ANCHOR, then music stand
-    """
-  expect session.reply("follow end").text() == """
-
-    You follow the severed end:
-      3 Herring Hole   HAULED: Bea's kite string over Oskar's string of lights
-                       over the severed end
-      5 Mussel Bank    Morag's bunting, the severed end
-    """
-}
-
-test "following a thing doesn't give a far end that no haul has shown" {
-  var session = Session.new(42)
-  expect say(edit session, "follow end")
-    == "You follow the severed end: 5 Mussel Bank Morag's bunting, the severed end"
-  expect not say(edit session, "follow lights").contains("Seal Skerry")
-}
-
-test "a sleeper's thing can be followed, and after the tide has turned" {
-  var session = Session.new(42)
-  _ = say_all(edit session, ["drag 1", "drag 2", "drag 3", "drag 4", "drag 5", "radio bea late"])
-  expect say(edit session, "follow handbell")
-    == "You follow Bea's handbell: 7 Puffin Stack Yusuf's anchor rope, Bea's handbell, Nuala's anchor rope What Bea lost, earliest first: Bea kite string, then handbell, then ANCHOR (asleep: too late)"
-}
-
-test "following a thing drops the mate's question, unless it's a slip" {
-  var session = Session.new(42)
-  _ = say_all(edit session, ["drag mussel", "radio bea"])
-  for name in ["", "string", "anchor", "your anchor", "bea", "crab", "bunting, handbell"] {
-    expect say(edit session, "follow {name}")
-      == "Follow what? Type follow and one thing from the chart."
-  }
-
-  expect say(edit session, "late").contains("It wasn't you.")
-  expect say_all(edit session, ["radio oskar", "follow oskar rope", "late"])
-    == "Who was? Type radio NAME late."
-  _ = say_all(edit session, ["name yusuf", "follow end", "yes"])
-  expect not session.is_over
 }
 
 test "the help has a row for following, under the chart's" {
@@ -364,38 +323,6 @@ test "the first hundred seeds give the nights and the casts that they always hav
   expect checksum == 399_020_294
 }
 
-type Move =
-  | drag(Place)
-  | call(Suspect, Reason)
-  | ring(Suspect)
-  | reason(Reason)
-  | call_because(Suspect, Reason, List<Thing>)
-  | because(List<Thing>)
-  | follow(Thing)
-  | ask(Suspect)
-  | accuse(Suspect)
-  | word(Word)
-
-type Word = chart | hint | help | no | fog | drag | radio | follow
-
-// No move ends the game, unless it names the only one who's awake.
-fn Session.line_for(self, move: Move) -> Text {
-  match move {
-    :drag(place) => "drag {place.title}"
-    :call(suspect, reason) => "radio {@cast.name(suspect)} {reason.name}"
-    :ring(suspect) => "radio {@cast.name(suspect)}"
-    :reason(reason) => reason.name
-    :call_because(suspect, reason, things) =>
-      "{@line_for(:call(suspect, reason))} {@line_for(:because(things))}"
-    :because(things) =>
-      "because end, {things.map(thing => "{@cast.label(thing)}, ").join("")}anchor"
-    :follow(thing) => "follow {@cast.label(thing)}"
-    :ask(suspect) => "ask {@cast.name(suspect)}"
-    :accuse(suspect) => "name {@cast.name(suspect)}"
-    :word(word) => word.name
-  }
-}
-
 // A night that shows just what this one has at these places, but on which the suspect did it. Its
 // minutes are all new, and a thing that hasn't been hauled has lost its far end.
 fn twin_of(night: Night, dragged: [Place], suspect: Suspect) -> Night? {
@@ -421,7 +348,7 @@ fn twin_of(night: Night, dragged: [Place], suspect: Suspect) -> Night? {
 fn transcript(edit session: Session, moves: [Move]) -> List<Text> {
   var replies: List<Text> = [session.opening().text()]
   for move in moves {
-    reply = session.reply(session.line_for(move))
+    reply = session.reply(move.line(cast_of(session)))
     if session.is_over { return replies }
     replies.push(reply.text())
   }
@@ -447,26 +374,6 @@ test "a game reads the same on any night that has shown the same, whoever did it
   }
 }
 
-test "a game goes on after following a thing just as it does after the chart, down to the log" (
-  seed: Int,
-  turns: List<(Move, Thing?)>,
-) {
-  var session = Session.new(seed, is_hard: each(false, true))
-  var other = copy session
-  for (move, followed) in turns {
-    line = session.line_for(move)
-    expect say(edit session, line) == say(edit other, line)
-    if session.is_over { return }
-    thing = followed else continue
-    _ = session.reply(session.line_for(:follow(thing)))
-    _ = other.reply("chart")
-  }
-
-  naming = session.line_for(:accuse(session.game.night.culprit))
-  expect say(edit session, naming) == say(edit other, naming)
-  if not session.is_over { expect say(edit session, "yes") == say(edit other, "yes") }
-}
-
 const other_apostrophes: List<Str> = ["’", "´", "‘", "ʼ", "`"]
 
 test "which apostrophe I type never changes a reply, wherever it falls in the line" (
@@ -477,7 +384,7 @@ test "which apostrophe I type never changes a reply, wherever it falls in the li
   for mark in other_apostrophes {
     var session = copy start, other = copy start
     for (move, position) in turns {
-      var line = session.line_for(move)
+      var line = move.line(cast_of(session))
       line.insert(position % (line.size + 1), "'")
       expect say_all(edit other, [line.replace("'", mark)]) == say(edit session, line)
       if session.is_over { break }
@@ -510,7 +417,7 @@ test "however the game went, the ending has the culprit's message and the true s
 ) {
   var session = Session.new(seed, is_hard: each(false, true))
   for move in moves {
-    if move is not :accuse(_) { _ = session.reply(session.line_for(move)) }
+    if move is not :accuse(_) { _ = session.reply(move.line(cast_of(session))) }
   }
 
   awake = session.game.awake()
