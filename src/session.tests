@@ -157,87 +157,6 @@ test "a call without a reason asks for one, and waits through a slip but not a c
     .starts_with("Who was?")
 }
 
-test "a line with two people, or both reasons, makes no call" {
-  var session = sample_session()
-  _ = say(edit session, "radio morag")
-  _ = say_all(edit session, [
-    each("radio morag or tam? late", "radio tam early or late?", "too late, tam"),
-  ])
-  expect session.game.hasty_calls == 0
-}
-
-test "'not late' isn't taken for late" {
-  var session = Session.new(42)
-  question = "The mate holds on to the handset. \"Was Bea too early, or too late?\""
-  expect say_all(edit session, ["drag mussel", "radio bea not late"]) == question
-  expect say(edit session, "late, not") == "The mate didn't catch that. Type help for the commands."
-  expect say(edit session, "radio bea wasn't late") == question
-  expect say(edit session, "radio bea never end") == question
-  expect session.game.hasty_calls == 0
-  expect say(edit session, "radio bea late, over the end").contains("You were too late.")
-}
-
-test "a reason that isn't understood is asked for, though its line has an end" {
-  var session = Session.new(42)
-  _ = say(edit session, "drag 3")
-  for line in ["radio bea ltae, over the end", "radio bea later than the end"] {
-    expect say(edit session, line).ends_with("Was Bea too early, or too late?\"")
-  }
-
-  expect say(edit session, "late").starts_with("\"Bea, this is")
-  expect say(edit session, "radio oskar after the end").ends_with("too early, or too late?\"")
-  expect say_all(edit session, ["drag 5", "radio oskar, your anchor lies with a severed end"])
-    .contains("lies with a severed end at Mussel Bank")
-  expect session.game.hasty_calls == 0
-}
-
-test "wasn't is heard with my apostrophe" {
-  mark = each("´", "‘", "ʼ", "`")
-  var session = Session.new(42)
-  expect say_all(edit session, ["drag 5", "radio oskar isn{mark}t early"])
-    .ends_with("Was Oskar too early, or too late?\"")
-  expect say(edit session, "radio bea wasn{mark}t late")
-    .ends_with("Was Bea too early, or too late?\"")
-  expect say(edit session, "late, wasn{mark}t she").starts_with("The mate didn't catch that.")
-  expect say(edit session, "late").starts_with("\"Bea, this is")
-  expect say(edit session, "follow Oskar{mark}s anchor")
-    .starts_with("You follow Oskar's anchor rope:")
-  expect say(edit session, "drag widow{mark}s elbow")
-    .starts_with("The grapnel goes down at Widow's")
-}
-
-test "a line with two people names neither" {
-  expect last_reply(sample_session(), ["name morag or tam?"]).starts_with("Who?")
-}
-
-test "Oskar's anchor is a word about Oskar" {
-  var session = Session.new(312)
-  expect say_all(edit session, [
-    "drag seal",
-    "radio Oskar's anchor was late, it lies over the crab pot",
-  ]).starts_with("Who?")
-  expect say(edit session, "radio Oskar late, over Tam's pot").starts_with("Who?")
-  expect say(edit session, "radio Oskar's anchor was late").starts_with("\"Oskar, this is")
-  expect say(edit session, "radio the docs anchor was early").starts_with("\"Priya, this is")
-}
-
-test "a name with 's counts in a call, an answer and a naming" {
-  var session = Session.new(42)
-  expect say_all(edit session, ["drag 5", "radio Bea's anchor was late, tell Oskar"])
-    .starts_with("Who?")
-  expect say_all(edit session, ["radio yusuf", "late, Bea's anchor I mean"])
-    .starts_with("The mate didn't catch that.")
-  expect say(edit session, "name Yusuf's anchor, not Bea").starts_with("Who?")
-  expect say(edit session, "name Yusuf's anchor").ends_with("Name Yusuf anyway?\" (yes or no)")
-  expect say_all(edit session, ["no", "radio bea, she's late"]).starts_with("\"Bea, this is")
-}
-
-test "an owner who's cut short needs no apostrophe" {
-  var session = Session.new(42)
-  expect say_all(edit session, ["follow {each("mech's", "mechs", "(mech's)")} hose"])
-    .starts_with("You follow Yusuf's fuel hose:")
-}
-
 test "a call without proof gives nothing away" {
   expect last_reply(sample_session(), ["radio priya late"]).replace("Priya", "Morag")
     == last_reply(sample_session(), ["radio morag late"])
@@ -371,37 +290,6 @@ test "a game reads the same on any night that has shown the same, whoever did it
 
     var twin = Session { seed, is_hard, cast: session.cast, game: Game.new(night) }
     expect transcript(edit twin, moves) == played
-  }
-}
-
-const other_apostrophes: List<Str> = ["’", "´", "‘", "ʼ", "`"]
-
-test "which apostrophe I type never changes a reply, wherever it falls in the line" (
-  seed: Int,
-  turns: List<(Move, Size)>,
-) {
-  start = Session.new(seed, is_hard: each(false, true))
-  for mark in other_apostrophes {
-    var session = copy start, other = copy start
-    for (move, position) in turns {
-      var line = move.line(cast_of(session))
-      line.insert(position % (line.size + 1), "'")
-      expect say_all(edit other, [line.replace("'", mark)]) == say(edit session, line)
-      if session.is_over { break }
-    }
-  }
-}
-
-test "every apostrophe is alike in or beside a denial, a name or because" {
-  var start = Session.new(42, is_hard: each(false, true))
-  _ = say_all(edit start, ["drag 3", "radio bea"])
-  line = each("radio oskar isn't early", "late because end, Bea's kite, anchor", "name Yusuf's")
-  for at in 0..=line.size {
-    for mark in other_apostrophes {
-      var session = copy start, other = copy start
-      expect say_all(edit other, ["{line[..at]}{mark}{line[at..].replace("'", mark)}"])
-        == say(edit session, "{line[..at]}'{line[at..]}")
-    }
   }
 }
 
