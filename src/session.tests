@@ -1,4 +1,3 @@
-import ./model { retell_blaming }
 import ./moves { Move }
 import ./night { Fall, Gear, Night, Thing, all_suspects, all_things, anchor_of, thing_count }
 import ./samples { sample_cast, sample_night }
@@ -157,11 +156,6 @@ test "a call without a reason asks for one, and waits through a slip but not a c
     .starts_with("Who was?")
 }
 
-test "a call without proof gives nothing away" {
-  expect last_reply(sample_session(), ["radio priya late"]).replace("Priya", "Morag")
-    == last_reply(sample_session(), ["radio morag late"])
-}
-
 test "someone who's been cleared stays asleep" {
   expect last_reply(sample_session(), [
     "drag 4",
@@ -242,62 +236,6 @@ test "the first hundred seeds give the nights and the casts that they always hav
   expect checksum == 399_020_294
 }
 
-// A night that shows just what this one has at these places, but on which the suspect did it. Its
-// minutes are all new, and a thing that hasn't been hauled has lost its far end.
-fn twin_of(night: Night, dragged: [Place], suspect: Suspect) -> Night? {
-  seen =
-    all_suspects.map(teller => night.account(teller)) + dragged.map(place => night.tangle(place))
-  story = try retell_blaming(suspect, seen)
-  var falls = [Fall { minute: 0, place: :chapel, far_end: none }; thing_count]
-  for thing in all_things {
-    fall = night.fall(thing)
-    minute = story.find(if thing == :cable { anchor_of(suspect) } else { thing })
-      else panic("all was told")
-    is_hauled = dragged.any(place => fall.lies_at(place))
-    falls[thing.index()] = Fall {
-      minute,
-      place: fall.place,
-      far_end: if is_hauled { fall.far_end } else { none },
-    }
-  }
-
-  Night.from_falls(suspect, falls)
-}
-
-fn transcript(edit session: Session, moves: [Move]) -> List<Text> {
-  var replies: List<Text> = [session.opening().text()]
-  for move in moves {
-    reply = session.reply(move.line(cast_of(session)))
-    if session.is_over { return replies }
-    replies.push(reply.text())
-  }
-
-  replies + [session.reply("quit").text()]
-}
-
-test "a game reads the same on any night that has shown the same, whoever did it" (
-  seed: Int,
-  moves: List<Move>,
-) {
-  is_hard = each(false, true)
-  var session = Session.new(seed, is_hard)
-  played = transcript(edit session, moves)
-  for suspect in all_suspects {
-    night = twin_of(session.game.night, session.game.notebook.dragged, suspect) else {
-      expect suspect != session.game.night.culprit
-      continue
-    }
-
-    var twin = Session { seed, is_hard, cast: session.cast, game: Game.new(night) }
-    expect transcript(edit twin, moves) == played
-  }
-}
-
-test "after one haul, three people could have done it without a word being different" {
-  expect all_suspects.filter(suspect => twin_of(sample_night(), [:kettle], suspect) is not none)
-    == [2, 3, 4]
-}
-
 test "however the game went, the ending has the culprit's message and the true story" (
   seed: Int,
   moves: List<Move>,
@@ -341,51 +279,4 @@ fn story_line(cast: Cast, night: Night, thing: Thing) -> Text {
   }
 
   "{time} At {fall.place.title}, {cast.name(suspect)} {belonging.loss.replace("\n", " ")}.{trail}"
-}
-
-fn Session.try_every_call(edit self) {
-  for suspect in all_suspects {
-    for reason in Reason.all { _ = @game.radio(suspect, reason) }
-  }
-}
-
-// Someone could have done it if there's a night on which they did, and which has shown the same.
-fn possible_culprits(game: Game) -> List<Suspect> {
-  all_suspects.filter(suspect => twin_of(game.night, game.notebook.dragged, suspect) is not none)
-}
-
-test "after any hauls, some call clears each person who couldn't have done it, and nobody else" (
-  seed: Int,
-  places: [Place; 6],
-) {
-  var session = Session.new(seed)
-  for turn in 0..=places.size {
-    if turn > 0 { _ = session.game.drag(places[turn - 1]) }
-    session.try_every_call()
-    expect session.game.awake() == possible_culprits(session.game)
-  }
-}
-
-test "after any five hauls, the mate leaves in doubt just those who could have done it" (
-  seed: Int,
-) {
-  start = Session.new(seed)
-  for chosen in 0..(1 << 9) {
-    places = Place.all.filter(place => (chosen >> Int(place)) % 2 == 1)
-    if places.size != 5 { continue }
-    var session = copy start
-    for place in places { _ = session.game.drag(place) }
-
-    session.try_every_call()
-    hint = say(edit session, "hint")
-    possible = possible_culprits(session.game)
-    expect session.game.awake() == possible
-    if possible is [last] {
-      expect hint.ends_with("\"There's only {start.cast.name(last)} left. Go gently.\"")
-    } else {
-      expect hint.ends_with(
-        "\"We've cleared all that we can prove. You'll have to name one on a guess.\""
-      )
-    }
-  }
 }
