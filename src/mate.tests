@@ -167,3 +167,10 @@ test "every kind of hint is given, and is true" {
 
   expect kinds.size == 9
 }
+
+test "the mate's hints win any seed" (seed: Int) {
+  var reader = Reader.after(seed, [])
+  ending = reader.play_by_hints()
+  expect ending.starts_with("This one isn't for the radio.")
+  expect ending.contains("4 of 4 cleared")
+}

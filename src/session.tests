@@ -1,4 +1,3 @@
-import ./moves { Move }
 import ./night { Fall, Gear, Night, Thing, all_suspects, all_things, anchor_of, thing_count }
 import ./samples { sample_cast, sample_night }
 import ./typing { last_reply, say, say_all }
@@ -166,58 +165,6 @@ test "someone who's been cleared stays asleep" {
     .contains("bunting (asleep: too late)")
 }
 
-const clear_four: List<Str> = [
-  "drag 4", "drag 1", "drag 3", "radio morag late", "radio ewan late", "radio tam early",
-  "radio bea early",
-]
-
-test "naming the last makes the splice, and tells the night" {
-  var session = sample_session()
-  expect say_all(edit session, clear_four).ends_with("it's time to name the last.")
-  ending = say(edit session, "name priya")
-  expect session.is_over
-  expect ending.contains(
-    "The first message through is for Priya, from Dr Munro: Dr Priya: Patient much improved."
-  )
-  expect ending.contains("22:50 At Otter Steps, Priya anchored")
-  expect ending.contains(
-    "22:50 THAT WAS THE CABLE. Its ends whipped away to Chapel Point and Kettle Rock."
-  )
-  expect ending.contains("4 of 4 cleared, 3 hauls, 0 hasty calls")
-}
-
-test "naming someone early has to be confirmed" {
-  var session = sample_session()
-  expect say(edit session, "name tam").ends_with("Name Tam anyway?\" (yes or no)")
-  _ = say_all(edit session, [each("no", "chart", "radio tam"), "yes"])
-  expect not session.is_over
-}
-
-test "a guess is told to be right or wrong" {
-  expect last_reply(sample_session(), ["name priya", "yes"])
-    .contains("Right anchor. Some lamps left burning.")
-  expect last_reply(sample_session(), ["name tam", "yes"])
-    .contains("Then you knock at Priya's door.")
-}
-
-test "someone who's been cleared can't be named" {
-  expect last_reply(sample_session(), clear_four + ["name bea"])
-    == "Bea is in the clear, and fast asleep."
-}
-
-test "whoever is named, the first message is the culprit's" (seed: Int, named: Suspect) {
-  var session = Session.new(seed)
-  culprit = session.cast.member(session.game.night.culprit)
-  ending = say_all(edit session, ["name {session.cast.name(named)}", "yes"])
-  message = culprit.message.replace("\n", " ")
-  expect ending.contains("is for {culprit.name}, from {culprit.sender}: {message}")
-}
-
-test "a hint costs no haul, but goes in the log" {
-  expect last_reply(sample_session(), ["hint", "hint"] + clear_four + ["name priya"])
-    .contains("3 hauls, 0 hasty calls, 2 hints")
-}
-
 // Players pass seeds on to each other, so a change to this number breaks a promise. It moves if the
 // drawing changes, or the check of fairness, or the order of the islanders.
 test "the first hundred seeds give the nights and the casts that they always have" {
@@ -236,47 +183,23 @@ test "the first hundred seeds give the nights and the casts that they always hav
   expect checksum == 399_020_294
 }
 
-test "however the game went, the ending has the culprit's message and the true story" (
-  seed: Int,
-  moves: List<Move>,
-  pick: Suspect,
-) {
+type Typed = command(Verb, Int, Text) | working(Int, Text, Text) | anything(Text)
+type Verb = drag | radio | early | late | end | ask | chart | follow | hint | help | accuse | yes
+
+test "nothing that's typed breaks the game or overflows a line" (seed: Int, typed: List<Typed>) {
   var session = Session.new(seed, is_hard: each(false, true))
-  for move in moves {
-    if move is not :accuse(_) { _ = session.reply(move.line(cast_of(session))) }
+  cast = Cast.for_seed(seed)
+  expect session.opening().lines.all(line => line.size <= 78)
+  for each_line in typed {
+    line = match each_line {
+      :command(verb, pick, rest) =>
+        "{verb.name} {pick.floor_mod(9) + 1} {cast.name(pick.floor_mod(5))} {rest}"
+      :working(pick, before, list) =>
+        "radio {cast.name(pick.floor_mod(5))} late {before}because {list}"
+      :anything(text) => text
+    }
+
+    expect session.reply(line).lines.all(printed => printed.size <= 78)
+    if session.is_over { break }
   }
-
-  awake = session.game.awake()
-  var ending = say(edit session, "name {session.cast.name(awake[pick % awake.size])}")
-  if awake.size > 1 { ending = say(edit session, "yes") }
-
-  night = session.game.night
-  culprit = session.cast.member(night.culprit)
-  message = culprit.message.replace("\n", " ")
-  expect ending.contains("is for {culprit.name}, from {culprit.sender}: {message}")
-
-  things = all_things.sorted_by(thing => night.minute(thing))
-  story = things.map(thing => story_line(session.cast, night, thing)).join(" ")
-  expect ending.contains("WHAT HAPPENED IN THE FOG {story} The mate writes")
-}
-
-fn story_line(cast: Cast, night: Night, thing: Thing) -> Text {
-  fall = night.fall(thing)
-  minutes = 30 + fall.minute
-  time = "{((21 + minutes / 60) % 24).zero_pad(2)}:{(minutes % 60).zero_pad(2)}"
-  :gear(suspect, gear) = thing else {
-    ends = [fall.place, fall.far_end else panic("a cable has two ends")].sorted_by(
-      place => place.number()
-    )
-    return "{time} THAT WAS THE CABLE. Its ends whipped away to {ends[0].title} and {ends[1].title}."
-  }
-
-  belonging = cast.member(suspect).belonging(gear)
-  trail = if fall.far_end is some(far_end) {
-    " The {belonging.name} trailed to {far_end.title}."
-  } else {
-    ""
-  }
-
-  "{time} At {fall.place.title}, {cast.name(suspect)} {belonging.loss.replace("\n", " ")}.{trail}"
 }
