@@ -1,6 +1,28 @@
 import ./night { all_suspects, all_things }
 import ./puzzle { night_for }
 import ./reader { Reader }
+import ./session { sample_session }
+import ./typing { last_reply }
+
+test "a haul is told from top to bottom, with where each long thing leads" {
+  var session = sample_session()
+  expect session.reply("drag kettle").text().starts_with("""
+
+    The grapnel goes down at Kettle Rock. The swell boils around the rock while
+    you wait. Up comes a tangle:
+
+      On top: Morag's anchor rope, sawn through, with crumbs in the cut. It trails
+              off to Gull Ledge.
+      Below:  Ewan's bicycle bell, which gives one wet ting.
+      Bottom: A SEVERED END of the cable, its glass threads glittering. A furrow
+              in the mud runs to the other end, at Chapel Point.
+    """)
+}
+
+test "a sixth haul shows nothing" {
+  expect last_reply(sample_session(), ["drag 1", "drag 2", "drag 3", "drag 4", "drag 5", "drag 6"])
+    == "The mate shakes her head. The tide has turned, and the grapnel is stowed. Radio whoever you can clear, and then name the last."
+}
 
 test "the confessions, the meter, the tangles and their far ends are printed as the night has them" (
   seed: Int,

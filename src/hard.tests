@@ -351,50 +351,3 @@ test "the ordinary game doesn't know the word" {
   expect say(edit session, "radio bea late because bunting").contains("It wasn't you.")
   expect say(edit session, "radio oskar late because end, bea anchor").starts_with("Who?")
 }
-
-fn hint(edit session: Session) -> Text { quoted(say(edit session, "hint"), "rail. \"", "\"") }
-
-fn first_hint(name: Str) -> Text {
-  "There's enough on deck to let {name} sleep. Start from a severed end, and work your way to that anchor."
-}
-
-test "later hints give an end if that would do, but only on hard" {
-  var session = hard_game(42, ["drag mussel"]), ordinary = Session.new(42)
-  _ = ordinary.reply("drag mussel")
-  expect hint(edit session) == first_hint("Bea")
-  for _ in 0..3 {
-    expect hint(edit session) == "Try radio Bea end."
-    expect hint(edit ordinary) == first_hint("Bea")
-  }
-}
-
-test "hints about one person grow by a step each time, and then stay whole" {
-  var session = hard_game(1, ["hint", "drag herring", "drag kettle"])
-  netting = "early because the severed end, Nuala's sheep netting"
-  expect hint(edit session) == first_hint("Nuala")
-  expect hint(edit session) == "Try radio Nuala {netting}, and so on."
-  _ = session.reply("radio nuala early because end, netting, anchor")
-
-  whole = "radio Tam {netting}, Nuala's anchor rope, Tam's anchor rope."
-  expect hint(edit session) == first_hint("Tam")
-  expect hint(edit session) == "Try radio Tam {netting}, and so on."
-  expect hint(edit session) == "Try radio Tam {netting}, Nuala's anchor rope, and so on."
-  for _ in 0..2 { expect hint(edit session) == "Try {whole}" }
-  expect say(edit session, whole).starts_with(
-    "\"Tam, this is the repair ship. At Herring Hole, Nuala's sheep netting lay under the severed end. Nuala lost the anchor rope before the sheep netting. At Kettle Rock, your anchor rope lay under Nuala's anchor rope. Your anchor was down"
-  )
-}
-
-test "the mate picks up where she left off, after hints about someone else" {
-  var session = hard_game(42, ["drag herring", "radio bea late because end, kite, anchor"])
-  expect hint(edit session) == first_hint("Oskar")
-  _ = session.reply("drag kettle")
-  expect hint(edit session) == first_hint("Nuala")
-  _ = session.reply("radio nuala late because end, kite, anchor")
-  expect hint(edit session)
-    == "Try radio Oskar late because the severed end, Oskar's string of lights, and so on."
-
-  // A haul can give her something better to say.
-  _ = session.reply("drag mussel")
-  expect hint(edit session) == "Try radio Oskar end."
-}

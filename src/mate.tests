@@ -1,10 +1,13 @@
 import ./leads { Meeting }
 import ./model { is_known_before, would_clear }
-import ./night { all_suspects }
+import ./night { Thing, all_suspects }
+import ./notebook { Timing }
 import ./places { Place }
+import ./radio { checked_link }
 import ./reader { Reader, place_called }
 import ./samples { notebook_after, sample_cast, sample_night }
-import ./typing { between, quoted, say }
+import ./session { Session }
+import ./typing { between, hard_game, quoted, say }
 
 fn advice_after(places: [Place], awake: [Suspect]) -> Text {
   notebook = notebook_after(sample_night(), places)
@@ -173,4 +176,105 @@ test "the mate's hints win any seed" (seed: Int) {
   ending = reader.play_by_hints()
   expect ending.starts_with("This one isn't for the radio.")
   expect ending.contains("4 of 4 cleared")
+}
+
+fn ask_the_mate(edit session: Session) -> Text {
+  quoted(say(edit session, "hint"), "rail. \"", "\"")
+}
+
+fn first_hint(name: Str) -> Text {
+  "There's enough on deck to let {name} sleep. Start from a severed end, and work your way to that anchor."
+}
+
+test "later hints give an end if that would do, but only on hard" {
+  var session = hard_game(42, ["drag mussel"]), ordinary = Session.new(42)
+  _ = ordinary.reply("drag mussel")
+  expect ask_the_mate(edit session) == first_hint("Bea")
+  for _ in 0..3 {
+    expect ask_the_mate(edit session) == "Try radio Bea end."
+    expect ask_the_mate(edit ordinary) == first_hint("Bea")
+  }
+}
+
+test "hints about one person grow by a step each time, and then stay whole" {
+  var session = hard_game(1, ["hint", "drag herring", "drag kettle"])
+  netting = "early because the severed end, Nuala's sheep netting"
+  expect ask_the_mate(edit session) == first_hint("Nuala")
+  expect ask_the_mate(edit session) == "Try radio Nuala {netting}, and so on."
+  _ = session.reply("radio nuala early because end, netting, anchor")
+
+  whole = "radio Tam {netting}, Nuala's anchor rope, Tam's anchor rope."
+  expect ask_the_mate(edit session) == first_hint("Tam")
+  expect ask_the_mate(edit session) == "Try radio Tam {netting}, and so on."
+  expect ask_the_mate(edit session) == "Try radio Tam {netting}, Nuala's anchor rope, and so on."
+  for _ in 0..2 { expect ask_the_mate(edit session) == "Try {whole}" }
+  expect say(edit session, whole).starts_with(
+    "\"Tam, this is the repair ship. At Herring Hole, Nuala's sheep netting lay under the severed end. Nuala lost the anchor rope before the sheep netting. At Kettle Rock, your anchor rope lay under Nuala's anchor rope. Your anchor was down"
+  )
+}
+
+test "the mate picks up where she left off, after hints about someone else" {
+  var session = hard_game(42, ["drag herring", "radio bea late because end, kite, anchor"])
+  expect ask_the_mate(edit session) == first_hint("Oskar")
+  _ = session.reply("drag kettle")
+  expect ask_the_mate(edit session) == first_hint("Nuala")
+  _ = session.reply("radio nuala late because end, kite, anchor")
+  expect ask_the_mate(edit session)
+    == "Try radio Oskar late because the severed end, Oskar's string of lights, and so on."
+
+  // A haul can give her something better to say.
+  _ = session.reply("drag mussel")
+  expect ask_the_mate(edit session) == "Try radio Oskar end."
+}
+
+// The things that the ordinary game reads out after the severed end, if this timing clears them.
+fn ordinary_steps(reader: Reader, suspect: Suspect, timing: Timing) -> List<Thing>? {
+  var caller = copy reader
+  reply = say(edit caller.session, "radio {reader.people[suspect].name} {timing.name}")
+  if not reply.contains("It wasn't you.") { return none }
+  verdict = if timing == :early { ". Your anchor was down" } else { ". The cable was already" }
+  quoted(reply, "repair ship. ", verdict)
+    .split_text(". ")
+    .map(sentence => checked_link(reader, suspect, sentence).further)
+}
+
+// What the mate should say about someone who can be cleared, from her second hint on.
+fn calls_to_try(ordinary: Reader, suspect: Suspect) -> List<Text> {
+  call = "radio {ordinary.people[suspect].name}"
+  if not ordinary.places_with_an_end(suspect).is_empty() { return ["{call} end."] }
+  for timing in Timing.all {
+    things = ordinary_steps(ordinary, suspect, timing) else continue
+    var line = "{call} {timing.name} because the severed end", lines = List<Text>()
+    for thing in things {
+      line.add(", {ordinary.label(thing)}")
+      lines.push(if thing == anchor_of(suspect) { "{line}." } else { "{line}, and so on." })
+    }
+
+    return lines
+  }
+
+  panic("the ordinary game can't clear them")
+}
+
+test "on hard, the hints grow into a line that clears each person whom the ordinary game could" (
+  seed: Int,
+  places: [Place; 6],
+  haul_count: u8,
+) {
+  dragged = places[..haul_count % 7]
+  ordinary = Reader.after(seed, dragged)
+  var reader = Reader.after(seed, dragged, is_hard: true)
+  for suspect in all_suspects.filter(suspect => not ordinary.suspects().has(suspect)) {
+    name = ordinary.people[suspect].name
+    expect say(edit reader.session, "hint").contains("There's enough on deck to let {name} sleep.")
+    lines = calls_to_try(ordinary, suspect)
+    whole = lines[lines.size - 1]
+    for line in lines + [whole] {
+      expect say(edit reader.session, "hint") == "The mate leans on the rail. \"Try {line}\""
+    }
+
+    expect say(edit reader.session, whole).starts_with("\"{name}, this is the repair ship.")
+  }
+
+  expect not say(edit reader.session, "hint").contains("enough on deck")
 }

@@ -2,6 +2,7 @@ import ./leads { leads }
 import ./model { could_have_done_it, still_suspected }
 import ./reader { Reader }
 import ./samples { notebook_after, sample_night }
+import ./session { Session, cast_of, game_of }
 
 test "any seed is solved in time by any choice of leads" (seed: Int, choices: [u8; max_hauls]) {
   night = night_for(seed)
@@ -40,6 +41,24 @@ test "the same seed gives the same night, and the next gives another" {
   seed = each(Int.min_value(), -1, 0, 7, Int.max_value() - 1)
   expect night_for(seed) == night_for(seed)
   expect night_for(seed) != night_for(seed + 1)
+}
+
+// Players pass seeds on to each other, so a change to this number breaks a promise. It moves if the
+// drawing changes, or the check of fairness, or the order of the islanders.
+test "the first hundred seeds give the nights and the casts that they always have" {
+  var facts = ""
+  for seed in 0..100 {
+    session = Session.new(seed)
+    facts.add("{cast_of(session).names(all_suspects)} {game_of(session).night.culprit}")
+    for thing in all_things {
+      fall = game_of(session).night.fall(thing)
+      facts.add(" {fall.minute} {fall.place.number()} {fall.far_end?.number() else 0}")
+    }
+  }
+
+  var checksum = 0
+  for byte in facts.bytes { checksum = (checksum * 257 + byte) % 1_000_000_007 }
+  expect checksum == 399_020_294
 }
 
 test "a night that three good hauls would solve isn't offered" {

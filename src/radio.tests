@@ -2,15 +2,83 @@ import ./model { is_known_before }
 import ./night { all_suspects, all_things, anchor_of }
 import ./places { Place }
 import ./reader { Reader, place_called }
-import ./typing { quoted, say }
+import ./session { Session, game_of, sample_session }
+import ./typing { last_reply, quoted, say, say_all }
 
-type Witness = tangle | listener | someone_else
+test "a call reads out the proof, and is answered with relief" {
+  reply = last_reply(sample_session(), ["drag kettle", "radio ewan late"])
+  expect reply.contains(
+    "At Kettle Rock, your bicycle bell lay over the severed end. You lost the anchor rope after the bicycle bell."
+  )
+  expect reply.contains("You were too late.") and reply.contains("so I can sign for it")
+  expect reply.ends_with("Morag, Priya, Tam and Bea are still awake.")
+}
+
+test "an early proof can go through an account" {
+  expect last_reply(sample_session(), ["drag chapel", "radio tam early"]).contains(
+    "At Chapel Point, your float line lay under the severed end. You lost the anchor rope before the float line. Your anchor was down"
+  )
+}
+
+test "a proof can run through someone else's gear" {
+  reply = last_reply(sample_session(), ["drag chapel", "drag herring", "radio bea early"])
+  expect reply.contains("At Chapel Point, Tam's float line lay under the severed end.")
+  expect reply.contains("At Herring Hole, your anchor rope lay under Tam's float line.")
+}
+
+test "someone whose anchor lies with an end can be cleared after the tide has turned" {
+  var session = Session.new(0)
+  _ = say_all(edit session, ["drag 1", "drag 2", "drag 3", "drag 4", "drag 9"])
+  _ = say_all(edit session, ["radio yusuf early", "radio oskar early", "radio morag early"])
+  reply = say(edit session, "radio nuala end")
+  expect reply.starts_with(
+    "\"Nuala, this is the repair ship. Your anchor rope lies with a severed end at Otter Steps, so it fell either before the cut or after it. It wasn't you.\" The radio hisses for a moment. \"D'you hear that, Fly?"
+  )
+  expect reply.ends_with("Only one is still burning, and it's time to name the last.")
+  expect say(edit session, "name tam").contains("4 of 4 cleared, 5 hauls, 0 hasty calls")
+}
+
+test "an end clears someone before the first haul, and the chart gives their timing once it's known" {
+  var session = Session.new(2)
+  expect say(edit session, "radio priya early").starts_with("\"Too early?\" says Priya.")
+  expect say(edit session, "radio priya late").starts_with("\"Too late?\" says Priya.")
+  expect say(edit session, "radio priya").ends_with("Was Priya too early, or too late?\"")
+  expect say(edit session, "end").contains("lies with a severed end at Kettle Rock, so")
+  expect say(edit session, "chart").contains("then bandage (asleep: with an end) Nuala")
+  expect say(edit session, "radio priya end") == "Priya is in the clear, and fast asleep."
+  expect say(edit session, "drag kettle").contains("then bandage (asleep: too late) Nuala")
+}
+
+// Tam did it. Nuala's anchor does lie with an end, and Yusuf can be proved too early.
+test "an end that isn't on the chart is a hasty call, true or not" {
+  var session = Session.new(0)
+  for name in ["Tam", "Nuala", "Morag"] {
+    expect say(edit session, "radio {name} end").starts_with("\"With a severed end?\" says {name}.")
+  }
+
+  expect say_all(edit session, ["drag herring", "radio morag end"])
+    .contains("end at Widow's Elbow, so")
+  expect say(edit session, "drag widow").contains("then ANCHOR (asleep: too early)")
+  for name in ["Yusuf", "Tam"] {
+    expect say(edit session, "radio {name} end").starts_with("\"With a severed end?\" says {name}.")
+  }
+
+  expect game_of(session).hasty_calls == 5
+}
+
+test "of two places with an end, the call gives the lower-numbered, hauled or not" {
+  var session = Session.new(5)
+  expect say_all(edit session, ["drag widow", "radio oskar end"]).contains("end at Otter Steps, so")
+  expect say(edit session, "chart").contains("then string of lights (asleep: too early)")
+}
+
+pub type Witness = tangle | listener | someone_else
 
 // One sentence of a proof: `further` fell before or after `nearer`, which is nearer to the cut.
-data Link { nearer: Thing, further: Thing, timing: Timing, witness: Witness }
+pub data Link { nearer: Thing, further: Thing, timing: Timing, witness: Witness }
 
 // Reads a sentence, and checks it against the tangle or the confession that it cites.
-fn checked_link(reader: Reader, listener: Suspect, sentence: Str) -> Link {
+pub fn checked_link(reader: Reader, listener: Suspect, sentence: Str) -> Link {
   name = reader.people[listener].name
   if sentence.starts_with("At ") {
     plain = sentence.replace("your ", "{name}'s ") + "."
@@ -228,56 +296,4 @@ test "early and late workings of one to four steps are all accepted" {
   }
 
   expect kinds.size == 8
-}
-
-// The things that the ordinary game reads out after the severed end, if this timing clears them.
-fn ordinary_steps(reader: Reader, suspect: Suspect, timing: Timing) -> List<Thing>? {
-  var caller = copy reader
-  reply = say(edit caller.session, "radio {reader.people[suspect].name} {timing.name}")
-  if not reply.contains("It wasn't you.") { return none }
-  verdict = if timing == :early { ". Your anchor was down" } else { ". The cable was already" }
-  quoted(reply, "repair ship. ", verdict)
-    .split_text(". ")
-    .map(sentence => checked_link(reader, suspect, sentence).further)
-}
-
-// What the mate should say about someone who can be cleared, from her second hint on.
-fn calls_to_try(ordinary: Reader, suspect: Suspect) -> List<Text> {
-  call = "radio {ordinary.people[suspect].name}"
-  if not ordinary.places_with_an_end(suspect).is_empty() { return ["{call} end."] }
-  for timing in Timing.all {
-    things = ordinary_steps(ordinary, suspect, timing) else continue
-    var line = "{call} {timing.name} because the severed end", lines = List<Text>()
-    for thing in things {
-      line.add(", {ordinary.label(thing)}")
-      lines.push(if thing == anchor_of(suspect) { "{line}." } else { "{line}, and so on." })
-    }
-
-    return lines
-  }
-
-  panic("the ordinary game can't clear them")
-}
-
-test "on hard, the hints grow into a line that clears each person whom the ordinary game could" (
-  seed: Int,
-  places: [Place; 6],
-  haul_count: u8,
-) {
-  dragged = places[..haul_count % 7]
-  ordinary = Reader.after(seed, dragged)
-  var reader = Reader.after(seed, dragged, is_hard: true)
-  for suspect in all_suspects.filter(suspect => not ordinary.suspects().has(suspect)) {
-    name = ordinary.people[suspect].name
-    expect say(edit reader.session, "hint").contains("There's enough on deck to let {name} sleep.")
-    lines = calls_to_try(ordinary, suspect)
-    whole = lines[lines.size - 1]
-    for line in lines + [whole] {
-      expect say(edit reader.session, "hint") == "The mate leans on the rail. \"Try {line}\""
-    }
-
-    expect say(edit reader.session, whole).starts_with("\"{name}, this is the repair ship.")
-  }
-
-  expect not say(edit reader.session, "hint").contains("enough on deck")
 }
