@@ -116,8 +116,8 @@ test "'she' in a sentence isn't the shepherd" {
   expect parse("radio she was too late", cast) fails :which_person
 }
 
-// Whatever isn't a letter or a digit, apart from an apostrophe, which is part of a word.
-type Mark = Char where not unicode.is_letter(it) and not it.is_digit() and it != '\'' and it != '’'
+// Whatever isn't a letter or a digit. An apostrophe is one too, and stands for a quote here.
+type Mark = Char where not unicode.is_letter(it) and not it.is_digit()
 
 fn marked(word: Str, marks: (Mark, Mark)) -> Text { "{marks.0}{word}{marks.1}" }
 

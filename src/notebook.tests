@@ -4,7 +4,7 @@ test "the accounts alone clear nobody" {
   expect Notebook.open(sample_night()).untimed() == [0, 1, 2, 3, 4]
 }
 
-test "an anchor rope over a crab pot that rests on the severed end came too late" {
+test "an anchor rope over a keepsake that rests on the severed end came too late" {
   expect notebook_after(sample_night(), [:kettle]).timing(0) == :late
 }
 

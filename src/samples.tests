@@ -5,8 +5,8 @@ import ./night { Fall, Night, thing_count }
 import ./notebook { Notebook }
 import ./places { Place }
 
-// Suspect 2 did it. Suspect 0 is the baker of SPEC.md: her anchor rope lies over suspect 1's crab
-// pot, which rests on the severed end at Kettle Rock.
+// Suspect 2 did it. Kettle Rock has a tangle like the one in SPEC.md: with the sample cast, the
+// baker's anchor rope lies over Ewan's bicycle bell, which rests on the severed end.
 pub const sample_falls: [Fall; thing_count] = [
   Fall { minute: 120, place: :gull, far_end: :kettle },  // 0: anchor, keepsake and line
   Fall { minute: 10, place: :seal, far_end: none },
