@@ -77,6 +77,25 @@ expect parsed("drag gulls") fails :which_place
 expect parsed(" \t") == :nothing
 expect parsed("dance") fails :unknown_verb
 
+test "each other verb means what the usual one does" {
+  (other, usual) = each(
+    ("clear bea late", "radio bea late"),
+    ("call tam end", "radio tam end"),
+    ("r tam", "radio tam"),
+    ("accuse the baker", "name morag"),
+    ("y", "yes"),
+    ("n", "no"),
+    ("notes", "chart"),
+    ("look", "chart"),
+    ("c", "chart"),
+    ("mate", "hint"),
+    ("?", "help"),
+    ("exit now", "quit"),
+    ("q", "quit"),
+  )
+  expect parsed(other) == parsed(usual)
+}
+
 test "everyone goes by name or by trade, and is mistaken for nobody else" (
   seed: Int,
   suspect: Suspect,

@@ -2,7 +2,7 @@ import ./moves { Move }
 import ./night { Gear, all_things }
 import ./reader { Reader }
 import ./session { Session, game_of, sample_session }
-import ./typing { last_reply, one_line, say, say_all }
+import ./typing { hard_game, last_reply, one_line, say, say_all }
 
 const clear_four: List<Str> = [
   "drag 4", "drag 1", "drag 3", "radio morag late", "radio ewan late", "radio tam early",
@@ -29,6 +29,35 @@ test "a guess is told to be right or wrong" {
     .contains("Right anchor. Some lamps left burning.")
   expect last_reply(sample_session(), ["name tam", "yes"])
     .contains("Then you knock at Priya's door.")
+}
+
+const idle_yes = "The mate admires your attitude, but doesn't know what it's about."
+
+test "a wrong guess takes a plain yes to a question that still stands, and is owned up to" {
+  var session = Session.new(42)
+  expect say(edit session, "yes") == idle_yes
+  expect say_all(edit session, ["drag 5", "clear bea late", "accuse the baker"])
+    == "\"You haven't cleared Yusuf, Nuala and Oskar,\" says the mate, \"and once you name someone, that's the end of it. Name Morag anyway?\" (yes or no)"
+  expect say_all(edit session, ["chart", "yes"]) == idle_yes
+
+  ending = say_all(edit session, ["accuse the baker", "yes, no wait", "", "Yes, please!"])
+  expect ending.starts_with("You row over and tell Morag, who nods, having expected nothing else.")
+  expect ending.contains("The gossip will reach Nuala and Oskar by noon")
+  expect ending.ends_with(
+    "1 of 4 cleared, 1 haul, 0 hasty calls, 0 hints. Under Remarks she puts, \"Cable mended. Owe somebody a cake.\" That was --seed 42."
+  )
+}
+
+test "a right guess can be taken back until the yes, and leaves lamps burning" {
+  var session = hard_game(42, ["d 5", "r oskar end", "call yusuf end", "name yusuf"])
+  expect say(edit session, "n") == "The mate nods, and waits."
+  expect say(edit session, "y") == idle_yes
+
+  ending = say_all(edit session, ["mate", "name yusuf", "y"])
+  expect ending.starts_with("You row over and tell Yusuf what you think, though not all have been")
+  expect ending.ends_with(
+    "1 of 4 cleared, 1 haul, 1 hasty call, 1 hint. Under Remarks she puts, \"Right anchor. Some lamps left burning.\" That was --seed 42 --hard."
+  )
 }
 
 test "a hint costs no haul, but goes in the log" {

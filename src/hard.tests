@@ -1,7 +1,7 @@
 // The hard game, as its player sees it.
 import ./notebook { Timing }
 import ./session { Session }
-import ./typing { hard_game, last_reply, quoted, say }
+import ./typing { hard_game, last_reply, not_caught, say, say_all }
 
 const unasked = "Who was? Type radio NAME early or late first."
 
@@ -182,13 +182,11 @@ test "a retyped working goes to the call that it slipped in" {
   _ = session.reply("follow kite")
   expect say(edit session, "because END, Bea's kit, nua anc").starts_with("\"Nuala, this is")
 
-  for line in ["drag seal", "radio morag"] { _ = session.reply(line) }
+  _ = say_all(edit session, ["drag seal", "radio morag"])
   expect say(edit session, "late because end, lihgts, anchor") == unclear(2)
   expect say(edit session, "because end, lights, anchor").starts_with("\"Morag, this is")
   expect say(edit session, "name yusuf").contains("4 of 4 cleared, 3 hauls, 0 hasty calls")
 }
-
-const not_caught = "The mate didn't catch that. Type help for the commands."
 
 test "I don't lose the question while answering it" {
   var session = hard_game(42, ["drag 3"])
@@ -201,7 +199,7 @@ test "I don't lose the question while answering it" {
   _ = session.reply("radio oskar late")
   expect say(edit session, "late because end, lights, anchor").starts_with("\"Oskar, this is")
 
-  for line in ["drag kettle", "drag seal", "radio nuala early"] { _ = session.reply(line) }
+  _ = say_all(edit session, ["drag kettle", "drag seal", "radio nuala early"])
   expect say(edit session, "too late").starts_with("\"Too late?\" says Nuala.")
   for line in ["early or late", "early, Yusuf's I mean"] {
     expect say(edit session, line) == not_caught
@@ -346,8 +344,7 @@ test "a step cites an account before a tangle" {
 test "the ordinary game doesn't know the word" {
   var session = Session.new(42)
   _ = session.reply("drag mussel")
-  expect say(edit session, "because end, anchor")
-    == "The mate didn't catch that. Type help for the commands."
+  expect say(edit session, "because end, anchor") == not_caught
   expect say(edit session, "radio bea late because bunting").contains("It wasn't you.")
   expect say(edit session, "radio oskar late because end, bea anchor").starts_with("Who?")
 }

@@ -1,7 +1,7 @@
 // Who and what the game hears in a call, an answer or a naming. These tests play whole games, and
 // commands.tests reads single lines.
 import ./session { Session, game_of, sample_session }
-import ./typing { last_reply, say, say_all }
+import ./typing { last_reply, not_caught, say, say_all }
 
 test "a line with two people, or both reasons, makes no call" {
   var session = sample_session()
@@ -20,7 +20,7 @@ test "'not late' isn't taken for late" {
   var session = Session.new(42)
   question = "The mate holds on to the handset. \"Was Bea too early, or too late?\""
   expect say_all(edit session, ["drag mussel", "radio bea not late"]) == question
-  expect say(edit session, "late, not") == "The mate didn't catch that. Type help for the commands."
+  expect say(edit session, "late, not") == not_caught
   expect say(edit session, "radio bea wasn't late") == question
   expect say(edit session, "radio bea never end") == question
   expect game_of(session).hasty_calls == 0
@@ -67,4 +67,25 @@ test "an owner who's cut short needs no apostrophe" {
   var session = Session.new(42)
   expect say_all(edit session, ["follow {each("mech's", "mechs", "(mech's)")} hose"])
     .starts_with("You follow Yusuf's fuel hose:")
+}
+
+test "a contraction picks nobody, but stops a line from going to someone else" {
+  var session = Session.new(42)
+  _ = say(edit session, "drag 3")
+  for line in [
+    "radio Oskar'll be late",
+    "radio bea late, Oskar'd say",
+    "name Yusuf, Bea'll agree",
+  ] {
+    expect say(edit session, line)
+      == "Who? Put one name after the command. There's Yusuf, Bea, Nuala, Morag and Oskar."
+  }
+
+  expect say(edit session, "radio end bea").ends_with("Was Bea too early, or too late?\"")
+  for line in ["too near the end", "late, Oskar'll know"] {
+    expect say(edit session, line) == not_caught
+  }
+
+  expect say(edit session, "too late, she'd gone").starts_with("\"Bea, this is")
+  expect say(edit session, "radio she's").ends_with("Was Nuala too early, or too late?\"")
 }

@@ -38,5 +38,9 @@ test "a hard game has the seed's usual night, a row of help, and says that it's 
 }
 
 test "a seed that isn't a number is refused" with scenarios {
-  scenarios.run(main, autostart: false, () => { expect run_command("--seed fog").exit_code == 2 })
+  scenarios.run(main, autostart: false, () => {
+    refused = run_command("--seed fog")
+    expect refused.exit_code == 2 and refused.stdout.is_empty()
+    expect refused.stderr.contains("--seed has to be an integer")
+  })
 }

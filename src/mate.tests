@@ -7,7 +7,7 @@ import ./radio { checked_link }
 import ./reader { Reader, place_called }
 import ./samples { notebook_after, sample_cast, sample_night }
 import ./session { Session }
-import ./typing { between, hard_game, quoted, say }
+import ./typing { between, hard_game, quoted, say, say_all }
 
 fn advice_after(places: [Place], awake: [Suspect]) -> Text {
   notebook = notebook_after(sample_night(), places)
@@ -64,6 +64,34 @@ test "the mate says why a lead might show that someone was late" {
   meeting = Meeting { suspect: 2, timing: :late, marker: anchor_of(1), link: :gear(2, :keepsake) }
   expect explain(sample_cast(), Lead { place: :puffin, clue: :meeting(meeting) }).replace("\n", " ")
     == "We know that Ewan's anchor rope fell after the cut, and lies with Priya's soup flask, which fell before Priya's anchor rope. If we find Priya's soup flask on top, then Priya was too late."
+}
+
+fn ask_the_mate(edit session: Session) -> Text {
+  quoted(say(edit session, "hint"), "rail. \"", "\"")
+}
+
+test "the mate gives a new hope each time that a haul dashes the last" {
+  var session = Session.new(1)
+  _ = say_all(edit session, ["drag herring", "radio nuala early", "drag gull", "radio yusuf late"])
+  expect ask_the_mate(edit session)
+    == "We know that Yusuf's fuel hose fell after the cut, and lies with Tam's anchor rope. If we find Tam's anchor rope on top, then Tam was too late. I'd drag Puffin Stack."
+  _ = say(edit session, "drag puffin")
+  expect ask_the_mate(edit session)
+    == "We know that Nuala's anchor rope fell before the cut, and lies with Tam's crab pot, which fell after Tam's anchor rope. If we find Tam's crab pot underneath, then Tam was too early. I'd drag Widow's Elbow."
+  _ = say(edit session, "drag widow")
+  expect ask_the_mate(edit session)
+    == "We know that Nuala's anchor rope fell before the cut, and lies with Tam's anchor rope. If we find Tam's anchor rope underneath, then Tam was too early. I'd drag Kettle Rock."
+}
+
+test "after wasted hauls, the mate may have no lead, and then only a guess" {
+  var session = Session.new(26)
+  _ = say_all(edit session, ["drag gull", "drag herring", "drag puffin"])
+  _ = say_all(edit session, ["radio oskar late", "radio ewan late", "radio morag early"])
+  expect ask_the_mate(edit session)
+    == "I've no lead that I'd swear to. Try a place with plenty in it."
+  _ = say_all(edit session, ["drag 1", "drag 4"])
+  expect ask_the_mate(edit session)
+    == "We've cleared all that we can prove. You'll have to name one on a guess."
 }
 
 type Hint = call | name | guess | no_lead | severed_end | meeting(is_late: Bool, has_bridge: Bool)
@@ -176,10 +204,6 @@ test "the mate's hints win any seed" (seed: Int) {
   ending = reader.play_by_hints()
   expect ending.starts_with("This one isn't for the radio.")
   expect ending.contains("4 of 4 cleared")
-}
-
-fn ask_the_mate(edit session: Session) -> Text {
-  quoted(say(edit session, "hint"), "rail. \"", "\"")
 }
 
 fn first_hint(name: Str) -> Text {

@@ -1,5 +1,5 @@
 import ./samples { sample_cast, sample_night }
-import ./typing { last_reply, say, say_all }
+import ./typing { hard_game, last_reply, not_caught, say, say_all }
 
 // A session's fields are private, so the tests of other modules use these.
 pub fn session_with(take game: Game, take cast: Cast, seed: Int, is_hard: Bool = false) -> Session {
@@ -39,6 +39,41 @@ test "a line that's only partly understood doesn't end the game" {
     each("yes, no wait", "yes, name priya", "quit calling her"),
   ])
   expect not session.is_over
+}
+
+test "a refused haul says why, and only a new place spends one" {
+  var session = Session.new(42)
+  for line in ["drag", "drag 10", "drag 2 or 4", "drag her anchor", "drag gulls"] {
+    expect say(edit session, line)
+      == "Drag where? Type drag and one place, by name or number. There's 1 Chapel Point, 2 Gull Ledge, 3 Herring Hole, 4 Kettle Rock, 5 Mussel Bank, 6 Otter Steps, 7 Puffin Stack, 8 Seal Skerry and 9 Widow's Elbow."
+  }
+
+  expect say_all(edit session, ["drag her", "drag 3"])
+    == "You've already had up all that there is at Herring Hole. There's time for 4 more hauls."
+  expect say_all(edit session, [
+    "Haul up the grapnel at Gull Ledge now, please.",
+    "d 1",
+    "drag ott",
+  ]).ends_with("The water is going slack. There's time for one more haul.")
+  expect say_all(edit session, ["drag elbow", "drag 5"]).starts_with("The mate shakes her head.")
+  expect say(edit session, "drag 1")
+    .starts_with("You've already had up all that there is at Chapel Point. The tide has turned")
+}
+
+test "quitting says how to play that night again, and no more" {
+  expect last_reply(Session.new(42), ["q"])
+    == "You cast off. The same night will be waiting at --seed 42."
+
+  var session = hard_game(42, ["drag 3", "radio bea late"])
+  for line in ["too close, with an end", "quit calling her"] {
+    expect say(edit session, line) == not_caught
+  }
+
+  expect say_all(edit session, ["notes", "?", "because end, kite, anchor"])
+    .starts_with("\"Bea, this is")
+  expect say(edit session, "exit now")
+    == "You cast off. The same night will be waiting at --seed 42 --hard."
+  expect session.is_over
 }
 
 test "the chart and the confessions can be had again for nothing" {

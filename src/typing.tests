@@ -1,6 +1,8 @@
 // Types lines into a game and picks words out of its replies, for the tests of several modules.
 import ./session { Session }
 
+pub const not_caught = "The mate didn't catch that. Type help for the commands."
+
 // Returns the reply as one line, so that a test needn't know where it wraps.
 pub fn say(edit session: Session, line: Str) -> Text { one_line(session.reply(line).text()) }
 
