@@ -163,85 +163,57 @@ begins with "end" gets their question again, so to give that reason, type `radio
 begins with "early", "late" or "too" is read as an answer to the mate. If it gives early or late, it's a
 new call to them, as in `late because end, kite, anchor`. Otherwise their question stands.
 
-## What's proved, checked and tested
+## What's proved, and what's only tested
 The proofs are about the game's rules. That a line is read as you meant it, and that the printed reply
 says what the rules decided, is only tested. src/evidence.stet defines what you've been shown, what
 that proves and what a lead is.
 
-**Proved,** for every night and every way of playing:
-
-*The evidence*
-- Each islander's account and each tangle has just the things that belong in it, in the order that they
-  fell. The closing story is told from the same history, which has everything, in order.
-- The game's notes, which the chart and the mate work from, have every account and every hauled tangle,
-  and assume nothing else. They have a thing's far end exactly when a haul has shown it.
-- Until you name someone, the wording can't give away the culprit or a tangle that you haven't hauled.
-  If two nights have the same islanders and have shown you the same, then the opening and the reply to
-  each command are the same, word for word, apart from the seed. The seed is no secret, and anyone can
-  replay it to see the ending.
-
-*Calls to someone who's awake*
+**These are proved,** for every night and every way of playing:
+- Each confession, each tangle and the closing story come from one history, and have just the things
+  that belong in them, in order. The notes behind the chart and the mate have all that you've been
+  shown, and assume nothing else.
+- Until you name someone, two nights that have the same islanders and have shown you the same get the
+  same opening and the same reply to each command, apart from the seed. The seed is no secret, and
+  anyone can replay it to see the ending.
 - No reason or working clears the person who did it, and a reason is accepted only when it's true.
-- Someone can be cleared exactly when the evidence rules them out: no night on which they did it would
-  have shown you the same. That counts every night on which the culprit's anchor falls at the cut and
-  lies with neither end, whether or not a seed gives it.
-- `end` is accepted exactly when you've been shown their anchor and a severed end at one place.
-- In the ordinary game, a true `early` or `late` is accepted exactly when the order of things in the
-  accounts and your hauls shows that their anchor can't have fallen at the cut.
-- On hard, a working is accepted exactly when each of its steps is shown by one account or one hauled
-  tangle. Only a working or `end` clears anyone.
-- On hard, once a line is read as `early` or `late` for someone, with no working or with a slip in it,
-  they wait for a working for that reason, in place of any older question. Nothing else changes, so it
-  costs nothing. That's only tested for a bare answer to the mate's "too early, or too late?".
-- If the ordinary game could clear someone as early or late, the steps that it would read out clear
-  them on hard. That the mate's hints spell out those steps is only tested.
-
-On hard, it's also proved that a call is judged for the person and the reason that were read from your
-line. In the ordinary game, that's only tested.
-
-*Hauls and leads*
-- You get five hauls. Dragging a new place spends one, and no other command does. A line that isn't
-  read as any command changes nothing.
-- The leads that the game works with are exactly those defined above.
-- On any night that's offered, if you drag only leads, there's always another until the evidence leaves
-  only the culprit. Whichever you pick, that takes at most five hauls, and the other four can then be
-  cleared.
-
-*Following a thing*
-- The places that are found for a thing are exactly those where you've been told or shown that it lies,
-  in the chart's order. A hauled place is among them just when its tangle has the thing. That `follow`
-  prints the chart's rows for those places is only tested.
-- `follow` leaves your hauls, who's asleep and the mate's log as they were. Like `chart`, all that it
-  changes is to drop a waiting question, unless that question asks for a working.
+- Someone can be cleared exactly when no night on which they did it would have shown you the same. That
+  counts every night on which the culprit's anchor falls at the cut and lies with neither end, whether
+  or not a seed gives it.
+- For someone who's awake, `end` is accepted exactly when you've been shown their anchor and a severed
+  end at one place. In the ordinary game, a true `early` or `late` is accepted exactly when the order
+  that you've been shown rules their anchor out.
+- On hard, a working for someone who's awake is accepted exactly when one confession or one hauled
+  tangle shows each step, and only a working or `end` clears anyone. The steps that the ordinary game
+  would read out are such a working.
+- On hard, a call is judged for the person and the reason that were read from your line. If it's read as
+  `early` or `late` for someone who's awake, and its working is missing or has a slip, all that changes
+  is that they now wait for that working.
+- You get five hauls, and only dragging a new place spends one. A line that isn't read as a command
+  changes nothing, and `chart` and `follow` at most drop a question that isn't for a working.
+- The game's leads are exactly those defined above. On any night that's offered, following them in any
+  order lets you clear four people within five hauls.
+- The places that `follow` finds for a thing are exactly those where you've been told or shown that it
+  lies, in the chart's order.
 
 The compiler also makes sure that a game uses no clock and no chance but its seed.
 
-**Checked as each game starts:** nights are drawn until one passes a check that plays out every order
-of following its leads. What's proved is that a night which passes is fair, and not that one is found.
+**Fairness is checked as each game starts.** Nights are drawn until one passes a check that plays out
+every order of following its leads. It's proved that a night which passes is fair, but not that one is
+found.
 
-**Only tested:**
-- That the search for a fair night ends, and that its leads take at least four hauls unless an
-  anchor that lies with an end helps. Of 50,000 seeds, the slowest took under 0.2 seconds.
-- That the printed words say what the game knows. On generated seeds, a player who sees only the text
-  takes notes, and reasons with a slow model of their own. Their confessions, meter, tangles and far
-  ends have to match the night. The chart, each sentence of a radio proof and each hint have to match
-  their notes, and every order of following the leads that they see has to win.
-- That `follow` takes the thing that was meant, and prints just the chart's rows for it, to the letter.
-- That doing as the mate says lets four sleep, that she offers no hope of clearing someone who's
-  asleep, and that she calls the naming a guess just when more than one person could have done it.
-- That a line is read as the command that was meant, that ordinary words or a second place never
-  spend a haul, that a line with "not" or the like gives no reason, and that the reply to a line that
-  isn't understood gives nothing away. REVIEWS.md has some lines that may surprise you.
-- That a call, an answer or a naming never goes to one person when it names another outside a working,
-  that "end" is a reason just where this page says, and that every apostrophe gets the same reply.
-- That a working is judged for the last person and reason that you gave, and that a line which begins
-  with "end", "early", "late" or "too" never loses someone who's waiting for one.
-- That a working is read as the things that were meant, that each step cites the right source, and that
-  a hasty call names the first step that isn't shown. The player who sees only the text checks the
-  replies to generated workings, and that the hints grow into a line that clears each person whom the
-  ordinary game could.
-- That without `--hard`, nobody is asked for a working, and `because` is a word like any other.
-- That the draw favors no culprit by their place in the line, or by their turn among the anchors.
-- That the first message is the culprit's however the game went, and that the printed story is true.
-- That a seed gives the night that it always has. The first hundred are pinned.
-- That the game never crashes. The proofs are about the calls that return.
+**These are only tested:**
+- A fair night is found, and its leads take at least four hauls unless an anchor that lies with an end
+  helps. Of 50,000 seeds, the slowest took under 0.2 seconds.
+- The draw favors no culprit by their place in the line or their turn among the anchors. A seed keeps
+  its night, and the first hundred are pinned.
+- Lines are read as this page says, and the reply to one that isn't understood gives nothing away.
+- An answer to "too early, or too late?" is taken as a call to the person whom the mate asked about. In
+  the ordinary game, a call is judged for the person and the reason that were read.
+- The printed words say what the game knows. On generated seeds, a player who sees only the text checks
+  the confessions, tangles, chart, `follow`, calls, workings and hints against their own notes and a
+  slow model.
+- Doing as the mate says lets four sleep, and on hard her hints grow into a line that clears someone.
+  She offers no hope of clearing a sleeper, and calls the naming a guess only when it is one.
+- The first message is the culprit's however the game went, and the printed story is true.
+- Nothing of the hard game shows without `--hard`.
+- The game never crashes. The proofs are about the calls that return.
