@@ -27,7 +27,7 @@
 
 ### Play
 - An anchor falls together with its rope, and both severed ends fall at the moment that the culprit's
-  anchor does.
+  anchor does. That anchor never lies with an end, since neither would be on top.
 - A call that says `end` gives the lower-numbered place if there are two. The list of losses marks
   that sleeper "with an end" until the accounts and hauls chain their anchor to an end.
 - The mate's hint first names anyone who can be cleared, for any reason. Otherwise she gives the
@@ -40,8 +40,8 @@
 - A question stands through a blank line or a slip, and any command drops it, even a `because` that
   nobody asked for. The exceptions are on hard. A question that asks for a working outlasts the commands
   that README.md lists, and a slip in a working puts that question in place of any other.
-- An answer to the mate is a slip if it has a name in it, or gives no reason, as `too near the end`
-  doesn't. While someone waits for a working, so is one that gives only `end`, such as
+- An answer to the mate is a slip if it has a name in it or gives no reason, so `too near the end` is
+  one. While someone waits for a working, so is an answer that gives only `end`, such as
   `too close, with an end`.
 - A haul, a yes and quitting can't be taken back, so they're slips if the line has a second place or a
   spare word, apart from "please", "now" and a few that go with a place, such as "at the".
@@ -60,8 +60,8 @@
 - A working starts at the first `because`. It's ignored if the words before it give `end`, no reason, or
   someone who's asleep.
 - The first entry that fits no thing or several is a slip, and is counted as it was typed. Failing that,
-  so is a list that doesn't run from the end to their anchor, or back, as an empty one doesn't. A spare
-  comma makes no entry.
+  so is a list that's empty, or doesn't run from the end to their anchor or back. A spare comma makes
+  no entry.
 - A working that's accepted is read out step by step from the end, even if fewer would do. Each step
   cites an account if one shows it, and otherwise the place that was dragged first.
 - A hasty call names the first step from the end that isn't shown, true or not. A thing that's given
