@@ -74,6 +74,7 @@ test "a second place stops a haul, whatever is stuck to its name" (
 }
 
 expect parsed("drag gulls") fails :which_place
+expect parsed("drag sea") == :drag(:seal)
 expect parsed(" \t") == :nothing
 expect parsed("dance") fails :unknown_verb
 
@@ -118,6 +119,8 @@ expect parsed("radio tam early or late") == :radio(3, none)
 expect parsed("too early") == :reason(:early)
 expect parsed("radio tam, with an END.") == :radio(3, :end)
 expect parsed("radio tam early, under the end") == :radio(3, :early)
+expect parsed("radio tam can't be late") == :radio(3, :late)
+expect parsed("name not tam") == :name(3)
 expect parsed("radio tam end late") == :radio(3, :late)
 expect parsed("radio tam early or late, with an end") == :radio(3, none)
 expect parsed("end") == :reason(:end)
@@ -366,6 +369,7 @@ test "a list runs from the end to the listener's anchor, or back" {
       "anchor,tin,pot,end",
       ", end,, pot, tin, rope,",
       "end, 's, pot 's, tin, rope",
+      "end, ???, pot, tin, rope",
     )
   ) == [:cable, :gear(3, :keepsake), :gear(0, :keepsake), anchor_of(4)]
   expect things_listed(

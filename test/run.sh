@@ -40,6 +40,14 @@ GAME
 expect_text '4 of 4 cleared, 4 hauls, 0 hasty calls, 0 hints'
 expect_text 'That was --seed 42 --hard.'
 
+# The two games that README.md shows.
+printf '%s\n' 'drag mussel' 'radio bea late' 'radio oskar late' 'drag herring' 'drag kettle' \
+  'radio nuala late' 'drag seal' 'radio morag late' 'name yusuf' | "$PROGRAM" --seed 42 > out
+expect_text '4 of 4 cleared, 4 hauls, 0 hasty calls, 0 hints'
+printf '%s\n' 'drag herring' 'radio bea late' 'because end, kite string, anchor' |
+  "$PROGRAM" --seed 42 --hard > out
+expect_text 'your kite string lay over the severed end. You lost the anchor rope after the kite string.'
+
 # A very long working is read to its last entry, and judged.
 { printf 'drag mussel\nradio bea late because '; yes 'end,' | head -n 300000 | tr -d '\n'; echo rope; } |
   "$PROGRAM" --seed 42 --hard > out
